@@ -1,13 +1,18 @@
-// Joining and logging in.
+// Joining, logging in, and the roles that coordinators give people.
+import error
 import json { Json }
 import server/account
 import server/http { Anyone, NoLimit, Request, Response, SignedIn }
 import server/members
 import server/saved_state { Draft }
 import server/verbs { Verbs }
+import ./access
+import ./paging
 import ./state { Person, Phone, Role, database }
 
 pub fn add_routes(edit router: http.Router<Text>) {
+  router.read("GET /people", list)
+  router.write("PUT /people/:id/role", set_role)
   router.write("POST /logout", log_out)
 
   // These hash a password, so they get a longer time limit. server/members limits their rate.
@@ -15,6 +20,18 @@ pub fn add_routes(edit router: http.Router<Text>) {
     group.write("POST /join", join)
     group.write("POST /login", log_in)
   })
+}
+
+// Adds the coordinator whom the settings name, unless an earlier start already has.
+pub fn add_first_coordinator() {
+  members.add_admin_from_env_with(
+    "COORDINATOR_NAME",
+    "COORDINATOR_PASSWORD",
+    database,
+    (Draft { state, tx }, account) => {
+      state.people.insert(tx.user_id, Person { name: account.name, phone: "", role: :coordinator })
+    },
+  )
 }
 
 data PersonView is Json { id: Text, name: Text, phone: Text, role: Role }
@@ -46,4 +63,29 @@ fn log_in(_: Anyone<NoLimit>, request: Request, form: Credentials) -> Response {
 
 fn log_out(caller: SignedIn<Text>, request: Request) -> Response {
   members.log_out(request, caller, database)
+}
+
+fn list(caller: SignedIn<Text>, request: Request, wanted: paging.Wanted) -> Response {
+  paging.respond(database.read(request, state => {
+    access.require_coordinator(state, caller.id)
+    state.people.all().page(wanted.from, wanted.limit, (id, person) => view(id, person))
+  }))
+}
+
+data NewRole is Json { role: Role }
+
+fn set_role(caller: SignedIn<Text>, request: Request, id: Str, new: NewRole) -> Response {
+  database.write(request, caller, (state, tx) => {
+    access.require_coordinator(state, tx.user_id)
+
+    // So there is always a coordinator left.
+    if id == tx.user_id {
+      fail error.conflict("another coordinator has to change your role", code: "own_role")
+    }
+
+    person = Person { ..error.found(state.people.get(id)), role: new.role }
+    state.people.put(id, person)
+    tx.withhold_stored_responses(id)
+    http.json_of(200, view(id, person))
+  })
 }

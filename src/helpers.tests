@@ -4,7 +4,10 @@ import json
 import server/scenarios { Reply, TestClient, anonymous, as_user }
 import ./main
 
-pub fn with_server(scene: fn()) { scenarios.run(main.main, scene) }
+pub fn with_server(scene: fn()) {
+  settings = ["COORDINATOR_NAME=cora", "COORDINATOR_PASSWORD=cora password"]
+  scenarios.run(main.main, settings: settings, scene)
+}
 
 pub data User { id: Text, client: TestClient }
 
@@ -16,6 +19,17 @@ fn send_login(path: Str, name: Str) -> User {
 
 pub fn join(name: Str) -> User { send_login("/join", name) }
 pub fn log_in(name: Str) -> User { send_login("/login", name) }
+
+pub fn User.set_role(self, of: User, role: Str) -> Reply {
+  @client.put("/people/{of.id}/role", json.object().put("role", role).finish())
+}
+
+// Someone joins, and this coordinator lets them in.
+pub fn User.enlist(self, name: Str) -> User {
+  volunteer = join(name)
+  expect @set_role(volunteer, "volunteer").status() == 200
+  volunteer
+}
 
 // A refusal's status and code, as in "409 circle_full".
 pub fn refusal(reply: Reply) -> Text { "{reply.status()} {reply.text_at("error")}" }

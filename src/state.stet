@@ -19,17 +19,34 @@ pub State is store.Tables
 
 pub const database = saved_state.Database<State>.new()
 
+pub fn State.role_of(self, person_id: Str) -> Role {
+  // The rules and the routes both call this, so only this claim would notice a mistake in it.
+  claim if @people.row(person_id) is some(person) {
+    result == person.role
+  } else {
+    result == :waiting
+  }
+
+  @people.get(person_id)?.role else :waiting
+}
+
 pub State is saved_state.Stored {
   keeps_members = true
 
   fn rules(before: State, after: State, edit tx: Tx) {
     // A new table won't compile until it's listed here.
     State { people } = after
+    by_coordinator = before.role_of(tx.user_id) == :coordinator
 
-    is_just_joining = people.all_changes(before.people, (id, _, person) => {
-      id == tx.user_id and person?.role == :waiting
+    // Only an account that the operator names in the settings has a `tx.role` above 0.
+    roles_are_granted = people.all_changes(before.people, (id, old_person, person) => {
+      if id == tx.user_id {
+        old_person is none and (person?.role == :waiting or tx.role > 0)
+      } else {
+        by_coordinator
+      }
     })
 
-    tx.guard_rule("nobody lets themselves in", is_just_joining)
+    tx.guard_rule("only a coordinator sets a role, and never their own", roles_are_granted)
   }
 }
