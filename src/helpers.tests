@@ -4,9 +4,14 @@ import json
 import server/scenarios { Reply, TestClient, anonymous, as_user }
 import ./main
 
-pub fn with_server(scene: fn()) {
-  settings = ["COORDINATOR_NAME=cora", "COORDINATOR_PASSWORD=cora password"]
-  scenarios.run(main.main, settings: settings, scene)
+pub fn with_server(scene: fn()) { with_server_in("UTC", scene) }
+
+pub fn with_server_in(zone: Str, scene: fn()) {
+  scenarios.run(
+    main.main,
+    settings: ["COORDINATOR_NAME=cora", "COORDINATOR_PASSWORD=cora password", "TIME_ZONE={zone}"],
+    scene,
+  )
 }
 
 pub data User { id: Text, client: TestClient }
@@ -29,6 +34,30 @@ pub fn User.enlist(self, name: Str) -> User {
   volunteer = join(name)
   expect @set_role(volunteer, "volunteer").status() == 200
   volunteer
+}
+
+const any_day: List<Text> = ["mon", "tue", "wed", "thu", "fri", "sat", "sun"]
+
+// Returns the new member's id.
+pub fn User.add_member(
+  self,
+  name: Str,
+  every_days: Int = 7,
+  good_days: List<Text> = any_day,
+  circle_limit: Int = 3,
+) -> Text {
+  wishes = json.object()
+    .put("every_days", every_days)
+    .put("good_days", good_days)
+    .put("circle_limit", circle_limit)
+  profile = json.object().put("name", name).put("address", "1 {name} Street")
+  @client.post("/members", profile.object("wishes", wishes).finish()).text_at("id")
+}
+
+pub fn User.look_up(self, member_id: Str) -> Reply { @client.get("/members/{member_id}") }
+
+pub fn User.revise(self, member_id: Str, wishes: Str) -> Reply {
+  @client.patch("/members/{member_id}", "\{\"wishes\":{wishes}}")
 }
 
 // A refusal's status and code, as in "409 circle_full".

@@ -10,10 +10,13 @@ import server/http
 import server/members
 import server/saved_state
 import ./accounts
+import ./board
+import ./calendar
 import ./state { database }
 
 fn add_routes(edit router: http.Router<Text>) {
   accounts.add_routes(edit router)
+  board.add_routes(edit router)
   router.health("/healthz", () => true)
 }
 
@@ -29,7 +32,8 @@ pub fn main() {
 
   // Check the settings first, since opening the data may upgrade it, and that can't be undone.
   http_config.validate(host)
-  with saved_state.Store = database.open() {
+  zone = calendar.zone_from_settings()
+  with settings.Given = settings.give(zone), saved_state.Store = database.open() {
     accounts.add_first_coordinator()
     cores.each(config.core_count(port), _ => {
       http.serve(

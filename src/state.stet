@@ -1,6 +1,7 @@
 // The stored data, and the rules that every change to it follows.
 import server/saved_state { Tx }
 import server/store
+import ./member { Member }
 
 pub type Phone = Text where it.char_count() <= 40, "must have at most 40 characters"
 
@@ -13,6 +14,7 @@ pub data Person { name: Text, phone: Phone, role: Role }
 
 pub type State {
   pub people: store.Table<Text, Person> = store.Table(),  // by account id
+  pub members: store.Table<Text, Member> = store.Table(),
 }
 
 pub State is store.Tables
@@ -35,7 +37,7 @@ pub State is saved_state.Stored {
 
   fn rules(before: State, after: State, edit tx: Tx) {
     // A new table won't compile until it's listed here.
-    State { people } = after
+    State { people, members } = after
     by_coordinator = before.role_of(tx.user_id) == :coordinator
 
     // Only an account that the operator names in the settings has a `tx.role` above 0.
@@ -48,5 +50,11 @@ pub State is saved_state.Stored {
     })
 
     tx.guard_rule("only a coordinator sets a role, and never their own", roles_are_granted)
+
+    wishes_are_kept = members.all_changes(before.members, (_, old_member, member) => {
+      member is not none and (by_coordinator or old_member?.profile == member?.profile)
+    })
+
+    tx.guard_rule("only a coordinator records wishes, and no member is removed", wishes_are_kept)
   }
 }

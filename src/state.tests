@@ -1,13 +1,27 @@
 // These tests break each rule in `State.rules` on purpose. The routes never do, so nothing else
 // would notice if a rule were weakened or removed.
 
+import time
+
 fn person(role: Role) -> Person { Person { name: "Someone", phone: "", role } }
 
-// Cora coordinates, and Ann and Bo volunteer.
+fn monday() -> time.Date { time.Date { year: 2027, month: 3, day: 1 } }
+
+fn profile(every_days: member.Gap) -> member.Profile {
+  wishes = member.Wishes { every_days, good_days: [:mon], circle_limit: 2 }
+  member.Profile { name: "Ruth", address: "1 Elm Street", wishes }
+}
+
+fn edit_ruth(edit state: State, make_edit: fn(edit Member)) {
+  expect state.members.update("ruth", make_edit)
+}
+
+// Cora coordinates, Ann and Bo volunteer, and Ruth is homebound.
 fn congregation() -> State {
   var state = State {}
   state.people.put("cora", person(:coordinator))
   for id in ["ann", "bo"] { state.people.put(id, person(:volunteer)) }
+  state.members.put("ruth", Member(profile(7), monday()))
   state
 }
 
@@ -27,4 +41,14 @@ test "only a coordinator sets a role, and never their own" {
   expect broken_rule(start, "new", state => state.people.put("new", person(:volunteer))) == rule
   expect broken_rule(start, "ann", state => state.people.put("bo", person(:coordinator))) == rule
   expect broken_rule(start, "cora", state => state.people.put("cora", person(:waiting))) == rule
+}
+
+test "only a coordinator records wishes, and no member is removed" {
+  rule = "only a coordinator records wishes, and no member is removed"
+  start = congregation()
+  expect broken_rule(start, "cora", state => edit_ruth(edit state, ruth => ruth.revise(profile(1))))
+    is none
+  expect broken_rule(start, "ann", state => edit_ruth(edit state, ruth => ruth.revise(profile(1))))
+    == rule
+  expect broken_rule(start, "cora", state => state.members.remove("ruth")) == rule
 }

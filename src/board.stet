@@ -1,0 +1,77 @@
+// The routes by which coordinators keep each member's wishes.
+import error
+import json { Json }
+import time { Date }
+import server/http { Created, Reply, Request, Response, SignedIn }
+import server/verbs { Verbs }
+import ./access
+import ./calendar
+import ./member { Member, Profile, Wishes }
+import ./state { State, database }
+
+// Each request for a visit looks at every member, so there has to be some limit.
+const max_members = 5_000
+
+pub fn add_routes(edit router: http.Router<Text>) {
+  router.write("POST /members", add)
+  router.read("GET /members/:id", show)
+  router.write("PATCH /members/:id", revise)
+}
+
+data MemberView is Json {
+  id: Text,
+  name: Text,
+  address: Text,
+  notes: Text,
+  wishes: Wishes,
+  added_on: Date,
+}
+
+fn view(id: Str, member: Member) -> MemberView {
+  Profile { name, address, notes, wishes } = member.profile
+  MemberView { id, name, address, notes, wishes, added_on: member.added_on }
+}
+
+// A mistyped id would keep nobody away, so it's refused.
+fn check_avoided(state: State, wishes: Wishes) {
+  is_known = wishes.avoid.all(id => state.people.has(id))
+  error.check(is_known, "avoid must list ids from /people", code: "unknown_person")
+}
+
+fn add(caller: SignedIn<Text>, request: Request, profile: Profile) -> Response {
+  database.write(request, caller, (state, tx) => {
+    access.require_coordinator(state, tx.user_id)
+    check_avoided(state, profile.wishes)
+    if state.members.size() >= max_members {
+      fail error.conflict("the board holds {max_members} members", code: "board_full")
+    }
+
+    (id, member) = (tx.new_id(), Member(profile, calendar.date_at(tx.now)))
+    state.members.insert(id, member)
+    Created(view(id, member)).respond()
+  })
+}
+
+fn show(caller: SignedIn<Text>, request: Request, id: Str) -> MemberView {
+  database.read(request, state => {
+    access.require_coordinator(state, caller.id)
+    view(id, error.found(state.members.get(id)))
+  })
+}
+
+fn revise(
+  caller: SignedIn<Text>,
+  request: Request,
+  id: Str,
+  patch: http.Patch<Profile>,
+) -> Response {
+  database.write(request, caller, (state, tx) => {
+    access.require_coordinator(state, tx.user_id)
+    var member = error.found(state.members.get(id))
+    profile = patch.applied_to(member.profile)
+    check_avoided(state, profile.wishes)
+    member.revise(profile)
+    state.members.put(id, member)
+    http.json_of(200, view(id, member))
+  })
+}

@@ -1,0 +1,15 @@
+// Days, as the congregation counts them.
+import settings
+import time { Date }
+import tzdata
+import zone { Zone }
+
+pub type Weekday = mon | tue | wed | thu | fri | sat | sun
+
+// Reads TIME_ZONE, for main to give to `date_at`.
+pub fn zone_from_settings() -> Zone {
+  name = Env.get("TIME_ZONE") else "UTC"
+  tzdata.load(name) else fail settings.invalid("TIME_ZONE", "it isn't a name like America/Chicago")
+}
+
+pub fn date_at(now: Moment) -> Date { settings.Given<Zone>.get().to_local(now).date }
