@@ -8,7 +8,7 @@ import server/saved_state { Draft }
 import server/verbs { Verbs }
 import ./access
 import ./paging
-import ./state { Person, Phone, Role, database }
+import ./state { Person, Phone, Role, State, database }
 
 pub fn add_routes(edit router: http.Router<Text>) {
   router.read("GET /people", list)
@@ -32,6 +32,15 @@ pub fn add_first_coordinator() {
       state.people.insert(tx.user_id, Person { name: account.name, phone: "", role: :coordinator })
     },
   )
+}
+
+// How other replies show a volunteer.
+pub data Contact { id: Text, name: Text, phone: Text }
+pub Contact is Json
+
+pub fn contact(state: State, id: Str) -> Contact {
+  person = state.people.get(id) else panic("nobody is ever removed from people")
+  Contact { id, name: person.name, phone: person.phone }
 }
 
 data PersonView is Json { id: Text, name: Text, phone: Text, role: Role }
@@ -85,6 +94,7 @@ fn set_role(caller: SignedIn<Text>, request: Request, id: Str, new: NewRole) -> 
 
     person = Person { ..error.found(state.people.get(id)), role: new.role }
     state.people.put(id, person)
+    if new.role == :waiting { state.retire(id) }
     tx.withhold_stored_responses(id)
     http.json_of(200, view(id, person))
   })

@@ -1,10 +1,11 @@
-// The routes by which coordinators keep each member's wishes.
+// The routes by which coordinators keep each member's wishes and circle.
 import error
 import json { Json }
 import time { Date }
 import server/http { Created, Reply, Request, Response, SignedIn }
 import server/verbs { Verbs }
 import ./access
+import ./accounts { Contact }
 import ./calendar
 import ./member { Member, Profile, Wishes }
 import ./state { State, database }
@@ -16,6 +17,8 @@ pub fn add_routes(edit router: http.Router<Text>) {
   router.write("POST /members", add)
   router.read("GET /members/:id", show)
   router.write("PATCH /members/:id", revise)
+  router.write("PUT /members/:id/circle/:volunteer", introduce)
+  router.write("DELETE /members/:id/circle/:volunteer", remove_friend)
 }
 
 data MemberView is Json {
@@ -25,11 +28,13 @@ data MemberView is Json {
   notes: Text,
   wishes: Wishes,
   added_on: Date,
+  circle: List<Contact>,
 }
 
-fn view(id: Str, member: Member) -> MemberView {
+fn view(state: State, id: Str, member: Member) -> MemberView {
   Profile { name, address, notes, wishes } = member.profile
-  MemberView { id, name, address, notes, wishes, added_on: member.added_on }
+  circle = member.circle.map(friend => accounts.contact(state, friend))
+  MemberView { id, name, address, notes, wishes, added_on: member.added_on, circle }
 }
 
 // A mistyped id would keep nobody away, so it's refused.
@@ -48,14 +53,14 @@ fn add(caller: SignedIn<Text>, request: Request, profile: Profile) -> Response {
 
     (id, member) = (tx.new_id(), Member(profile, calendar.date_at(tx.now)))
     state.members.insert(id, member)
-    Created(view(id, member)).respond()
+    Created(view(state, id, member)).respond()
   })
 }
 
 fn show(caller: SignedIn<Text>, request: Request, id: Str) -> MemberView {
   database.read(request, state => {
     access.require_coordinator(state, caller.id)
-    view(id, error.found(state.members.get(id)))
+    view(state, id, error.found(state.members.get(id)))
   })
 }
 
@@ -72,6 +77,32 @@ fn revise(
     check_avoided(state, profile.wishes)
     member.revise(profile)
     state.members.put(id, member)
-    http.json_of(200, view(id, member))
+    http.json_of(200, view(state, id, member))
+  })
+}
+
+// The coordinator has introduced these two in person, or they already know each other.
+fn introduce(caller: SignedIn<Text>, request: Request, id: Str, volunteer: Str) -> Response {
+  database.write(request, caller, (state, tx) => {
+    access.require_coordinator(state, tx.user_id)
+    var member = error.found(state.members.get(id))
+    if error.found(state.people.get(volunteer)).role == :waiting {
+      fail error.conflict("let them in as a volunteer first", code: "not_a_volunteer")
+    }
+
+    member.introduce(volunteer)
+    state.members.put(id, member)
+    http.json_of(200, view(state, id, member))
+  })
+}
+
+fn remove_friend(caller: SignedIn<Text>, request: Request, id: Str, volunteer: Str) -> Response {
+  database.write(request, caller, (state, tx) => {
+    access.require_coordinator(state, tx.user_id)
+    var member = error.found(state.members.get(id))
+    if not member.circle.has(volunteer) { fail error.not_found("they aren't in the circle") }
+    member.part_with(volunteer)
+    state.members.put(id, member)
+    http.json_of(200, view(state, id, member))
   })
 }

@@ -1,3 +1,4 @@
+import tasks
 import server/scenarios { kill, start }
 import ./helpers { log_in, refusal, with_server }
 
@@ -43,5 +44,55 @@ test "days are the congregation's own" {
   helpers.with_server_in("Pacific/Honolulu", () => {
     cora = log_in("cora")
     expect cora.look_up(cora.add_member("Ruth")).text_at("added_on") == "2027-02-28"
+  })
+}
+
+test "a circle stops at the member's number" {
+  with_server(() => {
+    cora = log_in("cora")
+    (ann, bo, cy) = (cora.enlist("ann"), cora.enlist("bo"), cora.enlist("cy"))
+    ruth = cora.add_member("Ruth", circle_limit: 2)
+    for friend in [ann, ann, bo, bo] { expect cora.introduce(ruth, friend).status() == 200 }
+    expect refusal(cora.introduce(ruth, cy)) == "409 circle_full"
+    expect refusal(cora.revise(ruth, `{"circle_limit":1}`)) == "409 circle_too_large"
+    expect cora.circle_of(ruth) == ["ann", "bo"]
+
+    expect cora.client.delete("/members/{ruth}/circle/{ann.id}").status() == 200
+    expect cora.client.delete("/members/{ruth}/circle/{ann.id}").status() == 404
+    expect refusal(cy.introduce(ruth, cy)) == "403 coordinators_only"
+    expect cora.introduce(ruth, cy).status() == 200
+    expect cora.circle_of(ruth) == ["bo", "cy"]
+  })
+}
+
+test "of two introductions at once, only one gets the last place" {
+  with_server(() => {
+    cora = log_in("cora")
+    pair = [cora.enlist("ann"), cora.enlist("bo")]
+    ruth = cora.add_member("Ruth", circle_limit: 1)
+    statuses = simulate(only: [], () => {
+      tasks.map_index(2, i => cora.introduce(ruth, pair[i]).status())
+    })
+
+    expect statuses.sorted() == [200, 409] and cora.circle_of(ruth).size == 1
+  })
+}
+
+test "someone who is avoided, or no longer volunteers, leaves the circle and stays out" {
+  with_server(() => {
+    cora = log_in("cora")
+    (ann, bo) = (cora.enlist("ann"), cora.enlist("bo"))
+    (ruth, sam) = (cora.add_member("Ruth"), cora.add_member("Sam"))
+    for id in [ruth, sam] {
+      for friend in [ann, bo] { _ = cora.introduce(id, friend) }
+    }
+
+    expect cora.avoid(ruth, ann).status() == 200
+    expect cora.circle_of(ruth) == ["bo"]
+    expect refusal(cora.introduce(ruth, ann)) == "409 avoided"
+
+    expect cora.set_role(bo, "waiting").status() == 200
+    expect cora.circle_of(ruth).is_empty() and cora.circle_of(sam) == ["ann"]
+    expect refusal(cora.introduce(ruth, bo)) == "409 not_a_volunteer"
   })
 }

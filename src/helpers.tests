@@ -60,5 +60,19 @@ pub fn User.revise(self, member_id: Str, wishes: Str) -> Reply {
   @client.patch("/members/{member_id}", "\{\"wishes\":{wishes}}")
 }
 
+pub fn User.introduce(self, member_id: Str, to: User) -> Reply {
+  @client.put("/members/{member_id}/circle/{to.id}", "")
+}
+
+// The names in a member's circle.
+pub fn User.circle_of(self, member_id: Str) -> List<Text> {
+  shown = @look_up(member_id)
+  List.filled_by(shown.int_at("circle.size"), i => shown.text_at("circle.{i}.name"))
+}
+
+pub fn User.avoid(self, member_id: Str, person: User) -> Reply {
+  @revise(member_id, json.object().put("avoid", [person.id]).finish())
+}
+
 // A refusal's status and code, as in "409 circle_full".
 pub fn refusal(reply: Reply) -> Text { "{reply.status()} {reply.text_at("error")}" }

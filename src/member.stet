@@ -1,4 +1,6 @@
-// A homebound member and their wishes.
+// A homebound member, their wishes and their circle. Only this module can change a Member, and each
+// of its functions has to keep the claims below that type.
+import error
 import json { Json }
 import time { Date }
 import server/store
@@ -27,11 +29,43 @@ pub data Wishes {
 pub data Profile { name: Name, address: Address, notes: Note = "", wishes: Wishes }
 pub Profile is Json
 
-pub type Member { pub readonly profile: Profile, pub readonly added_on: Date }
+pub type Member {
+  pub readonly profile: Profile,
+  pub readonly added_on: Date,
+  pub readonly circle: List<Text> = [],  // the volunteers who have been introduced to them
+}
+  claim @circle.size <= @profile.wishes.circle_limit
+  claim every friend in @circle { not @profile.wishes.avoid.has(friend) }
+
 pub Member is store.Row
 
 pub fn Member.new(take profile: Profile, today: Date) -> Member {
   Member { profile, added_on: today }
 }
 
-pub fn Member.revise(edit self, take profile: Profile) { @profile = profile }
+// Anyone whom they'd now prefer not to see leaves the circle. If it's still too large, this fails,
+// since who else leaves is for the member to say.
+pub fn Member.revise(edit self, take profile: Profile) {
+  circle = @circle.filter(friend => not profile.wishes.avoid.has(friend))
+  if circle.size > profile.wishes.circle_limit {
+    fail error.conflict("take someone out of the circle first", code: "circle_too_large")
+  }
+
+  @profile = profile
+  @circle = circle
+}
+
+pub fn Member.introduce(edit self, volunteer: Str) {
+  if @circle.has(volunteer) { return }
+  if @profile.wishes.avoid.has(volunteer) {
+    fail error.conflict("the member would prefer not to see them", code: "avoided")
+  }
+
+  if @circle.size >= @profile.wishes.circle_limit {
+    fail error.conflict("the circle is as large as the member wants it", code: "circle_full")
+  }
+
+  @circle.push(volunteer)
+}
+
+pub fn Member.part_with(edit self, volunteer: Str) { @circle.retain(friend => friend != volunteer) }

@@ -12,9 +12,17 @@ pub type Role = waiting | volunteer | coordinator
 // Someone who has an account. Homebound members don't have one. server/members checks the name.
 pub data Person { name: Text, phone: Phone, role: Role }
 
+pub data MemberIndexes { friend: store.Index<Text> }
+
+pub MemberIndexes is store.Indexes<Text, Member> {
+  fn add_keys(edit self, _id: Text, member: Member) {
+    for friend in member.circle { @friend.add(friend) }
+  }
+}
+
 pub type State {
   pub people: store.Table<Text, Person> = store.Table(),  // by account id
-  pub members: store.Table<Text, Member> = store.Table(),
+  pub members: store.Table<Text, Member, store.InMemory, MemberIndexes> = store.Table(),
 }
 
 pub State is store.Tables
@@ -30,6 +38,14 @@ pub fn State.role_of(self, person_id: Str) -> Role {
   }
 
   @people.get(person_id)?.role else :waiting
+}
+
+// Takes someone who no longer volunteers out of every circle, so that each of their members has
+// room for a new friend.
+pub fn State.retire(edit self, volunteer: Str) {
+  for id in @members.all_with_key(it => it.friend, volunteer).keys() {
+    _ = @members.update(id, member => member.part_with(volunteer))
+  }
 }
 
 pub State is saved_state.Stored {
@@ -56,5 +72,11 @@ pub State is saved_state.Stored {
     })
 
     tx.guard_rule("only a coordinator records wishes, and no member is removed", wishes_are_kept)
+
+    friends_are_introduced = members.all_changes(before.members, (_, old_member, member) => {
+      by_coordinator or old_member?.circle == member?.circle
+    })
+
+    tx.guard_rule("nobody joins a circle without an introduction", friends_are_introduced)
   }
 }

@@ -52,3 +52,12 @@ test "only a coordinator records wishes, and no member is removed" {
     == rule
   expect broken_rule(start, "cora", state => state.members.remove("ruth")) == rule
 }
+
+test "nobody joins a circle without an introduction" {
+  rule = "nobody joins a circle without an introduction"
+  start = congregation()
+  expect broken_rule(start, "cora", state => edit_ruth(edit state, ruth => ruth.introduce("bo")))
+    is none
+  expect broken_rule(start, "bo", state => edit_ruth(edit state, ruth => ruth.introduce("bo")))
+    == rule
+}
