@@ -10,3 +10,11 @@ pub fn require_coordinator(state: State, caller_id: Str) {
     fail error.forbidden("only a coordinator can do that", code: "coordinators_only")
   }
 }
+
+pub fn require_volunteer(state: State, caller_id: Str) {
+  claim succeeds == (state.role_of(caller_id) != :waiting)
+
+  if state.role_of(caller_id) == :waiting {
+    fail error.forbidden("a coordinator has to let you in first", code: "volunteers_only")
+  }
+}

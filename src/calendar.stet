@@ -6,6 +6,12 @@ import zone { Zone }
 
 pub type Weekday = mon | tue | wed | thu | fri | sat | sun
 
+pub fn weekday_of(date: Date) -> Weekday { Weekday.all[date.weekday() - 1] }
+
+pub fn days_after(date: Date, days: Int) -> Date {
+  date.plus_days(days) else panic("the year 10000 is far off")
+}
+
 // Reads TIME_ZONE, for main to give to `date_at`.
 pub fn zone_from_settings() -> Zone {
   name = Env.get("TIME_ZONE") else "UTC"

@@ -74,5 +74,11 @@ pub fn User.avoid(self, member_id: Str, person: User) -> Reply {
   @revise(member_id, json.object().put("avoid", [person.id]).finish())
 }
 
+pub fn User.ask(self) -> Reply { @client.post("/visits", `{}`) }
+
+pub fn User.ask_for(self, dates: List<Text>) -> Reply {
+  @client.post("/visits", json.object().put("dates", dates).finish())
+}
+
 // A refusal's status and code, as in "409 circle_full".
 pub fn refusal(reply: Reply) -> Text { "{reply.status()} {reply.text_at("error")}" }

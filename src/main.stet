@@ -13,10 +13,12 @@ import ./accounts
 import ./board
 import ./calendar
 import ./state { database }
+import ./visits
 
 fn add_routes(edit router: http.Router<Text>) {
   accounts.add_routes(edit router)
   board.add_routes(edit router)
+  visits.add_routes(edit router)
   router.health("/healthz", () => true)
 }
 

@@ -29,13 +29,22 @@ pub data Wishes {
 pub data Profile { name: Name, address: Address, notes: Note = "", wishes: Wishes }
 pub Profile is Json
 
+// A visit that hasn't ended yet.
+pub data Visit { id: Text, date: Date, host: Text }
+
 pub type Member {
   pub readonly profile: Profile,
   pub readonly added_on: Date,
   pub readonly circle: List<Text> = [],  // the volunteers who have been introduced to them
+  pub readonly next_visit: Visit? = none,
 }
   claim @circle.size <= @profile.wishes.circle_limit
   claim every friend in @circle { not @profile.wishes.avoid.has(friend) }
+  claim if @next_visit is some(visit) {
+    @circle.has(visit.host)
+      and @profile.wishes.good_days.has(calendar.weekday_of(visit.date))
+      and not @profile.wishes.is_paused
+  }
 
 pub Member is store.Row
 
@@ -43,12 +52,23 @@ pub fn Member.new(take profile: Profile, today: Date) -> Member {
   Member { profile, added_on: today }
 }
 
+// ## Wishes and the circle
+
+fn Wishes.suit(self, date: Date) -> Bool {
+  not @is_paused and @good_days.has(calendar.weekday_of(date))
+}
+
 // Anyone whom they'd now prefer not to see leaves the circle. If it's still too large, this fails,
-// since who else leaves is for the member to say.
+// since who else leaves is for the member to say. A visit that no longer suits them is dropped.
 pub fn Member.revise(edit self, take profile: Profile) {
   circle = @circle.filter(friend => not profile.wishes.avoid.has(friend))
   if circle.size > profile.wishes.circle_limit {
     fail error.conflict("take someone out of the circle first", code: "circle_too_large")
+  }
+
+  if @next_visit is some(visit)
+      and not (profile.wishes.suit(visit.date) and circle.has(visit.host)) {
+    @next_visit = none
   }
 
   @profile = profile
@@ -68,4 +88,42 @@ pub fn Member.introduce(edit self, volunteer: Str) {
   @circle.push(volunteer)
 }
 
-pub fn Member.part_with(edit self, volunteer: Str) { @circle.retain(friend => friend != volunteer) }
+// Takes a volunteer out of the circle, and drops any visit of theirs.
+pub fn Member.part_with(edit self, volunteer: Str) {
+  if @next_visit is some(visit) and visit.host == volunteer { @next_visit = none }
+  @circle.retain(friend => friend != volunteer)
+}
+
+// ## Being due
+
+// A member who has had no visit yet is due from the day that they were added.
+pub fn Member.due_on(self) -> Date { @added_on }
+
+// This is negative until they're due.
+pub fn Member.days_overdue(self, today: Date) -> Int { time.days_between(@due_on(), today) }
+
+// How late their visit is, in millionths of the gap that they asked for. That's fine enough that
+// rounding never makes two members tie.
+pub fn Member.urgency(self, today: Date) -> Int {
+  (@days_overdue(today) * 1_000_000).floor_div(@profile.wishes.every_days)
+}
+
+// ## Visits
+
+pub fn Member.is_open_to(self, volunteer: Str, date: Date) -> Bool {
+  @next_visit is none
+    and @circle.has(volunteer)
+    and @profile.wishes.suit(date)
+    and date >= @due_on()
+}
+
+// The earliest of these dates on which this volunteer could visit.
+pub fn Member.first_opening(self, volunteer: Str, dates: [Date]) -> Date? {
+  dates.filter(date => @is_open_to(volunteer, date)).min()
+}
+
+pub fn Member.book(edit self, visit_id: Str, volunteer: Str, date: Date) {
+  require @is_open_to(volunteer, date)
+
+  @next_visit = Visit { id: visit_id, date, host: volunteer }
+}

@@ -1,4 +1,5 @@
 // The stored data, and the rules that every change to it follows.
+import time { Date }
 import server/saved_state { Tx }
 import server/store
 import ./member { Member }
@@ -12,11 +13,13 @@ pub type Role = waiting | volunteer | coordinator
 // Someone who has an account. Homebound members don't have one. server/members checks the name.
 pub data Person { name: Text, phone: Phone, role: Role }
 
-pub data MemberIndexes { friend: store.Index<Text> }
+pub data MemberIndexes { friend: store.Index<Text>, visitor: store.Index<(Text, Date)> }
 
 pub MemberIndexes is store.Indexes<Text, Member> {
   fn add_keys(edit self, _id: Text, member: Member) {
     for friend in member.circle { @friend.add(friend) }
+    visit = member.next_visit else return
+    @visitor.add((visit.host, visit.date))
   }
 }
 
