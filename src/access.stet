@@ -1,7 +1,7 @@
 // Who may do what. A handler asks here first, inside its read or its change, so that a role that
 // has just been taken away can't be used.
 import error
-import ./state { State }
+import ./state { State, VisitRecord }
 
 pub fn require_coordinator(state: State, caller_id: Str) {
   claim succeeds == (state.role_of(caller_id) == :coordinator)
@@ -17,4 +17,14 @@ pub fn require_volunteer(state: State, caller_id: Str) {
   if state.role_of(caller_id) == :waiting {
     fail error.forbidden("a coordinator has to let you in first", code: "volunteers_only")
   }
+}
+
+// A visit that the caller is on. Anyone else's gets 404, as if it didn't exist.
+pub fn own_visit(state: State, caller_id: Str, id: Str) -> VisitRecord {
+  claim if succeeds { result.host == caller_id }
+
+  require_volunteer(state, caller_id)
+  record = error.found(state.find_visit(id))
+  if record.host != caller_id { fail error.not_found() }
+  record
 }

@@ -8,7 +8,9 @@ import ./access
 import ./accounts { Contact }
 import ./calendar
 import ./member { Member, Profile, Wishes }
+import ./paging
 import ./state { State, database }
+import ./visits { VisitView }
 
 // Each request for a visit looks at every member, so there has to be some limit.
 const max_members = 5_000
@@ -17,11 +19,12 @@ pub fn add_routes(edit router: http.Router<Text>) {
   router.write("POST /members", add)
   router.read("GET /members/:id", show)
   router.write("PATCH /members/:id", revise)
+  router.read("GET /members/:id/visits", list_past_visits)
   router.write("PUT /members/:id/circle/:volunteer", introduce)
   router.write("DELETE /members/:id/circle/:volunteer", remove_friend)
 }
 
-data MemberView is Json {
+data MemberView {
   id: Text,
   name: Text,
   address: Text,
@@ -29,12 +32,25 @@ data MemberView is Json {
   wishes: Wishes,
   added_on: Date,
   circle: List<Contact>,
+  last_visited: Date?,
+  next_visit: VisitView?,
 }
+
+MemberView is Json { writes_null = true }
 
 fn view(state: State, id: Str, member: Member) -> MemberView {
   Profile { name, address, notes, wishes } = member.profile
-  circle = member.circle.map(friend => accounts.contact(state, friend))
-  MemberView { id, name, address, notes, wishes, added_on: member.added_on, circle }
+  MemberView {
+    id,
+    name,
+    address,
+    notes,
+    wishes,
+    added_on: member.added_on,
+    circle: member.circle.map(friend => accounts.contact(state, friend)),
+    last_visited: member.last_visited,
+    next_visit: visits.view_next(state, id, member),
+  }
 }
 
 // A mistyped id would keep nobody away, so it's refused.
@@ -79,6 +95,20 @@ fn revise(
     state.members.put(id, member)
     http.json_of(200, view(state, id, member))
   })
+}
+
+fn list_past_visits(
+  caller: SignedIn<Text>,
+  request: Request,
+  id: Str,
+  wanted: paging.Wanted,
+) -> Response {
+  paging.respond(database.read(request, state => {
+    access.require_coordinator(state, caller.id)
+    if not state.members.has(id) { fail error.not_found() }
+    latest_first = state.past_visits.all_by(it => it.member).under(id).reversed()
+    latest_first.page(wanted.from, wanted.limit, (key, record) => visits.view(state, key, record))
+  }))
 }
 
 // The coordinator has introduced these two in person, or they already know each other.

@@ -80,5 +80,21 @@ pub fn User.ask_for(self, dates: List<Text>) -> Reply {
   @client.post("/visits", json.object().put("dates", dates).finish())
 }
 
+pub fn User.report(self, visit_id: Str, outcome: Str) -> Reply {
+  @client.post("/visits/{visit_id}/report", json.object().put("outcome", outcome).finish())
+}
+
+pub fn User.status_of(self, visit_id: Str) -> Text {
+  @client.get("/visits/{visit_id}").text_at("status")
+}
+
+// Returns Cora, Ann and Ruth's id. Ruth would like a weekly visit, and knows only Ann.
+pub fn ann_knows_ruth() -> (User, User, Text) {
+  cora = log_in("cora")
+  (ann, ruth) = (cora.enlist("ann"), cora.add_member("Ruth"))
+  expect cora.introduce(ruth, ann).status() == 200
+  (cora, ann, ruth)
+}
+
 // A refusal's status and code, as in "409 circle_full".
 pub fn refusal(reply: Reply) -> Text { "{reply.status()} {reply.text_at("error")}" }

@@ -12,6 +12,7 @@ import server/saved_state
 import ./accounts
 import ./board
 import ./calendar
+import ./reports
 import ./state { database }
 import ./visits
 
@@ -19,6 +20,7 @@ fn add_routes(edit router: http.Router<Text>) {
   accounts.add_routes(edit router)
   board.add_routes(edit router)
   visits.add_routes(edit router)
+  reports.add_routes(edit router)
   router.health("/healthz", () => true)
 }
 

@@ -36,6 +36,7 @@ pub type Member {
   pub readonly profile: Profile,
   pub readonly added_on: Date,
   pub readonly circle: List<Text> = [],  // the volunteers who have been introduced to them
+  pub readonly last_visited: Date? = none,
   pub readonly next_visit: Visit? = none,
 }
   claim @circle.size <= @profile.wishes.circle_limit
@@ -97,7 +98,10 @@ pub fn Member.part_with(edit self, volunteer: Str) {
 // ## Being due
 
 // A member who has had no visit yet is due from the day that they were added.
-pub fn Member.due_on(self) -> Date { @added_on }
+pub fn Member.due_on(self) -> Date {
+  last = @last_visited else return @added_on
+  calendar.days_after(last, @profile.wishes.every_days)
+}
 
 // This is negative until they're due.
 pub fn Member.days_overdue(self, today: Date) -> Int { time.days_between(@due_on(), today) }
@@ -127,3 +131,10 @@ pub fn Member.book(edit self, visit_id: Str, volunteer: Str, date: Date) {
 
   @next_visit = Visit { id: visit_id, date, host: volunteer }
 }
+
+// Frees the member for another visit, if this is the one that they're waiting for.
+pub fn Member.end_visit(edit self, visit_id: Str) {
+  if @next_visit is some(visit) and visit.id == visit_id { @next_visit = none }
+}
+
+pub fn Member.count_visit(edit self, date: Date) { @last_visited = date }

@@ -2,7 +2,7 @@
 import time { Date }
 import server/saved_state { Tx }
 import server/store
-import ./member { Member }
+import ./member { Member, Note, Visit }
 
 pub type Phone = Text where it.char_count() <= 40, "must have at most 40 characters"
 
@@ -13,19 +13,48 @@ pub type Role = waiting | volunteer | coordinator
 // Someone who has an account. Homebound members don't have one. server/members checks the name.
 pub data Person { name: Text, phone: Phone, role: Role }
 
-pub data MemberIndexes { friend: store.Index<Text>, visitor: store.Index<(Text, Date)> }
+pub data MemberIndexes {
+  friend: store.Index<Text>,
+  visit: store.Index<Text>,
+  visitor: store.Index<(Text, Date)>,
+}
 
 pub MemberIndexes is store.Indexes<Text, Member> {
   fn add_keys(edit self, _id: Text, member: Member) {
     for friend in member.circle { @friend.add(friend) }
     visit = member.next_visit else return
+    @visit.add_unique(visit.id)
     @visitor.add((visit.host, visit.date))
+  }
+}
+
+pub type Status = planned | visited
+
+// A visit at any stage. It's kept in its Member until it ends, and from then on in `past_visits`.
+pub data VisitRecord { member_id: Text, date: Date, host: Text, status: Status, note: Note = "" }
+
+pub fn record_of(member_id: Str, visit: Visit) -> VisitRecord {
+  VisitRecord { member_id, date: visit.date, host: visit.host, status: :planned }
+}
+
+pub data PastVisitIndexes {
+  member: store.Index<(Text, Date)>,
+  visitor: store.Index<(Text, Date)>,
+  visited: store.Index<(Text, Date)>,  // by member, with only the visits that took place
+}
+
+pub PastVisitIndexes is store.Indexes<Text, VisitRecord> {
+  fn add_keys(edit self, _id: Text, record: VisitRecord) {
+    @member.add((record.member_id, record.date))
+    @visitor.add((record.host, record.date))
+    if record.status is :visited { @visited.add((record.member_id, record.date)) }
   }
 }
 
 pub type State {
   pub people: store.Table<Text, Person> = store.Table(),  // by account id
   pub members: store.Table<Text, Member, store.InMemory, MemberIndexes> = store.Table(),
+  pub past_visits: store.Table<Text, VisitRecord, store.InMemory, PastVisitIndexes> = store.Table(),
 }
 
 pub State is store.Tables
@@ -43,6 +72,17 @@ pub fn State.role_of(self, person_id: Str) -> Role {
   @people.get(person_id)?.role else :waiting
 }
 
+// This is for an id that's stored in another row.
+pub fn State.member(self, id: Str) -> Member {
+  @members.get(id) else panic("no member is ever removed")
+}
+
+pub fn State.find_visit(self, id: Str) -> VisitRecord? {
+  if @past_visits.get(id) is some(record) { return record }
+  (member_id, member) = try @members.find(it => it.visit, id)
+  record_of(member_id, try member.next_visit)
+}
+
 // Takes someone who no longer volunteers out of every circle, so that each of their members has
 // room for a new friend.
 pub fn State.retire(edit self, volunteer: Str) {
@@ -56,7 +96,7 @@ pub State is saved_state.Stored {
 
   fn rules(before: State, after: State, edit tx: Tx) {
     // A new table won't compile until it's listed here.
-    State { people, members } = after
+    State { people, members, past_visits } = after
     by_coordinator = before.role_of(tx.user_id) == :coordinator
 
     // Only an account that the operator names in the settings has a `tx.role` above 0.
@@ -81,5 +121,16 @@ pub State is saved_state.Stored {
     })
 
     tx.guard_rule("nobody joins a circle without an introduction", friends_are_introduced)
+
+    only_visits_count = members.all_changes(before.members, (id, old_member, member) => {
+      old_member?.last_visited == member?.last_visited
+        or (member?.last_visited is some(date)
+          and past_visits.count_by(it => it.visited, (id, date)) > 0)
+    })
+
+    tx.guard_rule("only a visit that took place counts as one", only_visits_count)
+
+    reports_are_final = past_visits.all_old_rows(before.past_visits, _ => false)
+    tx.guard_rule("a report is never changed or removed", reports_are_final)
   }
 }

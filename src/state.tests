@@ -61,3 +61,27 @@ test "nobody joins a circle without an introduction" {
   expect broken_rule(start, "bo", state => edit_ruth(edit state, ruth => ruth.introduce("bo")))
     == rule
 }
+
+fn record(status: Status) -> VisitRecord {
+  VisitRecord { member_id: "ruth", date: monday(), host: "ann", status }
+}
+
+fn count_as_visit(edit state: State, status: Status) {
+  state.past_visits.put("v1", record(status))
+  edit_ruth(edit state, ruth => ruth.count_visit(monday()))
+}
+
+test "only a visit that took place counts as one" {
+  rule = "only a visit that took place counts as one"
+  start = congregation()
+  expect broken_rule(start, "ann", state => count_as_visit(edit state, :visited)) is none
+  expect broken_rule(start, "ann", state => count_as_visit(edit state, :planned)) == rule
+}
+
+test "a report is never changed or removed" {
+  rule = "a report is never changed or removed"
+  var start = congregation()
+  count_as_visit(edit start, :visited)
+  expect broken_rule(start, "cora", state => state.past_visits.remove("v1")) == rule
+  expect broken_rule(start, "ann", state => state.past_visits.put("v1", record(:planned))) == rule
+}

@@ -1,4 +1,4 @@
-// The routes by which volunteers ask for visits.
+// The routes by which volunteers ask for visits, and see their own.
 import error
 import json { Json }
 import time { Date }
@@ -7,10 +7,10 @@ import server/verbs { Verbs }
 import ./access
 import ./accounts { Contact }
 import ./calendar
-import ./member { Member, Visit }
+import ./member { Member, Profile }
 import ./offers
 import ./paging
-import ./state { State, database }
+import ./state { State, Status, VisitRecord, database, record_of }
 
 // A booked member is offered to nobody else, so a booking mustn't keep them waiting for long.
 const max_days_ahead = 7
@@ -18,16 +18,41 @@ const max_days_ahead = 7
 pub fn add_routes(edit router: http.Router<Text>) {
   router.write("POST /visits", ask)
   router.read("GET /visits", list_planned)
+  router.read("GET /visits/:id", show)
+  router.read("GET /past-visits", list_past)
 }
 
-data Door { id: Text, name: Text, address: Text, notes: Text }
-data VisitView is Json { id: Text, date: Date, member: Door, host: Contact }
+data Door { id: Text, name: Text, address: Text? = none, notes: Text? = none }
 
-fn view(state: State, member_id: Str, member: Member) -> VisitView {
-  Visit { id, date, host } = member.next_visit else panic("the member has a visit planned")
-  profile = member.profile
-  door = Door { id: member_id, name: profile.name, address: profile.address, notes: profile.notes }
-  VisitView { id, date, member: door, host: accounts.contact(state, host) }
+// The address and the notes are only for those who are on their way.
+fn door(id: Str, profile: Profile, status: Status) -> Door {
+  claim (result.address is not none or result.notes is not none) == (status == :planned)
+
+  if status != :planned { return Door { id, name: profile.name } }
+  Door { id, name: profile.name, address: profile.address, notes: profile.notes }
+}
+
+pub data VisitView { id: Text, status: Status, date: Date, member: Door, host: Contact, note: Text }
+pub VisitView is Json
+
+pub fn view(state: State, id: Str, record: VisitRecord) -> VisitView {
+  VisitView {
+    id,
+    status: record.status,
+    date: record.date,
+    member: door(record.member_id, state.member(record.member_id).profile, record.status),
+    host: accounts.contact(state, record.host),
+    note: record.note,
+  }
+}
+
+pub fn view_by_id(state: State, id: Str) -> VisitView {
+  view(state, id, state.find_visit(id) else panic("no visit is ever removed"))
+}
+
+pub fn view_next(state: State, member_id: Str, member: Member) -> VisitView? {
+  visit = try member.next_visit
+  view(state, visit.id, record_of(member_id, visit))
 }
 
 type Dates = List<Date> where 1 <= it.size <= max_days_ahead + 1, "must have 1 to 8 dates"
@@ -49,10 +74,11 @@ fn ask(caller: SignedIn<Text>, request: Request, wanted: Ask) -> Response {
     offer = offers.best_offer(state, tx.user_id, wanted.free_dates(today), today)
       else fail error.conflict("nobody is due a visit from you on those dates", code: "nobody_due")
 
-    var member = state.members.get(offer.member_id) else panic("an offer is for a stored member")
-    member.book(tx.new_id(), tx.user_id, offer.date)
+    id = tx.new_id()
+    var member = state.member(offer.member_id)
+    member.book(id, tx.user_id, offer.date)
     state.members.put(offer.member_id, member)
-    Created(view(state, offer.member_id, member)).respond()
+    Created(view_by_id(state, id)).respond()
   })
 }
 
@@ -62,6 +88,18 @@ fn list_planned(caller: SignedIn<Text>, request: Request, wanted: paging.Wanted)
     state.members
       .all_by(it => it.visitor)
       .under(caller.id)
-      .page(wanted.from, wanted.limit, (id, member) => view(state, id, member))
+      .page(wanted.from, wanted.limit, (id, member) => view_next(state, id, member))
+  }))
+}
+
+fn show(caller: SignedIn<Text>, request: Request, id: Str) -> VisitView {
+  database.read(request, state => view(state, id, access.own_visit(state, caller.id, id)))
+}
+
+fn list_past(caller: SignedIn<Text>, request: Request, wanted: paging.Wanted) -> Response {
+  paging.respond(database.read(request, state => {
+    access.require_volunteer(state, caller.id)
+    latest_first = state.past_visits.all_by(it => it.visitor).under(caller.id).reversed()
+    latest_first.page(wanted.from, wanted.limit, (id, record) => view(state, id, record))
   }))
 }
