@@ -88,6 +88,14 @@ pub fn User.status_of(self, visit_id: Str) -> Text {
   @client.get("/visits/{visit_id}").text_at("status")
 }
 
+// Each one's reason and member, as in "no_answer Ruth".
+pub fn User.open_follow_ups(self) -> List<Text> {
+  page = @client.get("/follow-ups")
+  List.filled_by(page.int_at("items.size"), i => {
+    "{page.text_at("items.{i}.reason")} {page.text_at("items.{i}.visit.member.name")}"
+  })
+}
+
 // Returns Cora, Ann and Ruth's id. Ruth would like a weekly visit, and knows only Ann.
 pub fn ann_knows_ruth() -> (User, User, Text) {
   cora = log_in("cora")

@@ -12,6 +12,7 @@ import server/saved_state
 import ./accounts
 import ./board
 import ./calendar
+import ./follow_ups
 import ./reports
 import ./state { database }
 import ./visits
@@ -21,6 +22,7 @@ fn add_routes(edit router: http.Router<Text>) {
   board.add_routes(edit router)
   visits.add_routes(edit router)
   reports.add_routes(edit router)
+  follow_ups.add_routes(edit router)
   router.health("/healthz", () => true)
 }
 

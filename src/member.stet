@@ -37,6 +37,7 @@ pub type Member {
   pub readonly added_on: Date,
   pub readonly circle: List<Text> = [],  // the volunteers who have been introduced to them
   pub readonly last_visited: Date? = none,
+  pub readonly last_unanswered: Date? = none,
   pub readonly next_visit: Visit? = none,
 }
   claim @circle.size <= @profile.wishes.circle_limit
@@ -119,6 +120,7 @@ pub fn Member.is_open_to(self, volunteer: Str, date: Date) -> Bool {
     and @circle.has(volunteer)
     and @profile.wishes.suit(date)
     and date >= @due_on()
+    and @last_unanswered != date
 }
 
 // The earliest of these dates on which this volunteer could visit.
@@ -138,3 +140,6 @@ pub fn Member.end_visit(edit self, visit_id: Str) {
 }
 
 pub fn Member.count_visit(edit self, date: Date) { @last_visited = date }
+
+// They're as overdue as before, but nobody is sent back to the same door on the same day.
+pub fn Member.note_unanswered(edit self, date: Date) { @last_unanswered = date }

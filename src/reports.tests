@@ -35,3 +35,48 @@ test "nobody sees or reports another's visit" {
     expect ann.status_of(visit) == "planned"
   })
 }
+
+test "an unanswered door isn't a visit, and opens a follow-up" {
+  with_server(() => {
+    (cora, ann, ruth) = helpers.ann_knows_ruth()
+    visit = ann.ask_for(["2027-03-01"]).text_at("id")
+    expect ann.report(visit, "no_answer").text_at("status") == "no_answer"
+    expect refusal(ann.report(visit, "visited")) == "409 already_reported"
+    expect refusal(ann.report(visit, "no_answer")) == "409 already_reported"
+    expect cora.look_up(ruth).json_at("last_visited") == "null"
+    expect cora.open_follow_ups() == ["no_answer Ruth"]
+
+    // She's still due, from the next day. That door has a follow-up of its own.
+    again = ann.ask_for(["2027-03-01", "2027-03-02"])
+    expect again.text_at("date") == "2027-03-02"
+    expect ann.report(again.text_at("id"), "no_answer").status() == 200
+    expect cora.open_follow_ups() == ["no_answer Ruth", "no_answer Ruth"]
+  })
+}
+
+test "a visit that worried the volunteer counts, and opens a follow-up" {
+  with_server(() => {
+    (cora, ann, ruth) = helpers.ann_knows_ruth()
+    visit = ann.ask_for(["2027-03-01"]).text_at("id")
+    worried = `{"outcome":"visited","concern":true,"note":"The fridge is empty."}`
+    expect ann.client.post("/visits/{visit}/report", worried).status() == 200
+    expect cora.look_up(ruth).text_at("last_visited") == "2027-03-01"
+    expect cora.open_follow_ups() == ["concern Ruth"]
+    expect cora.client.get("/follow-ups").text_at("items.0.visit.note") == "The fridge is empty."
+  })
+}
+
+// This runs once for each crash, power loss or disk fault that could come during the report.
+test "whatever fails, an unanswered door and its follow-up are saved together, and once" {
+  with_server(() => {
+    (cora, ann, _) = helpers.ann_knows_ruth()
+    visit = ann.ask().text_at("id")
+    reply = simulate(() => ann.report(visit, "no_answer"))
+    is_saved = ann.status_of(visit) == "no_answer"
+    if reply.end is :status(200) { expect is_saved }
+    expect cora.open_follow_ups().size == if is_saved { 1 } else { 0 }
+
+    expect ann.report(visit, "no_answer").status() == if is_saved { 409 } else { 200 }
+    expect cora.open_follow_ups() == ["no_answer Ruth"]
+  })
+}

@@ -1,4 +1,5 @@
 // The stored data, and the rules that every change to it follows.
+import json { Json }
 import time { Date }
 import server/saved_state { Tx }
 import server/store
@@ -28,7 +29,7 @@ pub MemberIndexes is store.Indexes<Text, Member> {
   }
 }
 
-pub type Status = planned | visited
+pub type Status = planned | visited | no_answer
 
 // A visit at any stage. It's kept in its Member until it ends, and from then on in `past_visits`.
 pub data VisitRecord { member_id: Text, date: Date, host: Text, status: Status, note: Note = "" }
@@ -51,10 +52,37 @@ pub PastVisitIndexes is store.Indexes<Text, VisitRecord> {
   }
 }
 
+pub type Reason = no_answer | concern
+
+pub data Closing { by: Text, at: Moment, note: Note }
+pub Closing is Json
+
+pub data FollowUp {
+  member_id: Text,
+  visit_id: Text,
+  reason: Reason,
+  opened_at: Moment,
+  closed: Closing? = none,
+}
+
+pub data FollowUpIndexes {
+  stage: store.Index<Text>,
+  unanswered: store.Index<Text>,  // the open follow-ups of unanswered doors, by visit
+}
+
+pub FollowUpIndexes is store.Indexes<Text, FollowUp> {
+  fn add_keys(edit self, _id: Text, follow_up: FollowUp) {
+    is_open = follow_up.closed is none
+    @stage.add(if is_open { "open" } else { "closed" })
+    if is_open and follow_up.reason is :no_answer { @unanswered.add(follow_up.visit_id) }
+  }
+}
+
 pub type State {
   pub people: store.Table<Text, Person> = store.Table(),  // by account id
   pub members: store.Table<Text, Member, store.InMemory, MemberIndexes> = store.Table(),
   pub past_visits: store.Table<Text, VisitRecord, store.InMemory, PastVisitIndexes> = store.Table(),
+  pub follow_ups: store.Table<Text, FollowUp, store.InMemory, FollowUpIndexes> = store.Table(),
 }
 
 pub State is store.Tables
@@ -83,6 +111,10 @@ pub fn State.find_visit(self, id: Str) -> VisitRecord? {
   record_of(member_id, try member.next_visit)
 }
 
+pub fn State.open_follow_up(edit self, edit tx: Tx, member_id: Str, visit_id: Str, reason: Reason) {
+  @follow_ups.insert(tx.new_id(), FollowUp { member_id, visit_id, reason, opened_at: tx.now })
+}
+
 // Takes someone who no longer volunteers out of every circle, so that each of their members has
 // room for a new friend.
 pub fn State.retire(edit self, volunteer: Str) {
@@ -96,7 +128,7 @@ pub State is saved_state.Stored {
 
   fn rules(before: State, after: State, edit tx: Tx) {
     // A new table won't compile until it's listed here.
-    State { people, members, past_visits } = after
+    State { people, members, past_visits, follow_ups } = after
     by_coordinator = before.role_of(tx.user_id) == :coordinator
 
     // Only an account that the operator names in the settings has a `tx.role` above 0.
@@ -132,5 +164,19 @@ pub State is saved_state.Stored {
 
     reports_are_final = past_visits.all_old_rows(before.past_visits, _ => false)
     tx.guard_rule("a report is never changed or removed", reports_are_final)
+
+    doors_are_followed_up = past_visits.all_changes(before.past_visits, (id, _, record) => {
+      record?.status != :no_answer or follow_ups.count_by(it => it.unanswered, id) > 0
+    })
+
+    tx.guard_rule("an unanswered door opens a follow-up", doors_are_followed_up)
+
+    follow_ups_stay = follow_ups.all_changes(before.follow_ups, (_, old_row, new_row) => {
+      was = old_row else return true
+      now = new_row else return false
+      by_coordinator and FollowUp { ..now, closed: none } == was
+    })
+
+    tx.guard_rule("a follow-up stays until a coordinator closes it", follow_ups_stay)
   }
 }

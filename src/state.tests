@@ -75,7 +75,7 @@ test "only a visit that took place counts as one" {
   rule = "only a visit that took place counts as one"
   start = congregation()
   expect broken_rule(start, "ann", state => count_as_visit(edit state, :visited)) is none
-  expect broken_rule(start, "ann", state => count_as_visit(edit state, :planned)) == rule
+  expect broken_rule(start, "ann", state => count_as_visit(edit state, :no_answer)) == rule
 }
 
 test "a report is never changed or removed" {
@@ -84,4 +84,33 @@ test "a report is never changed or removed" {
   count_as_visit(edit start, :visited)
   expect broken_rule(start, "cora", state => state.past_visits.remove("v1")) == rule
   expect broken_rule(start, "ann", state => state.past_visits.put("v1", record(:planned))) == rule
+}
+
+fn leave_door(edit state: State, visit_id: Str, reason: Reason) {
+  state.past_visits.put("v1", record(:no_answer))
+  follow_up = FollowUp { member_id: "ruth", visit_id, reason, opened_at: Moment.epoch() }
+  state.follow_ups.put("f1", follow_up)
+}
+
+test "an unanswered door opens a follow-up" {
+  rule = "an unanswered door opens a follow-up"
+  start = congregation()
+  expect broken_rule(start, "ann", state => leave_door(edit state, "v1", :no_answer)) is none
+  expect broken_rule(start, "ann", state => leave_door(edit state, "v2", :no_answer)) == rule
+  expect broken_rule(start, "ann", state => leave_door(edit state, "v1", :concern)) == rule
+}
+
+fn close_follow_up(edit state: State) {
+  closing = Closing { by: "cora", at: Moment.epoch(), note: "" }
+  expect state.follow_ups.update("f1", follow_up => { follow_up.closed = closing })
+}
+
+test "a follow-up stays until a coordinator closes it" {
+  rule = "a follow-up stays until a coordinator closes it"
+  var start = congregation()
+  leave_door(edit start, "v1", :no_answer)
+  expect broken_rule(start, "cora", close_follow_up) is none
+  expect broken_rule(start, "ann", close_follow_up) == rule
+  expect broken_rule(start, "cora", state => state.follow_ups.remove("f1")) == rule
+  expect broken_rule(start, "cora", state => leave_door(edit state, "v1", :concern)) == rule
 }
