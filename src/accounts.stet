@@ -94,7 +94,7 @@ fn set_role(caller: SignedIn<Text>, request: Request, id: Str, new: NewRole) -> 
 
     person = Person { ..error.found(state.people.get(id)), role: new.role }
     state.people.put(id, person)
-    if new.role == :waiting { state.retire(id) }
+    if new.role == :waiting { state.retire(edit tx, id) }
     tx.withhold_stored_responses(id)
     http.json_of(200, view(id, person))
   })

@@ -92,7 +92,7 @@ fn revise(
     profile = patch.applied_to(member.profile)
     check_avoided(state, profile.wishes)
     member.revise(profile)
-    state.members.put(id, member)
+    state.save_member(edit tx, id, member)
     http.json_of(200, view(state, id, member))
   })
 }
@@ -121,7 +121,7 @@ fn introduce(caller: SignedIn<Text>, request: Request, id: Str, volunteer: Str) 
     }
 
     member.introduce(volunteer)
-    state.members.put(id, member)
+    state.save_member(edit tx, id, member)
     http.json_of(200, view(state, id, member))
   })
 }
@@ -132,7 +132,7 @@ fn remove_friend(caller: SignedIn<Text>, request: Request, id: Str, volunteer: S
     var member = error.found(state.members.get(id))
     if not member.circle.has(volunteer) { fail error.not_found("they aren't in the circle") }
     member.part_with(volunteer)
-    state.members.put(id, member)
+    state.save_member(edit tx, id, member)
     http.json_of(200, view(state, id, member))
   })
 }

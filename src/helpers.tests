@@ -84,6 +84,10 @@ pub fn User.report(self, visit_id: Str, outcome: Str) -> Reply {
   @client.post("/visits/{visit_id}/report", json.object().put("outcome", outcome).finish())
 }
 
+pub fn User.withdraw(self, visit_id: Str) -> Reply {
+  @client.post("/visits/{visit_id}/withdraw", "")
+}
+
 pub fn User.status_of(self, visit_id: Str) -> Text {
   @client.get("/visits/{visit_id}").text_at("status")
 }

@@ -13,6 +13,7 @@ import ./visits
 
 pub fn add_routes(edit router: http.Router<Text>) {
   router.write("POST /visits/:id/report", report)
+  router.write("POST /visits/:id/withdraw", withdraw)
 }
 
 type Outcome = visited | no_answer
@@ -23,7 +24,7 @@ data Report is Json { outcome: Outcome, note: Note = "", concern: Bool = false }
 fn report(caller: SignedIn<Text>, request: Request, id: Str, sent: Report) -> Response {
   database.write(request, caller, (state, tx) => {
     record = access.own_visit(state, tx.user_id, id)
-    if record.status is :visited | :no_answer {
+    if record.status.is_reported() {
       fail error.conflict("that visit has been reported", code: "already_reported")
     }
 
@@ -45,6 +46,7 @@ fn save_visited(
   sent: Report,
   today: Date,
 ) {
+  if record.status is :canceled { fail error.conflict("it was canceled", code: "canceled") }
   if today < record.date {
     fail error.conflict("its day hasn't come yet", code: "too_early")
   }
@@ -59,7 +61,8 @@ fn save_visited(
   }
 }
 
-// This refuses nothing, even before the visit's day, since someone may be lying behind that door.
+// This takes even a visit that was canceled, or whose day hasn't come. If someone did knock, the
+// coordinator needs to know.
 fn save_unanswered(
   edit state: State,
   edit tx: Tx,
@@ -74,4 +77,16 @@ fn save_unanswered(
   state.members.put(record.member_id, member)
   state.past_visits.put(id, VisitRecord { ..record, status: :no_answer, note })
   state.open_follow_up(edit tx, record.member_id, id, :no_answer)
+}
+
+fn withdraw(caller: SignedIn<Text>, request: Request, id: Str) -> Response {
+  database.write(request, caller, (state, tx) => {
+    record = access.own_visit(state, tx.user_id, id)
+    if record.status != :planned { fail error.conflict("that visit has ended", code: "ended") }
+    var member = state.member(record.member_id)
+    member.end_visit(id)
+    state.members.put(record.member_id, member)
+    state.past_visits.insert(id, VisitRecord { ..record, status: :canceled })
+    http.empty(204)
+  })
 }

@@ -80,3 +80,51 @@ test "whatever fails, an unanswered door and its follow-up are saved together, a
     expect cora.open_follow_ups() == ["no_answer Ruth"]
   })
 }
+
+test "when a volunteer withdraws, the member is offered again" {
+  with_server(() => {
+    (cora, ann, ruth) = helpers.ann_knows_ruth()
+    bo = cora.enlist("bo")
+    _ = cora.introduce(ruth, bo)
+    visit = ann.ask_for(["2027-03-01"]).text_at("id")
+    expect bo.withdraw(visit).status() == 404
+    expect ann.withdraw(visit).status() == 204
+    expect refusal(ann.withdraw(visit)) == "409 ended"
+    expect refusal(ann.report(visit, "visited")) == "409 canceled"
+    expect cora.open_follow_ups().is_empty()
+    expect bo.ask().text_at("member.id") == ruth
+  })
+}
+
+test "a visit that a change rules out is called off, and the coordinator has to pass that on" {
+  with_server(() => {
+    (cora, ann, ruth) = helpers.ann_knows_ruth()
+    visit = ann.ask().text_at("id")
+    _ = cora.revise(ruth, `{"every_days":30,"good_days":["tue"]}`)
+    expect ann.status_of(visit) == "planned"
+
+    _ = match each(0..5) {
+      0 => cora.revise(ruth, `{"good_days":["wed"]}`)
+      1 => cora.revise(ruth, `{"is_paused":true}`)
+      2 => cora.avoid(ruth, ann)
+      3 => cora.client.delete("/members/{ruth}/circle/{ann.id}")
+      else => cora.set_role(ann, "waiting")
+    }
+
+    expect cora.look_up(ruth).json_at("next_visit") == "null"
+    expect cora.client.get("/members/{ruth}/visits").text_at("items.0.status") == "canceled"
+    expect cora.open_follow_ups() == ["called_off Ruth"]
+    expect not ann.client.get("/visits/{visit}").contains("Ruth Street")
+  })
+}
+
+test "a knock on a canceled visit is followed up, and leaves the next visit alone" {
+  with_server(() => {
+    (cora, ann, _) = helpers.ann_knows_ruth()
+    canceled = ann.ask().text_at("id")
+    _ = ann.withdraw(canceled)
+    next = ann.ask().text_at("id")
+    expect ann.report(canceled, "no_answer").status() == 200
+    expect cora.open_follow_ups() == ["no_answer Ruth"] and ann.status_of(next) == "planned"
+  })
+}

@@ -29,7 +29,9 @@ pub MemberIndexes is store.Indexes<Text, Member> {
   }
 }
 
-pub type Status = planned | visited | no_answer
+pub type Status = planned | visited | no_answer | canceled
+
+pub fn Status.is_reported(self) -> Bool { self is :visited | :no_answer }
 
 // A visit at any stage. It's kept in its Member until it ends, and from then on in `past_visits`.
 pub data VisitRecord { member_id: Text, date: Date, host: Text, status: Status, note: Note = "" }
@@ -52,7 +54,8 @@ pub PastVisitIndexes is store.Indexes<Text, VisitRecord> {
   }
 }
 
-pub type Reason = no_answer | concern
+// After a visit is `called_off`, someone has to tell those who were going.
+pub type Reason = no_answer | concern | called_off
 
 pub data Closing { by: Text, at: Moment, note: Note }
 pub Closing is Json
@@ -115,11 +118,23 @@ pub fn State.open_follow_up(edit self, edit tx: Tx, member_id: Str, visit_id: St
   @follow_ups.insert(tx.new_id(), FollowUp { member_id, visit_id, reason, opened_at: tx.now })
 }
 
+// Saves a change to a member's wishes or circle. If that dropped their visit, it's called off.
+pub fn State.save_member(edit self, edit tx: Tx, id: Str, take member: Member) {
+  if @member(id).next_visit is some(visit) and member.next_visit is none {
+    @past_visits.insert(visit.id, VisitRecord { ..record_of(id, visit), status: :canceled })
+    @open_follow_up(edit tx, id, visit.id, :called_off)
+  }
+
+  @members.put(id, member)
+}
+
 // Takes someone who no longer volunteers out of every circle, so that each of their members has
 // room for a new friend.
-pub fn State.retire(edit self, volunteer: Str) {
+pub fn State.retire(edit self, edit tx: Tx, volunteer: Str) {
   for id in @members.all_with_key(it => it.friend, volunteer).keys() {
-    _ = @members.update(id, member => member.part_with(volunteer))
+    var member = @member(id)
+    member.part_with(volunteer)
+    @save_member(edit tx, id, member)
   }
 }
 
@@ -162,7 +177,15 @@ pub State is saved_state.Stored {
 
     tx.guard_rule("only a visit that took place counts as one", only_visits_count)
 
-    reports_are_final = past_visits.all_old_rows(before.past_visits, _ => false)
+    visits_are_kept = members.all_changes(before.members, (_, old_member, member) => {
+      visit = old_member?.next_visit else return true
+      (member?.next_visit is some(next) and next.id == visit.id) or past_visits.has(visit.id)
+    })
+
+    tx.guard_rule("a visit that ends goes into the history", visits_are_kept)
+
+    reports_are_final =
+      past_visits.all_old_rows(before.past_visits, row => not row.status.is_reported())
     tx.guard_rule("a report is never changed or removed", reports_are_final)
 
     doors_are_followed_up = past_visits.all_changes(before.past_visits, (id, _, record) => {

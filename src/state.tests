@@ -114,3 +114,14 @@ test "a follow-up stays until a coordinator closes it" {
   expect broken_rule(start, "cora", state => state.follow_ups.remove("f1")) == rule
   expect broken_rule(start, "cora", state => leave_door(edit state, "v1", :concern)) == rule
 }
+
+test "a visit that ends goes into the history" {
+  var start = congregation()
+  edit_ruth(edit start, ruth => {
+    ruth.introduce("ann")
+    ruth.book("v1", "ann", monday())
+  })
+
+  expect broken_rule(start, "ann", state => edit_ruth(edit state, ruth => ruth.end_visit("v1")))
+    == "a visit that ends goes into the history"
+}
