@@ -139,7 +139,12 @@ pub fn Member.end_visit(edit self, visit_id: Str) {
   if @next_visit is some(visit) and visit.id == visit_id { @next_visit = none }
 }
 
-pub fn Member.count_visit(edit self, date: Date) { @last_visited = date }
+// A late report may be of an older visit than the last.
+pub fn Member.count_visit(edit self, date: Date) {
+  @last_visited = max(date, @last_visited else date)
+}
 
 // They're as overdue as before, but nobody is sent back to the same door on the same day.
-pub fn Member.note_unanswered(edit self, date: Date) { @last_unanswered = date }
+pub fn Member.note_unanswered(edit self, date: Date) {
+  @last_unanswered = max(date, @last_unanswered else date)
+}

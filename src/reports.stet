@@ -3,17 +3,19 @@ import error
 import json { Json }
 import time { Date }
 import server/http { Request, Response, SignedIn }
+import server/jobs
 import server/saved_state { Tx }
 import server/verbs { Verbs }
 import ./access
 import ./calendar
 import ./member { Note }
-import ./state { State, VisitRecord, database }
+import ./state { State, VisitRecord, database, record_of }
 import ./visits
 
 pub fn add_routes(edit router: http.Router<Text>) {
   router.write("POST /visits/:id/report", report)
   router.write("POST /visits/:id/withdraw", withdraw)
+  router.background(() => jobs.when_due(database, s => s.members.times(it => it.lapses), lapse))
 }
 
 type Outcome = visited | no_answer
@@ -89,4 +91,18 @@ fn withdraw(caller: SignedIn<Text>, request: Request, id: Str) -> Response {
     state.past_visits.insert(id, VisitRecord { ..record, status: :canceled })
     http.empty(204)
   })
+}
+
+// Ends a visit that nobody has reported. Otherwise its member would never be offered again.
+fn lapse(edit state: State, edit tx: Tx, member_id: Str) {
+  var member = state.member(member_id)
+  visit = member.next_visit else panic("only a member with a visit has a time to lapse")
+  member.end_visit(visit.id)
+  state.members.put(member_id, member)
+  state.past_visits.insert(visit.id, VisitRecord {
+    ..record_of(member_id, visit),
+    status: :unreported,
+  })
+
+  state.open_follow_up(edit tx, member_id, visit.id, :unreported)
 }

@@ -1,4 +1,4 @@
-import server/scenarios { day, wait }
+import server/scenarios { day, hour, kill, start, wait }
 import ./helpers { log_in, refusal, with_server }
 
 with scenarios
@@ -126,5 +126,39 @@ test "a knock on a canceled visit is followed up, and leaves the next visit alon
     next = ann.ask().text_at("id")
     expect ann.report(canceled, "no_answer").status() == 200
     expect cora.open_follow_ups() == ["no_answer Ruth"] and ann.status_of(next) == "planned"
+  })
+}
+
+test "a visit that nobody reports lapses, even if the server was down" {
+  with_server(() => {
+    (cora, ann, ruth) = helpers.ann_knows_ruth()
+    visit = ann.ask_for(["2027-03-01"]).text_at("id")
+    wait(62 * hour)
+    expect ann.status_of(visit) == "planned"
+
+    kill()
+    wait(2 * hour)
+    start([])
+    wait(1m)
+    expect ann.status_of(visit) == "unreported"
+    expect cora.open_follow_ups() == ["unreported Ruth"]
+    expect cora.look_up(ruth).json_at("last_visited") == "null"
+    expect ann.ask().text_at("member.id") == ruth
+  })
+}
+
+test "a late report counts, but doesn't hide a later visit" {
+  with_server(() => {
+    (cora, ann, ruth) = helpers.ann_knows_ruth()
+    forgotten = ann.ask_for(["2027-03-01"]).text_at("id")
+    wait(3 * day)
+    has_gone_again = each(false, true)
+    if has_gone_again {
+      _ = ann.report(ann.ask_for(["2027-03-04"]).text_at("id"), "visited")
+    }
+
+    expect ann.report(forgotten, "visited").text_at("status") == "visited"
+    expect cora.look_up(ruth).text_at("last_visited")
+      == if has_gone_again { "2027-03-04" } else { "2027-03-01" }
   })
 }

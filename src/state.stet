@@ -14,10 +14,14 @@ pub type Role = waiting | volunteer | coordinator
 // Someone who has an account. Homebound members don't have one. server/members checks the name.
 pub data Person { name: Text, phone: Phone, role: Role }
 
+// This is counted from 00:00 UTC on a visit's date, so it ends about two days after that day does.
+const time_to_report = 72h
+
 pub data MemberIndexes {
   friend: store.Index<Text>,
   visit: store.Index<Text>,
   visitor: store.Index<(Text, Date)>,
+  lapses: store.Due,
 }
 
 pub MemberIndexes is store.Indexes<Text, Member> {
@@ -25,11 +29,12 @@ pub MemberIndexes is store.Indexes<Text, Member> {
     for friend in member.circle { @friend.add(friend) }
     visit = member.next_visit else return
     @visit.add_unique(visit.id)
+    @lapses.add(visit.date.start_of_day() + time_to_report)
     @visitor.add((visit.host, visit.date))
   }
 }
 
-pub type Status = planned | visited | no_answer | canceled
+pub type Status = planned | visited | no_answer | canceled | unreported
 
 pub fn Status.is_reported(self) -> Bool { self is :visited | :no_answer }
 
@@ -55,7 +60,7 @@ pub PastVisitIndexes is store.Indexes<Text, VisitRecord> {
 }
 
 // After a visit is `called_off`, someone has to tell those who were going.
-pub type Reason = no_answer | concern | called_off
+pub type Reason = no_answer | concern | called_off | unreported
 
 pub data Closing { by: Text, at: Moment, note: Note }
 pub Closing is Json
