@@ -12,4 +12,4 @@
 3. An unanswered door never counts as a visit, and always creates a follow-up for the coordinator.
 4. Nobody is sent to a member who'd prefer not to see them, or on a day that isn't one of their good days.
 5. A volunteer who asks gets the most overdue member whom they could visit.
-6. Only coordinators see or change a member's wishes, and only coordinators and those on their way to visit see an address.
+6. Only coordinators see or change a member's wishes, and only coordinators and the member's own circle see an address.

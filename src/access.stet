@@ -21,10 +21,21 @@ pub fn require_volunteer(state: State, caller_id: Str) {
 
 // A visit that the caller is on. Anyone else's gets 404, as if it didn't exist.
 pub fn own_visit(state: State, caller_id: Str, id: Str) -> VisitRecord {
-  claim if succeeds { result.host == caller_id }
+  claim if succeeds { result.host == caller_id or result.newcomer == caller_id }
 
   require_volunteer(state, caller_id)
   record = error.found(state.find_visit(id))
-  if record.host != caller_id { fail error.not_found() }
+  if record.host != caller_id and record.newcomer != caller_id { fail error.not_found() }
   record
+}
+
+pub fn require_host(record: VisitRecord, caller_id: Str) {
+  if record.host != caller_id {
+    fail error.forbidden("only the visit's host can do that", code: "hosts_only")
+  }
+}
+
+// A newcomer goes with the host, and so isn't told where the member lives.
+pub fn may_see_address(record: VisitRecord, caller_id: Str) -> Bool {
+  record.host == caller_id and record.status is :planned
 }

@@ -38,7 +38,7 @@ data MemberView {
 
 MemberView is Json { writes_null = true }
 
-fn view(state: State, id: Str, member: Member) -> MemberView {
+fn view(state: State, caller_id: Str, id: Str, member: Member) -> MemberView {
   Profile { name, address, notes, wishes } = member.profile
   MemberView {
     id,
@@ -49,7 +49,7 @@ fn view(state: State, id: Str, member: Member) -> MemberView {
     added_on: member.added_on,
     circle: member.circle.map(friend => accounts.contact(state, friend)),
     last_visited: member.last_visited,
-    next_visit: visits.view_next(state, id, member),
+    next_visit: visits.view_next(state, caller_id, member),
   }
 }
 
@@ -69,14 +69,14 @@ fn add(caller: SignedIn<Text>, request: Request, profile: Profile) -> Response {
 
     (id, member) = (tx.new_id(), Member(profile, calendar.date_at(tx.now)))
     state.members.insert(id, member)
-    Created(view(state, id, member)).respond()
+    Created(view(state, tx.user_id, id, member)).respond()
   })
 }
 
 fn show(caller: SignedIn<Text>, request: Request, id: Str) -> MemberView {
   database.read(request, state => {
     access.require_coordinator(state, caller.id)
-    view(state, id, error.found(state.members.get(id)))
+    view(state, caller.id, id, error.found(state.members.get(id)))
   })
 }
 
@@ -93,7 +93,7 @@ fn revise(
     check_avoided(state, profile.wishes)
     member.revise(profile)
     state.save_member(edit tx, id, member)
-    http.json_of(200, view(state, id, member))
+    http.json_of(200, view(state, tx.user_id, id, member))
   })
 }
 
@@ -107,7 +107,11 @@ fn list_past_visits(
     access.require_coordinator(state, caller.id)
     if not state.members.has(id) { fail error.not_found() }
     latest_first = state.past_visits.all_by(it => it.member).under(id).reversed()
-    latest_first.page(wanted.from, wanted.limit, (key, record) => visits.view(state, key, record))
+    latest_first.page(
+      wanted.from,
+      wanted.limit,
+      (visit_id, _) => visits.view(state, caller.id, visit_id),
+    )
   }))
 }
 
@@ -122,7 +126,7 @@ fn introduce(caller: SignedIn<Text>, request: Request, id: Str, volunteer: Str) 
 
     member.introduce(volunteer)
     state.save_member(edit tx, id, member)
-    http.json_of(200, view(state, id, member))
+    http.json_of(200, view(state, tx.user_id, id, member))
   })
 }
 
@@ -133,6 +137,6 @@ fn remove_friend(caller: SignedIn<Text>, request: Request, id: Str, volunteer: S
     if not member.circle.has(volunteer) { fail error.not_found("they aren't in the circle") }
     member.part_with(volunteer)
     state.save_member(edit tx, id, member)
-    http.json_of(200, view(state, id, member))
+    http.json_of(200, view(state, tx.user_id, id, member))
   })
 }

@@ -24,9 +24,9 @@ data FollowUpView {
 
 FollowUpView is Json { writes_null = true }
 
-fn view(state: State, id: Str, follow_up: FollowUp) -> FollowUpView {
+fn view(state: State, caller_id: Str, id: Str, follow_up: FollowUp) -> FollowUpView {
   FollowUp { reason, opened_at, closed, visit_id, .. } = follow_up
-  FollowUpView { id, reason, opened_at, closed, visit: visits.view_by_id(state, visit_id) }
+  FollowUpView { id, reason, opened_at, closed, visit: visits.view(state, caller_id, visit_id) }
 }
 
 data Filter is http.Query { closed: Bool = false }
@@ -42,7 +42,7 @@ fn list(
     access.require_coordinator(state, caller.id)
     state.follow_ups
       .all_with_key(it => it.stage, if filter.closed { "closed" } else { "open" })
-      .page(wanted.from, wanted.limit, (id, follow_up) => view(state, id, follow_up))
+      .page(wanted.from, wanted.limit, (id, follow_up) => view(state, caller.id, id, follow_up))
   }))
 }
 
@@ -58,6 +58,6 @@ fn close(caller: SignedIn<Text>, request: Request, id: Str, sent: Close) -> Resp
 
     follow_up.closed = Closing { by: tx.user_id, at: tx.now, note: sent.note }
     state.follow_ups.put(id, follow_up)
-    http.json_of(200, view(state, id, follow_up))
+    http.json_of(200, view(state, tx.user_id, id, follow_up))
   })
 }

@@ -84,6 +84,11 @@ pub fn User.report(self, visit_id: Str, outcome: Str) -> Reply {
   @client.post("/visits/{visit_id}/report", json.object().put("outcome", outcome).finish())
 }
 
+pub fn User.report_introducing(self, visit_id: Str, newcomer: User) -> Reply {
+  body = json.object().put("outcome", "visited").put("introduced", newcomer.id).finish()
+  @client.post("/visits/{visit_id}/report", body)
+}
+
 pub fn User.withdraw(self, visit_id: Str) -> Reply {
   @client.post("/visits/{visit_id}/withdraw", "")
 }

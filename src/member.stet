@@ -29,8 +29,9 @@ pub data Wishes {
 pub data Profile { name: Name, address: Address, notes: Note = "", wishes: Wishes }
 pub Profile is Json
 
-// A visit that hasn't ended yet.
-pub data Visit { id: Text, date: Date, host: Text }
+// A visit that hasn't ended yet. The host is in the member's circle. On a joint visit, they bring a
+// newcomer to be introduced.
+pub data Visit { id: Text, date: Date, host: Text, newcomer: Text? = none }
 
 pub type Member {
   pub readonly profile: Profile,
@@ -47,6 +48,11 @@ pub type Member {
       and @profile.wishes.good_days.has(calendar.weekday_of(visit.date))
       and not @profile.wishes.is_paused
   }
+  // A newcomer is welcome, and a place in the circle is kept for them.
+  claim if @next_visit?.newcomer is some(newcomer) {
+    not @profile.wishes.avoid.has(newcomer)
+      and (@circle.has(newcomer) or @circle.size < @profile.wishes.circle_limit)
+  }
 
 pub Member is store.Row
 
@@ -60,6 +66,15 @@ fn Wishes.suit(self, date: Date) -> Bool {
   not @is_paused and @good_days.has(calendar.weekday_of(date))
 }
 
+fn Wishes.have_room_for(self, volunteer: Str, circle: [Text]) -> Bool {
+  not @avoid.has(volunteer) and (circle.has(volunteer) or circle.size < @circle_limit)
+}
+
+fn Wishes.allow(self, visit: Visit, circle: [Text]) -> Bool {
+  if visit.newcomer is some(newcomer) and not @have_room_for(newcomer, circle) { return false }
+  @suit(visit.date) and circle.has(visit.host)
+}
+
 // Anyone whom they'd now prefer not to see leaves the circle. If it's still too large, this fails,
 // since who else leaves is for the member to say. A visit that no longer suits them is dropped.
 pub fn Member.revise(edit self, take profile: Profile) {
@@ -68,11 +83,7 @@ pub fn Member.revise(edit self, take profile: Profile) {
     fail error.conflict("take someone out of the circle first", code: "circle_too_large")
   }
 
-  if @next_visit is some(visit)
-      and not (profile.wishes.suit(visit.date) and circle.has(visit.host)) {
-    @next_visit = none
-  }
-
+  if @next_visit is some(visit) and not profile.wishes.allow(visit, circle) { @next_visit = none }
   @profile = profile
   @circle = circle
 }
@@ -83,8 +94,13 @@ pub fn Member.introduce(edit self, volunteer: Str) {
     fail error.conflict("the member would prefer not to see them", code: "avoided")
   }
 
-  if @circle.size >= @profile.wishes.circle_limit {
-    fail error.conflict("the circle is as large as the member wants it", code: "circle_full")
+  is_place_kept =
+    @next_visit?.newcomer is some(newcomer) and newcomer != volunteer and not @circle.has(newcomer)
+  if @circle.size + (if is_place_kept { 1 } else { 0 }) >= @profile.wishes.circle_limit {
+    fail error.conflict(
+      "each place in the circle is taken, or kept for a newcomer",
+      code: "circle_full",
+    )
   }
 
   @circle.push(volunteer)
@@ -92,7 +108,10 @@ pub fn Member.introduce(edit self, volunteer: Str) {
 
 // Takes a volunteer out of the circle, and drops any visit of theirs.
 pub fn Member.part_with(edit self, volunteer: Str) {
-  if @next_visit is some(visit) and visit.host == volunteer { @next_visit = none }
+  if @next_visit is some(visit) and (visit.host == volunteer or visit.newcomer == volunteer) {
+    @next_visit = none
+  }
+
   @circle.retain(friend => friend != volunteer)
 }
 
@@ -115,9 +134,19 @@ pub fn Member.urgency(self, today: Date) -> Int {
 
 // ## Visits
 
+// Whether they depend on one person, and this volunteer could be the second.
+fn Member.would_meet(self, volunteer: Str) -> Bool {
+  @circle.size == 1
+    and not @circle.has(volunteer)
+    and @profile.wishes.have_room_for(volunteer, @circle)
+}
+
 pub fn Member.is_open_to(self, volunteer: Str, date: Date) -> Bool {
-  @next_visit is none
-    and @circle.has(volunteer)
+  if @next_visit is some(visit) {
+    return visit.date == date and visit.newcomer is none and @would_meet(volunteer)
+  }
+
+  @circle.has(volunteer)
     and @profile.wishes.suit(date)
     and date >= @due_on()
     and @last_unanswered != date
@@ -128,10 +157,22 @@ pub fn Member.first_opening(self, volunteer: Str, dates: [Date]) -> Date? {
   dates.filter(date => @is_open_to(volunteer, date)).min()
 }
 
-pub fn Member.book(edit self, visit_id: Str, volunteer: Str, date: Date) {
+// Puts the volunteer on a visit, and returns its id, which is `new_id` unless they've joined one.
+pub fn Member.book(edit self, new_id: Str, volunteer: Str, date: Date) -> Text {
   require @is_open_to(volunteer, date)
 
-  @next_visit = Visit { id: visit_id, date, host: volunteer }
+  visit = match @next_visit {
+    some(planned) => Visit { ..planned, newcomer: volunteer }
+    none => Visit { id: new_id, date, host: volunteer }
+  }
+
+  @next_visit = visit
+  visit.id
+}
+
+// The host goes alone after all.
+pub fn Member.drop_newcomer(edit self) {
+  @next_visit = @next_visit.map(visit => Visit { ..visit, newcomer: none })
 }
 
 // Frees the member for another visit, if this is the one that they're waiting for.

@@ -20,8 +20,12 @@ pub fn add_routes(edit router: http.Router<Text>) {
 
 type Outcome = visited | no_answer
 
-// `concern` asks a coordinator to look into a visit that did take place.
-data Report is Json { outcome: Outcome, note: Note = "", concern: Bool = false }
+data Report is Json {
+  outcome: Outcome,
+  note: Note = "",
+  concern: Bool = false,  // A visit took place, but a coordinator should look into something.
+  introduced: Text?,  // The newcomer's id, if they came. A host may not know that one had joined.
+}
 
 fn report(caller: SignedIn<Text>, request: Request, id: Str, sent: Report) -> Response {
   database.write(request, caller, (state, tx) => {
@@ -36,7 +40,7 @@ fn report(caller: SignedIn<Text>, request: Request, id: Str, sent: Report) -> Re
       :no_answer => save_unanswered(edit state, edit tx, id, record, sent.note, today)
     }
 
-    http.json_of(200, visits.view_by_id(state, id))
+    http.json_of(200, visits.view(state, tx.user_id, id))
   })
 }
 
@@ -48,16 +52,33 @@ fn save_visited(
   sent: Report,
   today: Date,
 ) {
+  access.require_host(record, tx.user_id)
   if record.status is :canceled { fail error.conflict("it was canceled", code: "canceled") }
   if today < record.date {
     fail error.conflict("its day hasn't come yet", code: "too_early")
   }
 
   var member = state.member(record.member_id)
+  if sent.introduced is some(newcomer) {
+    // A visit that has lapsed no longer keeps a place in the circle.
+    if record.newcomer != newcomer or record.status is :unreported {
+      fail error.conflict("a coordinator has to record that introduction", code: "not_expected")
+    }
+
+    member.introduce(newcomer)
+  }
+
   member.end_visit(id)
   member.count_visit(record.date)
   state.members.put(record.member_id, member)
-  state.past_visits.put(id, VisitRecord { ..record, status: :visited, note: sent.note })
+  was_introduced = sent.introduced is not none
+  state.past_visits.put(id, VisitRecord {
+    ..record,
+    status: :visited,
+    note: sent.note,
+    was_introduced,
+  })
+
   if sent.concern {
     state.open_follow_up(edit tx, record.member_id, id, :concern)
   }
@@ -86,9 +107,14 @@ fn withdraw(caller: SignedIn<Text>, request: Request, id: Str) -> Response {
     record = access.own_visit(state, tx.user_id, id)
     if record.status != :planned { fail error.conflict("that visit has ended", code: "ended") }
     var member = state.member(record.member_id)
-    member.end_visit(id)
+    if record.host == tx.user_id {
+      member.end_visit(id)
+      state.past_visits.insert(id, VisitRecord { ..record, status: :canceled })
+    } else {
+      member.drop_newcomer()
+    }
+
     state.members.put(record.member_id, member)
-    state.past_visits.insert(id, VisitRecord { ..record, status: :canceled })
     http.empty(204)
   })
 }

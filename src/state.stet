@@ -18,7 +18,7 @@ pub data Person { name: Text, phone: Phone, role: Role }
 const time_to_report = 72h
 
 pub data MemberIndexes {
-  friend: store.Index<Text>,
+  friend: store.Index<Text>,  // those in the circle, and a newcomer on their way into it
   visit: store.Index<Text>,
   visitor: store.Index<(Text, Date)>,
   lapses: store.Due,
@@ -31,6 +31,9 @@ pub MemberIndexes is store.Indexes<Text, Member> {
     @visit.add_unique(visit.id)
     @lapses.add(visit.date.start_of_day() + time_to_report)
     @visitor.add((visit.host, visit.date))
+    newcomer = visit.newcomer else return
+    @friend.add(newcomer)
+    @visitor.add((newcomer, visit.date))
   }
 }
 
@@ -39,10 +42,24 @@ pub type Status = planned | visited | no_answer | canceled | unreported
 pub fn Status.is_reported(self) -> Bool { self is :visited | :no_answer }
 
 // A visit at any stage. It's kept in its Member until it ends, and from then on in `past_visits`.
-pub data VisitRecord { member_id: Text, date: Date, host: Text, status: Status, note: Note = "" }
+pub data VisitRecord {
+  member_id: Text,
+  date: Date,
+  host: Text,
+  newcomer: Text? = none,
+  status: Status,
+  note: Note = "",
+  was_introduced: Bool = false,
+}
 
 pub fn record_of(member_id: Str, visit: Visit) -> VisitRecord {
-  VisitRecord { member_id, date: visit.date, host: visit.host, status: :planned }
+  VisitRecord {
+    member_id,
+    date: visit.date,
+    host: visit.host,
+    newcomer: visit.newcomer,
+    status: :planned,
+  }
 }
 
 pub data PastVisitIndexes {
@@ -55,6 +72,7 @@ pub PastVisitIndexes is store.Indexes<Text, VisitRecord> {
   fn add_keys(edit self, _id: Text, record: VisitRecord) {
     @member.add((record.member_id, record.date))
     @visitor.add((record.host, record.date))
+    if record.newcomer is some(newcomer) { @visitor.add((newcomer, record.date)) }
     if record.status is :visited { @visited.add((record.member_id, record.date)) }
   }
 }
@@ -169,7 +187,15 @@ pub State is saved_state.Stored {
     tx.guard_rule("only a coordinator records wishes, and no member is removed", wishes_are_kept)
 
     friends_are_introduced = members.all_changes(before.members, (_, old_member, member) => {
-      by_coordinator or old_member?.circle == member?.circle
+      if by_coordinator or old_member?.circle == member?.circle { return true }
+
+      // Otherwise the host of a joint visit has just reported it, and only its newcomer has joined.
+      was = old_member else return false
+      visit = was.next_visit else return false
+      newcomer = visit.newcomer else return false
+      visit.host == tx.user_id
+        and past_visits.get(visit.id)?.status == :visited
+        and member?.circle == was.circle + [newcomer]
     })
 
     tx.guard_rule("nobody joins a circle without an introduction", friends_are_introduced)

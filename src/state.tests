@@ -119,9 +119,31 @@ test "a visit that ends goes into the history" {
   var start = congregation()
   edit_ruth(edit start, ruth => {
     ruth.introduce("ann")
-    ruth.book("v1", "ann", monday())
+    _ = ruth.book("v1", "ann", monday())
   })
 
   expect broken_rule(start, "ann", state => edit_ruth(edit state, ruth => ruth.end_visit("v1")))
     == "a visit that ends goes into the history"
+}
+
+fn end_joint_visit(edit state: State, status: Status, introduced: Str) {
+  state.past_visits.put("v1", record(status))
+  edit_ruth(edit state, ruth => {
+    ruth.end_visit("v1")
+    ruth.introduce(introduced)
+  })
+}
+
+test "a joint visit introduces only its newcomer, once its host says that it took place" {
+  rule = "nobody joins a circle without an introduction"
+  var start = congregation()
+  edit_ruth(edit start, ruth => {
+    ruth.introduce("ann")
+    for volunteer in ["ann", "bo"] { _ = ruth.book("v1", volunteer, monday()) }
+  })
+
+  expect broken_rule(start, "ann", state => end_joint_visit(edit state, :visited, "bo")) is none
+  expect broken_rule(start, "bo", state => end_joint_visit(edit state, :visited, "bo")) == rule
+  expect broken_rule(start, "ann", state => end_joint_visit(edit state, :canceled, "bo")) == rule
+  expect broken_rule(start, "ann", state => end_joint_visit(edit state, :visited, "cy")) == rule
 }

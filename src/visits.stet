@@ -10,7 +10,7 @@ import ./calendar
 import ./member { Member, Profile }
 import ./offers
 import ./paging
-import ./state { State, Status, VisitRecord, database, record_of }
+import ./state { State, Status, VisitRecord, database }
 
 // A booked member is offered to nobody else, so a booking mustn't keep them waiting for long.
 const max_days_ahead = 7
@@ -22,37 +22,47 @@ pub fn add_routes(edit router: http.Router<Text>) {
   router.read("GET /past-visits", list_past)
 }
 
-data Door { id: Text, name: Text, address: Text? = none, notes: Text? = none }
+data Door is Json { id: Text, name: Text, address: Text? = none, notes: Text? = none }
 
-// The address and the notes are only for those who are on their way.
-fn door(id: Str, profile: Profile, status: Status) -> Door {
-  claim (result.address is not none or result.notes is not none) == (status == :planned)
+fn door(profile: Profile, record: VisitRecord, caller_id: Str) -> Door {
+  claim if result.address is not none or result.notes is not none {
+    record.host == caller_id and record.status is :planned
+  }
 
-  if status != :planned { return Door { id, name: profile.name } }
-  Door { id, name: profile.name, address: profile.address, notes: profile.notes }
+  (id, name) = (record.member_id, profile.name)
+  if not access.may_see_address(record, caller_id) { return Door { id, name } }
+  Door { id, name, address: profile.address, notes: profile.notes }
 }
 
-pub data VisitView { id: Text, status: Status, date: Date, member: Door, host: Contact, note: Text }
-pub VisitView is Json
+pub data VisitView {
+  id: Text,
+  status: Status,
+  date: Date,
+  member: Door,
+  host: Contact,
+  newcomer: Contact?,
+  was_introduced: Bool,
+  note: Text,
+}
 
-pub fn view(state: State, id: Str, record: VisitRecord) -> VisitView {
+pub VisitView is Json { writes_null = true }
+
+pub fn view(state: State, caller_id: Str, id: Str) -> VisitView {
+  record = state.find_visit(id) else panic("no visit is ever removed")
   VisitView {
     id,
     status: record.status,
     date: record.date,
-    member: door(record.member_id, state.member(record.member_id).profile, record.status),
+    member: door(state.member(record.member_id).profile, record, caller_id),
     host: accounts.contact(state, record.host),
+    newcomer: record.newcomer.map(newcomer => accounts.contact(state, newcomer)),
+    was_introduced: record.was_introduced,
     note: record.note,
   }
 }
 
-pub fn view_by_id(state: State, id: Str) -> VisitView {
-  view(state, id, state.find_visit(id) else panic("no visit is ever removed"))
-}
-
-pub fn view_next(state: State, member_id: Str, member: Member) -> VisitView? {
-  visit = try member.next_visit
-  view(state, visit.id, record_of(member_id, visit))
+pub fn view_next(state: State, caller_id: Str, member: Member) -> VisitView? {
+  member.next_visit.map(visit => view(state, caller_id, visit.id))
 }
 
 type Dates = List<Date> where 1 <= it.size <= max_days_ahead + 1, "must have 1 to 8 dates"
@@ -74,11 +84,10 @@ fn ask(caller: SignedIn<Text>, request: Request, wanted: Ask) -> Response {
     offer = offers.best_offer(state, tx.user_id, wanted.free_dates(today), today)
       else fail error.conflict("nobody is due a visit from you on those dates", code: "nobody_due")
 
-    id = tx.new_id()
     var member = state.member(offer.member_id)
-    member.book(id, tx.user_id, offer.date)
+    id = member.book(tx.new_id(), tx.user_id, offer.date)
     state.members.put(offer.member_id, member)
-    Created(view_by_id(state, id)).respond()
+    Created(view(state, tx.user_id, id)).respond()
   })
 }
 
@@ -88,18 +97,21 @@ fn list_planned(caller: SignedIn<Text>, request: Request, wanted: paging.Wanted)
     state.members
       .all_by(it => it.visitor)
       .under(caller.id)
-      .page(wanted.from, wanted.limit, (id, member) => view_next(state, id, member))
+      .page(wanted.from, wanted.limit, (_, member) => view_next(state, caller.id, member))
   }))
 }
 
 fn show(caller: SignedIn<Text>, request: Request, id: Str) -> VisitView {
-  database.read(request, state => view(state, id, access.own_visit(state, caller.id, id)))
+  database.read(request, state => {
+    _ = access.own_visit(state, caller.id, id)
+    view(state, caller.id, id)
+  })
 }
 
 fn list_past(caller: SignedIn<Text>, request: Request, wanted: paging.Wanted) -> Response {
   paging.respond(database.read(request, state => {
     access.require_volunteer(state, caller.id)
     latest_first = state.past_visits.all_by(it => it.visitor).under(caller.id).reversed()
-    latest_first.page(wanted.from, wanted.limit, (id, record) => view(state, id, record))
+    latest_first.page(wanted.from, wanted.limit, (id, _) => view(state, caller.id, id))
   }))
 }

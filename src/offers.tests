@@ -1,0 +1,106 @@
+// Scenes of joint visits.
+import tasks
+import server/scenarios { day, wait }
+import ./helpers { User, refusal, with_server }
+
+with scenarios
+
+// Ann is visiting Ruth today, and Bo has joined her.
+data JointVisit { cora: User, ann: User, bo: User, ruth: Text, visit: Text }
+
+fn joint_visit() -> JointVisit {
+  (cora, ann, ruth) = helpers.ann_knows_ruth()
+  bo = cora.enlist("bo")
+  visit = ann.ask_for(["2027-03-01"]).text_at("id")
+  expect bo.ask_for(["2027-03-01"]).text_at("id") == visit
+  JointVisit { cora, ann, bo, ruth, visit }
+}
+
+test "a newcomer joins the one friend's visit, and goes alone once they've been introduced" {
+  with_server(() => {
+    JointVisit { cora, ann, bo, ruth, visit } = joint_visit()
+    expect ann.client.get("/visits").text_at("items.0.newcomer.name") == "bo"
+    shown = bo.client.get("/visits")
+    expect shown.text_at("items.0.host.name") == "ann" and not shown.contains("Ruth Street")
+    expect refusal(bo.report_introducing(visit, bo)) == "403 hosts_only"
+    expect refusal(ann.report_introducing(visit, cora)) == "409 not_expected"
+
+    expect ann.report_introducing(visit, bo).json_at("was_introduced") == "true"
+    expect cora.circle_of(ruth) == ["ann", "bo"]
+    expect bo.client.get("/past-visits").text_at("items.0.id") == visit
+
+    wait(day)
+    alone = bo.ask()
+    expect alone.text_at("host.name") == "bo" and alone.json_at("newcomer") == "null"
+    expect alone.text_at("member.address") == "1 Ruth Street"
+
+    // Ruth no longer depends on one person.
+    expect refusal(cora.ask()) == "409 nobody_due"
+  })
+}
+
+test "a newcomer who didn't meet the member isn't introduced" {
+  with_server(() => {
+    JointVisit { cora, ann, bo, ruth, visit } = joint_visit()
+    match each(0..5) {
+      0 => expect ann.report(visit, "visited").status() == 200
+      1 => expect bo.report(visit, "no_answer").status() == 200
+      2 => expect ann.withdraw(visit).status() == 204
+      3 => {
+        body = `{"outcome":"no_answer","introduced":"ID"}`.replace("ID", bo.id)
+        expect ann.client.post("/visits/{visit}/report", body).status() == 200
+      }
+      else => {
+        wait(3 * day)
+        expect refusal(ann.report_introducing(visit, bo)) == "409 not_expected"
+      }
+    }
+
+    expect cora.circle_of(ruth) == ["ann"]
+  })
+}
+
+test "a place is kept for a newcomer until they withdraw" {
+  with_server(() => {
+    JointVisit { cora, ann, bo, ruth, visit } = joint_visit()
+    _ = cora.revise(ruth, `{"circle_limit":2}`)
+    expect refusal(cora.introduce(ruth, cora)) == "409 circle_full"
+    expect bo.withdraw(visit).status() == 204
+    expect ann.status_of(visit) == "planned" and bo.client.get("/visits/{visit}").status() == 404
+    expect cora.introduce(ruth, cora).status() == 200
+  })
+}
+
+test "a coordinator may introduce the newcomer first" {
+  with_server(() => {
+    JointVisit { cora, ann, bo, ruth, visit } = joint_visit()
+    _ = cora.revise(ruth, `{"circle_limit":2}`)
+    expect cora.introduce(ruth, bo).status() == 200
+    expect ann.report_introducing(visit, bo).status() == 200
+    expect cora.circle_of(ruth) == ["ann", "bo"]
+  })
+}
+
+test "a joint visit is called off if its newcomer can't join the circle" {
+  with_server(() => {
+    JointVisit { cora, ann, bo, ruth, visit } = joint_visit()
+    _ = match each(0..3) {
+      0 => cora.avoid(ruth, bo)
+      1 => cora.revise(ruth, `{"circle_limit":1}`)
+      else => cora.set_role(bo, "waiting")
+    }
+
+    expect ann.status_of(visit) == "canceled" and cora.open_follow_ups() == ["called_off Ruth"]
+    expect ann.ask().status() == 201 and bo.ask().status() != 201
+  })
+}
+
+test "of two newcomers who ask at once, only one joins" {
+  with_server(() => {
+    (cora, ann, _) = helpers.ann_knows_ruth()
+    pair = [cora.enlist("bo"), cora.enlist("cy")]
+    _ = ann.ask()
+    statuses = simulate(only: [], () => tasks.map_index(2, i => pair[i].ask().status()))
+    expect statuses.sorted() == [201, 409]
+  })
+}
