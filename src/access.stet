@@ -37,5 +37,5 @@ pub fn require_host(record: VisitRecord, caller_id: Str) {
 
 // A newcomer goes with the host, and so isn't told where the member lives.
 pub fn may_see_address(record: VisitRecord, caller_id: Str) -> Bool {
-  record.host == caller_id and record.status is :planned
+  record.host == caller_id and record.status.is_open()
 }

@@ -89,6 +89,8 @@ pub fn User.report_introducing(self, visit_id: Str, newcomer: User) -> Reply {
   @client.post("/visits/{visit_id}/report", body)
 }
 
+pub fn User.accept(self, visit_id: Str) -> Reply { @client.post("/visits/{visit_id}/accept", "") }
+
 pub fn User.withdraw(self, visit_id: Str) -> Reply {
   @client.post("/visits/{visit_id}/withdraw", "")
 }

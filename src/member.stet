@@ -30,8 +30,15 @@ pub data Profile { name: Name, address: Address, notes: Note = "", wishes: Wishe
 pub Profile is Json
 
 // A visit that hasn't ended yet. The host is in the member's circle. On a joint visit, they bring a
-// newcomer to be introduced.
-pub data Visit { id: Text, date: Date, host: Text, newcomer: Text? = none }
+// newcomer to be introduced. If it was the newcomer who asked, it's an invitation until the host
+// accepts it.
+pub data Visit {
+  id: Text,
+  date: Date,
+  host: Text,
+  newcomer: Text? = none,
+  is_invitation: Bool = false,
+}
 
 pub type Member {
   pub readonly profile: Profile,
@@ -146,7 +153,7 @@ pub fn Member.is_open_to(self, volunteer: Str, date: Date) -> Bool {
     return visit.date == date and visit.newcomer is none and @would_meet(volunteer)
   }
 
-  @circle.has(volunteer)
+  (@circle.has(volunteer) or @would_meet(volunteer))
     and @profile.wishes.suit(date)
     and date >= @due_on()
     and @last_unanswered != date
@@ -163,11 +170,16 @@ pub fn Member.book(edit self, new_id: Str, volunteer: Str, date: Date) -> Text {
 
   visit = match @next_visit {
     some(planned) => Visit { ..planned, newcomer: volunteer }
-    none => Visit { id: new_id, date, host: volunteer }
+    none if @circle.has(volunteer) => Visit { id: new_id, date, host: volunteer }
+    none => Visit { id: new_id, date, host: @circle[0], newcomer: volunteer, is_invitation: true }
   }
 
   @next_visit = visit
   visit.id
+}
+
+pub fn Member.accept_invitation(edit self) {
+  @next_visit = @next_visit.map(visit => Visit { ..visit, is_invitation: false })
 }
 
 // The host goes alone after all.

@@ -104,3 +104,56 @@ test "of two newcomers who ask at once, only one joins" {
     expect statuses.sorted() == [201, 409]
   })
 }
+
+test "a newcomer who asks first gets a joint visit, to which the one friend is invited" {
+  with_server(() => {
+    (cora, ann, ruth) = helpers.ann_knows_ruth()
+    bo = cora.enlist("bo")
+    offer = bo.ask_for(["2027-03-01"])
+    expect offer.text_at("status") == "invited" and offer.text_at("host.name") == "ann"
+    expect not offer.contains("Ruth Street")
+
+    visit = offer.text_at("id")
+    expect refusal(ann.ask()) == "409 invitation_waiting"
+    expect ann.client.get("/visits").text_at("items.0.id") == visit
+    expect refusal(bo.accept(visit)) == "403 hosts_only"
+    expect ann.accept(visit).text_at("status") == "planned"
+    expect refusal(ann.ask()) == "409 nobody_due"
+
+    expect ann.report_introducing(visit, bo).status() == 200
+    expect cora.circle_of(ruth) == ["ann", "bo"]
+    expect refusal(ann.accept(visit)) == "409 ended"
+  })
+}
+
+test "an invitation that's declined, taken back or ignored frees the member" {
+  with_server(() => {
+    (cora, ann, ruth) = helpers.ann_knows_ruth()
+    bo = cora.enlist("bo")
+    visit = bo.ask().text_at("id")
+    match each(0..3) {
+      0 => expect ann.withdraw(visit).status() == 204
+      1 => expect bo.withdraw(visit).status() == 204
+      else => wait(4 * day)
+    }
+
+    expect bo.client.get("/visits").int_at("items.size") == 0
+    expect ann.ask().text_at("member.id") == ruth
+  })
+}
+
+test "no newcomer is offered a member who doesn't want them" {
+  with_server(() => {
+    (cora, ann, ruth) = helpers.ann_knows_ruth()
+    bo = cora.enlist("bo")
+    _ = if each(true, false) {
+      cora.avoid(ruth, bo)
+    } else {
+      cora.revise(ruth, `{"circle_limit":1}`)
+    }
+
+    expect refusal(bo.ask()) == "409 nobody_due"
+    _ = ann.ask()
+    expect refusal(bo.ask()) == "409 nobody_due"
+  })
+}

@@ -102,12 +102,13 @@ fn save_unanswered(
   state.open_follow_up(edit tx, record.member_id, id, :no_answer)
 }
 
+// This cancels the visit, unless a newcomer is leaving one that its host has agreed to.
 fn withdraw(caller: SignedIn<Text>, request: Request, id: Str) -> Response {
   database.write(request, caller, (state, tx) => {
     record = access.own_visit(state, tx.user_id, id)
-    if record.status != :planned { fail error.conflict("that visit has ended", code: "ended") }
+    if not record.status.is_open() { fail error.conflict("that visit has ended", code: "ended") }
     var member = state.member(record.member_id)
-    if record.host == tx.user_id {
+    if record.host == tx.user_id or record.status is :invited {
       member.end_visit(id)
       state.past_visits.insert(id, VisitRecord { ..record, status: :canceled })
     } else {

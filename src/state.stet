@@ -21,6 +21,7 @@ pub data MemberIndexes {
   friend: store.Index<Text>,  // those in the circle, and a newcomer on their way into it
   visit: store.Index<Text>,
   visitor: store.Index<(Text, Date)>,
+  invited: store.Index<Text>,  // by the host who has yet to answer
   lapses: store.Due,
 }
 
@@ -31,14 +32,16 @@ pub MemberIndexes is store.Indexes<Text, Member> {
     @visit.add_unique(visit.id)
     @lapses.add(visit.date.start_of_day() + time_to_report)
     @visitor.add((visit.host, visit.date))
+    if visit.is_invitation { @invited.add(visit.host) }
     newcomer = visit.newcomer else return
     @friend.add(newcomer)
     @visitor.add((newcomer, visit.date))
   }
 }
 
-pub type Status = planned | visited | no_answer | canceled | unreported
+pub type Status = invited | planned | visited | no_answer | canceled | unreported
 
+pub fn Status.is_open(self) -> Bool { self is :invited | :planned }
 pub fn Status.is_reported(self) -> Bool { self is :visited | :no_answer }
 
 // A visit at any stage. It's kept in its Member until it ends, and from then on in `past_visits`.
@@ -58,7 +61,7 @@ pub fn record_of(member_id: Str, visit: Visit) -> VisitRecord {
     date: visit.date,
     host: visit.host,
     newcomer: visit.newcomer,
-    status: :planned,
+    status: if visit.is_invitation { :invited } else { :planned },
   }
 }
 

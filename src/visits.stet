@@ -17,8 +17,9 @@ const max_days_ahead = 7
 
 pub fn add_routes(edit router: http.Router<Text>) {
   router.write("POST /visits", ask)
-  router.read("GET /visits", list_planned)
+  router.read("GET /visits", list_open)
   router.read("GET /visits/:id", show)
+  router.write("POST /visits/:id/accept", accept)
   router.read("GET /past-visits", list_past)
 }
 
@@ -26,7 +27,7 @@ data Door is Json { id: Text, name: Text, address: Text? = none, notes: Text? = 
 
 fn door(profile: Profile, record: VisitRecord, caller_id: Str) -> Door {
   claim if result.address is not none or result.notes is not none {
-    record.host == caller_id and record.status is :planned
+    record.host == caller_id and record.status is :invited | :planned
   }
 
   (id, name) = (record.member_id, profile.name)
@@ -80,6 +81,12 @@ fn Ask.free_dates(self, today: Date) -> List<Date> {
 fn ask(caller: SignedIn<Text>, request: Request, wanted: Ask) -> Response {
   database.write(request, caller, (state, tx) => {
     access.require_volunteer(state, tx.user_id)
+
+    // The invitation holds their member, who would otherwise be passed over without a word.
+    if state.members.count_by(it => it.invited, tx.user_id) > 0 {
+      fail error.conflict("first answer your invitation, in /visits", code: "invitation_waiting")
+    }
+
     today = calendar.date_at(tx.now)
     offer = offers.best_offer(state, tx.user_id, wanted.free_dates(today), today)
       else fail error.conflict("nobody is due a visit from you on those dates", code: "nobody_due")
@@ -91,7 +98,19 @@ fn ask(caller: SignedIn<Text>, request: Request, wanted: Ask) -> Response {
   })
 }
 
-fn list_planned(caller: SignedIn<Text>, request: Request, wanted: paging.Wanted) -> Response {
+fn accept(caller: SignedIn<Text>, request: Request, id: Str) -> Response {
+  database.write(request, caller, (state, tx) => {
+    record = access.own_visit(state, tx.user_id, id)
+    access.require_host(record, tx.user_id)
+    if not record.status.is_open() { fail error.conflict("that visit has ended", code: "ended") }
+    var member = state.member(record.member_id)
+    member.accept_invitation()
+    state.members.put(record.member_id, member)
+    http.json_of(200, view(state, tx.user_id, id))
+  })
+}
+
+fn list_open(caller: SignedIn<Text>, request: Request, wanted: paging.Wanted) -> Response {
   paging.respond(database.read(request, state => {
     access.require_volunteer(state, caller.id)
     state.members
