@@ -1,4 +1,4 @@
-// The routes by which coordinators keep each member's wishes and circle.
+// The routes by which coordinators keep each member's wishes and circle, and see who is overdue.
 import error
 import json { Json }
 import time { Date }
@@ -16,6 +16,7 @@ import ./visits { VisitView }
 const max_members = 5_000
 
 pub fn add_routes(edit router: http.Router<Text>) {
+  router.read("GET /members", list)
   router.write("POST /members", add)
   router.read("GET /members/:id", show)
   router.write("PATCH /members/:id", revise)
@@ -51,6 +52,55 @@ fn view(state: State, caller_id: Str, id: Str, member: Member) -> MemberView {
     last_visited: member.last_visited,
     next_visit: visits.view_next(state, caller_id, member),
   }
+}
+
+// A member who knows `nobody` is offered to nobody, until a coordinator introduces someone.
+type Knows = nobody | one_person | several
+
+table knows(friends: Int) -> Knows {
+  0    => :nobody
+  1    => :one_person
+  else => :several
+}
+
+data BoardLine {
+  id: Text,
+  name: Text,
+  due_on: Date,
+  days_overdue: Int,
+  knows: Knows,
+  is_paused: Bool,
+  next_visit_on: Date?,
+}
+
+BoardLine is Json { writes_null = true }
+data Board is Json { items: List<BoardLine> }
+
+fn board_line(id: Str, member: Member, today: Date) -> BoardLine {
+  BoardLine {
+    id,
+    name: member.profile.name,
+    due_on: member.due_on(),
+    days_overdue: max(member.days_overdue(today), 0),
+    knows: knows(member.circle.size),
+    is_paused: member.profile.wishes.is_paused,
+    next_visit_on: member.next_visit?.date,
+  }
+}
+
+// Every member, with the most overdue first and those who have paused their visits last.
+fn list(caller: SignedIn<Text>, request: Request) -> Board {
+  today = calendar.date_at(Clock.now())
+  database.read(request, state => {
+    access.require_coordinator(state, caller.id)
+    var ranked = state.members.all().map(row => {
+      member = row.value()
+      (member.urgency(today), board_line(row.key(), member, today))
+    })
+
+    ranked.sort_by(((urgency, line)) => (line.is_paused, -urgency))
+    Board { items: ranked.map(((_, line)) => line) }
+  })
 }
 
 // A mistyped id would keep nobody away, so it's refused.

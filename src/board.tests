@@ -1,5 +1,5 @@
 import tasks
-import server/scenarios { kill, start }
+import server/scenarios { day, kill, start, wait }
 import ./helpers { log_in, refusal, with_server }
 
 with scenarios
@@ -94,5 +94,34 @@ test "someone who is avoided, or no longer volunteers, leaves the circle and sta
     expect cora.set_role(bo, "waiting").status() == 200
     expect cora.circle_of(ruth).is_empty() and cora.circle_of(sam) == ["ann"]
     expect refusal(cora.introduce(ruth, bo)) == "409 not_a_volunteer"
+  })
+}
+
+test "the board shows who is most overdue, and who has too few friends" {
+  with_server(() => {
+    (cora, ann, _) = helpers.ann_knows_ruth()
+    _ = ann.report(ann.ask_for(["2027-03-01"]).text_at("id"), "visited")
+    _ = cora.revise(cora.add_member("Away", every_days: 1), `{"is_paused":true}`)
+    _ = cora.add_member("Forgotten", every_days: 30)
+    sam = cora.add_member("Sam", every_days: 3)
+    for friend in [ann, cora] { _ = cora.introduce(sam, friend) }
+    wait(2 * day)
+    _ = ann.ask()
+
+    board = cora.client.get("/members")
+    lines = List.filled_by(board.int_at("items.size"), i => {
+      ["name", "knows"].map(field => board.text_at("items.{i}.{field}")).join(" knows ")
+    })
+
+    expect lines == [
+      "Sam knows several",
+      "Forgotten knows nobody",
+      "Ruth knows one_person",
+      "Away knows nobody",
+    ]
+    expect board.int_at("items.0.days_overdue") == 2 and board.int_at("items.2.days_overdue") == 0
+    expect board.text_at("items.0.next_visit_on") == "2027-03-04"
+    expect board.text_at("items.2.due_on") == "2027-03-08"
+    expect refusal(ann.client.get("/members")) == "403 coordinators_only"
   })
 }
