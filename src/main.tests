@@ -1,0 +1,71 @@
+// Tests of the whole server. They find each route by themselves, including any that's added later.
+import server/access_test { Customer }
+import server/request_search
+import server/scenarios { anonymous }
+import server/two_worlds
+import ./helpers { log_in, with_server }
+
+with scenarios
+
+// Takes two volunteers and their members through each kind of request, and leaves a joint visit and
+// a follow-up open.
+fn set_up_circle(name: Str) -> Customer {
+  cora = log_in("cora")
+  (host, newcomer) = (cora.enlist(name), cora.enlist("{name}-new"))
+  member = cora.add_member("{name}-member", every_days: 1, circle_limit: 2)
+  for friend in [host, newcomer] { _ = cora.introduce(member, friend) }
+  _ = cora.client.delete("/members/{member}/circle/{newcomer.id}")
+  _ = cora.avoid(member, cora)
+  _ = host.withdraw(host.ask().text_at("id"))
+  for _ in 0..2 { _ = host.report(host.ask().text_at("id"), "no_answer") }
+  follow_up = cora.client.get("/follow-ups").text_at("items.0.id")
+  _ = cora.client.post("/follow-ups/{follow_up}/close", `{}`)
+  visit = newcomer.ask_for(["2027-03-02"]).text_at("id")
+  _ = host.accept(visit)
+
+  profile = `{"name":"NAME-other","address":"2 Elm","wishes":WISHES}`.replace(
+    "WISHES",
+    `{"every_days":1,"good_days":["mon"],"circle_limit":2,"avoid":["ID"]}`,
+  )
+  other =
+    cora.client.post("/members", profile.replace("NAME", name).replace("ID", cora.id)).text_at("id")
+  _ = cora.introduce(other, host)
+  _ = host.report_introducing(newcomer.ask_for(["2027-03-01"]).text_at("id"), newcomer)
+
+  Customer {
+    people: [host.client, newcomer.client],
+    staff: [cora.client],
+    staff_only: ["/people/*", "/members/*", "/follow-ups/*"],
+  }
+}
+
+test "volunteers can't use a coordinator's routes, or reach each other's visits" {
+  set_time_limit(5m)
+
+  // Any volunteer may be offered a joint visit, which shows them the member's name and the host,
+  // and shows the host who is coming.
+  access_test.run(with_server, set_up_circle, [
+    :shared("POST /visits"),
+    :shared_reply("GET /visits"),
+  ])
+}
+
+// This sends thousands of generated requests, and fails if one breaks a rule in state.stet, causes
+// a panic or gets a 500.
+test "no sequence of requests breaks a rule" (seed: request_search.Seed) {
+  request_search.run(with_server, seed, set_up_circle)
+}
+
+// This runs in two worlds, and fails if any route sends an outsider something different.
+test "nobody outside the circle can tell a member's address or notes" {
+  two_worlds.run(with_server, worlds => {
+    (cora, ann, ruth) = helpers.ann_knows_ruth()
+    (bo, eve) = (cora.enlist("bo"), helpers.join("eve"))
+    _ = ann.accept(bo.ask().text_at("id"))
+    _ = worlds.secretly(
+      owner: cora.client,
+      outsiders: [bo.client, eve.client, anonymous()],
+      () => cora.client.patch("/members/{ruth}", `{"address":"9 Oak Lane","notes":"Key in pot"}`),
+    )
+  })
+}
