@@ -178,6 +178,11 @@ pub fn Member.book(edit self, new_id: Str, volunteer: Str, date: Date) -> Text {
   visit.id
 }
 
+pub fn Member.expects_to_meet(self, newcomer: Str, visit_id: Str, host: Str) -> Bool {
+  visit = @next_visit else return false
+  visit.id == visit_id and visit.host == host and visit.newcomer == newcomer
+}
+
 pub fn Member.accept_invitation(edit self) {
   @next_visit = @next_visit.map(visit => Visit { ..visit, is_invitation: false })
 }

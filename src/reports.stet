@@ -60,8 +60,8 @@ fn save_visited(
 
   var member = state.member(record.member_id)
   if sent.introduced is some(newcomer) {
-    // A visit that has lapsed no longer keeps a place in the circle.
-    if record.newcomer != newcomer or record.status is :unreported {
+    // This refuses a visit that has lapsed too, since that no longer keeps a place in the circle.
+    if not member.expects_to_meet(newcomer, id, tx.user_id) {
       fail error.conflict("a coordinator has to record that introduction", code: "not_expected")
     }
 

@@ -181,13 +181,17 @@ pub State is saved_state.Stored {
       }
     })
 
-    tx.guard_rule("only a coordinator sets a role, and never their own", roles_are_granted)
+    kept_roles_are_granted =
+      tx.keeps_rule("only a coordinator sets a role, and never their own", roles_are_granted)
+    proved require kept_roles_are_granted
 
     wishes_are_kept = members.all_changes(before.members, (_, old_member, member) => {
       member is not none and (by_coordinator or old_member?.profile == member?.profile)
     })
 
-    tx.guard_rule("only a coordinator records wishes, and no member is removed", wishes_are_kept)
+    kept_wishes_are_kept =
+      tx.keeps_rule("only a coordinator records wishes, and no member is removed", wishes_are_kept)
+    proved require kept_wishes_are_kept
 
     friends_are_introduced = members.all_changes(before.members, (_, old_member, member) => {
       if by_coordinator or old_member?.circle == member?.circle { return true }
@@ -201,7 +205,9 @@ pub State is saved_state.Stored {
         and member?.circle == was.circle + [newcomer]
     })
 
-    tx.guard_rule("nobody joins a circle without an introduction", friends_are_introduced)
+    kept_friends_are_introduced =
+      tx.keeps_rule("nobody joins a circle without an introduction", friends_are_introduced)
+    proved require kept_friends_are_introduced
 
     only_visits_count = members.all_changes(before.members, (id, old_member, member) => {
       old_member?.last_visited == member?.last_visited
@@ -209,24 +215,31 @@ pub State is saved_state.Stored {
           and past_visits.count_by(it => it.visited, (id, date)) > 0)
     })
 
-    tx.guard_rule("only a visit that took place counts as one", only_visits_count)
+    kept_only_visits_count =
+      tx.keeps_rule("only a visit that took place counts as one", only_visits_count)
+    proved require kept_only_visits_count
 
     visits_are_kept = members.all_changes(before.members, (_, old_member, member) => {
       visit = old_member?.next_visit else return true
       (member?.next_visit is some(next) and next.id == visit.id) or past_visits.has(visit.id)
     })
 
-    tx.guard_rule("a visit that ends goes into the history", visits_are_kept)
+    kept_visits_are_kept = tx.keeps_rule("a visit that ends goes into the history", visits_are_kept)
+    proved require kept_visits_are_kept
 
     reports_are_final =
       past_visits.all_old_rows(before.past_visits, row => not row.status.is_reported())
-    tx.guard_rule("a report is never changed or removed", reports_are_final)
+    kept_reports_are_final =
+      tx.keeps_rule("a report is never changed or removed", reports_are_final)
+    proved require kept_reports_are_final
 
     doors_are_followed_up = past_visits.all_changes(before.past_visits, (id, _, record) => {
       record?.status != :no_answer or follow_ups.count_by(it => it.unanswered, id) > 0
     })
 
-    tx.guard_rule("an unanswered door opens a follow-up", doors_are_followed_up)
+    kept_doors_are_followed_up =
+      tx.keeps_rule("an unanswered door opens a follow-up", doors_are_followed_up)
+    proved require kept_doors_are_followed_up
 
     follow_ups_stay = follow_ups.all_changes(before.follow_ups, (_, old_row, new_row) => {
       was = old_row else return true
@@ -234,6 +247,8 @@ pub State is saved_state.Stored {
       by_coordinator and FollowUp { ..now, closed: none } == was
     })
 
-    tx.guard_rule("a follow-up stays until a coordinator closes it", follow_ups_stay)
+    kept_follow_ups_stay =
+      tx.keeps_rule("a follow-up stays until a coordinator closes it", follow_ups_stay)
+    proved require kept_follow_ups_stay
   }
 }
