@@ -8,6 +8,9 @@ pub type Weekday = mon | tue | wed | thu | fri | sat | sun
 
 pub fn weekday_of(date: Date) -> Weekday { Weekday.all[date.weekday() - 1] }
 
+expect weekday_of(Date { year: 2027, month: 3, day: 1 }) == :mon
+expect weekday_of(Date { year: 2027, month: 3, day: 7 }) == :sun
+
 pub fn days_after(date: Date, days: Int) -> Date {
   date.plus_days(days) else panic("the year 10000 is far off")
 }

@@ -124,6 +124,20 @@ pub fn Member.part_with(edit self, volunteer: Str) {
 
 // ## Being due
 
+// For how many days past their own wish they have waited by this date.
+pub spec fn Member.days_late(self, date: Date) -> Int {
+  match @last_visited {
+    some(last) => time.days_between(last, date) - @profile.wishes.every_days
+    none => time.days_between(@added_on, date)
+  }
+}
+
+// Compares their days late, each as a share of the gap that the member asked for.
+pub spec fn Member.is_more_overdue(self, than: Member, today: Date) -> Bool {
+  @days_late(today) * than.profile.wishes.every_days
+    > than.days_late(today) * @profile.wishes.every_days
+}
+
 // A member who has had no visit yet is due from the day that they were added.
 pub fn Member.due_on(self) -> Date {
   last = @last_visited else return @added_on
@@ -131,12 +145,44 @@ pub fn Member.due_on(self) -> Date {
 }
 
 // This is negative until they're due.
-pub fn Member.days_overdue(self, today: Date) -> Int { time.days_between(@due_on(), today) }
+pub fn Member.days_overdue(self, today: Date) -> Int {
+  claim result == @days_late(today)
+
+  time.days_between(@due_on(), today)
+}
 
 // How late their visit is, in millionths of the gap that they asked for. That's fine enough that
 // rounding never makes two members tie.
 pub fn Member.urgency(self, today: Date) -> Int {
+  claim result == @exact_urgency(today)
+
   (@days_overdue(today) * 1_000_000).floor_div(@profile.wishes.every_days)
+}
+
+pub spec fn Member.exact_urgency(self, today: Date) -> Int {
+  (@days_late(today) * 1_000_000).floor_div(@profile.wishes.every_days)
+}
+
+pub proof fn urgency_keeps_order(a: Member, b: Member, today: Date) {
+  claim if a.is_more_overdue(b, today) { a.exact_urgency(today) > b.exact_urgency(today) }
+
+  (gap_a, gap_b) = (a.profile.wishes.every_days, b.profile.wishes.every_days)
+  millionths_keep_order(a.days_late(today), gap_a, b.days_late(today), gap_b)
+}
+
+// Two shares that differ do so by at least 1 / (gap_a * gap_b), which is more than a millionth.
+proof fn millionths_keep_order(late_a: Int, gap_a: Gap, late_b: Int, gap_b: Gap) {
+  claim if late_a * gap_b > late_b * gap_a {
+    (late_a * 1_000_000).floor_div(gap_a) > (late_b * 1_000_000).floor_div(gap_b)
+  }
+
+  (a, b) = ((late_a * 1_000_000).floor_div(gap_a), (late_b * 1_000_000).floor_div(gap_b))
+  prove (a + 1) * gap_a > late_a * 1_000_000
+  prove b * gap_b <= late_b * 1_000_000
+  prove (a + 1) * gap_a * gap_b > late_a * 1_000_000 * gap_b
+  prove b * gap_b * gap_a <= late_b * 1_000_000 * gap_a
+  prove gap_a * gap_b < 1_000_000
+  prove if a <= b { a * gap_a * gap_b <= b * gap_a * gap_b }
 }
 
 // ## Visits
@@ -148,7 +194,27 @@ fn Member.would_meet(self, volunteer: Str) -> Bool {
     and @profile.wishes.have_room_for(volunteer, @circle)
 }
 
+// Whether this volunteer could visit on this date, alone or as a newcomer.
+pub spec fn Member.could_have(self, volunteer: Str, date: Date) -> Bool {
+  wishes = @profile.wishes
+  is_welcome = not wishes.is_paused
+    and wishes.good_days.has(calendar.weekday_of(date))
+    and not wishes.avoid.has(volunteer)
+  is_friend = @circle.has(volunteer)
+  is_second = not is_friend and @circle.size == 1 and wishes.circle_limit >= 2
+  is_welcome and match @next_visit {
+    some(visit) => is_second and visit.date == date and visit.newcomer is none
+    none => (is_friend or is_second) and @days_late(date) >= 0 and @last_unanswered != date
+  }
+}
+
+pub spec fn Member.could_have_one(self, volunteer: Str, dates: [Date]) -> Bool {
+  any date in dates { @could_have(volunteer, date) }
+}
+
 pub fn Member.is_open_to(self, volunteer: Str, date: Date) -> Bool {
+  claim result == @could_have(volunteer, date)
+
   if @next_visit is some(visit) {
     return visit.date == date and visit.newcomer is none and @would_meet(volunteer)
   }
@@ -161,12 +227,22 @@ pub fn Member.is_open_to(self, volunteer: Str, date: Date) -> Bool {
 
 // The earliest of these dates on which this volunteer could visit.
 pub fn Member.first_opening(self, volunteer: Str, dates: [Date]) -> Date? {
+  claim if result is some(first) { dates.has(first) and @could_have(volunteer, first) }
+  claim every date in dates {
+    if @could_have(volunteer, date) { result is some(first) and first <= date }
+  }
+
   dates.filter(date => @is_open_to(volunteer, date)).min()
 }
 
 // Puts the volunteer on a visit, and returns its id, which is `new_id` unless they've joined one.
 pub fn Member.book(edit self, new_id: Str, volunteer: Str, date: Date) -> Text {
   require @is_open_to(volunteer, date)
+  claim @circle == old @circle
+  claim @next_visit is some(booked)
+    and booked.id == result
+    and booked.date == date
+    and if @circle.has(volunteer) { booked.host == volunteer } else { booked.newcomer == volunteer }
 
   visit = match @next_visit {
     some(planned) => Visit { ..planned, newcomer: volunteer }

@@ -1,5 +1,6 @@
 // Which visit a volunteer is offered.
 import time { Date }
+import ./member { Member }
 import ./state { State }
 
 pub data Offer { member_id: Text, date: Date }
@@ -7,8 +8,38 @@ pub data Offer { member_id: Text, date: Date }
 // Finds the most overdue member whom this volunteer could visit on one of these dates. Of two who
 // are equally overdue, it takes the one who was added first.
 pub fn best_offer(state: State, volunteer: Str, dates: [Date], today: Date) -> Offer? {
+  claim if result is some(offer) {
+    state.members.row(offer.member_id) is some(chosen)
+      and dates.has(offer.date)
+      and chosen.could_have(volunteer, offer.date)
+  }
+
+  // Nobody whom they could visit is passed over for someone less overdue, or for no offer at all.
+  claim every id: Text {
+    if state.members.row(id) is some(other) and other.could_have_one(volunteer, dates) {
+      result is some(offer)
+        and state.members.row(offer.member_id) is some(chosen)
+        and not other.is_more_overdue(chosen, today)
+    }
+  }
+
   var best: Offer? = none, best_urgency = 0
   for row in state.members.all() {
+    invariant if best is some(offer) {
+      state.members.row(offer.member_id) is some(chosen)
+        and dates.has(offer.date)
+        and chosen.could_have(volunteer, offer.date)
+        and best_urgency == chosen.exact_urgency(today)
+    }
+
+    invariant every id: Text {
+      if state.members.row(id) is some(other)
+          and not _rest.rows_left().has(id)
+          and other.could_have_one(volunteer, dates) {
+        best is not none and other.exact_urgency(today) <= best_urgency
+      }
+    }
+
     member = row.value()
     date = member.first_opening(volunteer, dates) else continue
     urgency = member.urgency(today)
@@ -16,6 +47,14 @@ pub fn best_offer(state: State, volunteer: Str, dates: [Date], today: Date) -> O
       best = Offer { member_id: row.key(), date }
       best_urgency = urgency
     }
+  }
+
+  prove every a: Member {
+    every b: Member {
+      if a.is_more_overdue(b, today) { a.exact_urgency(today) > b.exact_urgency(today) }
+    }
+  } by {
+    member.urgency_keeps_order(a, b, today)
   }
 
   best
