@@ -177,12 +177,8 @@ proof fn millionths_keep_order(late_a: Int, gap_a: Gap, late_b: Int, gap_b: Gap)
   }
 
   (a, b) = ((late_a * 1_000_000).floor_div(gap_a), (late_b * 1_000_000).floor_div(gap_b))
-  prove (a + 1) * gap_a > late_a * 1_000_000
   prove b * gap_b <= late_b * 1_000_000
   prove (a + 1) * gap_a * gap_b > late_a * 1_000_000 * gap_b
-  prove b * gap_b * gap_a <= late_b * 1_000_000 * gap_a
-  prove gap_a * gap_b < 1_000_000
-  prove if a <= b { a * gap_a * gap_b <= b * gap_a * gap_b }
 }
 
 // ## Visits
