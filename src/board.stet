@@ -12,8 +12,9 @@ import ./paging
 import ./state { State, database }
 import ./visits { VisitView }
 
-// Each request for a visit looks at every member, so there has to be some limit.
-const max_members = 5_000
+// Retiring a volunteer may rewrite every member, at up to 18 KB each, and the store lets one change
+// write 64 MiB.
+const max_members = 2_000
 
 pub fn add_routes(edit router: http.Router<Text>) {
   router.read("GET /members", list)

@@ -1,30 +1,111 @@
-// Tries the built server on real sockets and files.
+// Tries the built server on real sockets and files, with a full board of the largest profiles.
 import exec
 import json { Json }
 import settings
+import tasks
 import web
 
-data Login is Json { name: Text, password: Text }
+const max_members = 2_000
+const max_listed = 100  // in a circle, and among those whom a member avoids
+
 data Session is Json { id: Text, token: Text }
+data Row is Json { id: Text }
+data Rows is Json { items: List<Row> }
+data Visit is Json { id: Text, status: Text, member: Row }
 
 // Starts the server, and waits until it says that it's ready.
 fn start() -> exec.Child {
   program = settings.program("PROGRAM") else panic("PROGRAM isn't set")
-  options = exec.Start { output: :pipe, error: :inherit, overrides: exec.any_environment() }
+  options = exec.Start {
+    output: :pipe,
+    overrides: exec.any_environment(),
+    settings: [
+      exec.EnvVar { name: "COORDINATOR_NAME", value: "cora" },
+      exec.EnvVar { name: "COORDINATOR_PASSWORD", value: "a long password" },
+    ],
+  }
+
   :started(server) = exec.start(program, options) else panic("the server didn't start")
   if Exec.stream(server, :output)?.next() is none { panic("the server didn't start") }
   server
 }
 
-fn main() {
+data User { id: Text, api: web.Client }
+
+fn sign_in(path: Url, name: Str) -> User {
   url = settings.url("URL") else panic("URL isn't set")
-  api = web.Client { site: web.site(url) }
+  login = json.object().put("name", name).put("password", "a long password").finish()
+  session = web.Client { site: web.site(url) }.post_json<Session>(path, login)
+  auth = web.bearer_from_secret(copy session.token, url)
+  User { id: session.id, api: web.Client { site: web.site(url), auth } }
+}
+
+fn User.set_role(self, of: User, role: Str) {
+  body = json.object().put("role", role).finish()
+  _ = @api.request("/people/{of.id}/role", web.Request { method: "PUT", body: :json(body) })
+}
+
+fn User.introduce(self, member_id: Str, to: User) {
+  _ = @api.request("/members/{member_id}/circle/{to.id}", web.Request { method: "PUT" })
+}
+
+fn largest_profile(avoid: List<Text>) -> Text {
+  days: List<Text> = ["mon", "tue", "wed", "thu", "fri", "sat", "sun"]
+  wishes = json.object()
+    .put("every_days", 366)
+    .put("good_days", days)
+    .put("circle_limit", max_listed)
+    .put("avoid", avoid)
+  json.object()
+    .put("name", "🌷".repeat(100))
+    .put("address", "🏠".repeat(500))
+    .put("notes", "🫖".repeat(2_000))
+    .object("wishes", wishes)
+    .finish()
+}
+
+fn timed<E>(step: Str, run: fn() fails E) {
+  began = Clock.monotonic()
+  run()
+  Console.print("{step}: {Clock.monotonic() - began}")
+}
+
+fn main() {
   var server = start()
-  login = json.encode(Login { name: "ann", password: "a long password" })
-  ann = api.post_json<Session>("/join", login)
+  cora = sign_in("/login", "cora")
+  var people = List<User>()
+  for i in 0..2 * max_listed { people.push(sign_in("/join", "person {i}")) }
+  (friends, avoided) = (people[..max_listed], people[max_listed..])
+  for friend in friends { cora.set_role(friend, "volunteer") }
+  (ann, bo) = (friends[0], friends[1])
+
+  // Everyone depends on Ann, apart from the first member, whose circle is full.
+  profile = largest_profile(avoided.map(person => copy person.id))
+  first = cora.api.post_json<Row>("/members", profile).id
+  for friend in friends { cora.introduce(first, friend) }
+  timed("filling the board", () => {
+    _ = tasks.map_index(max_members - 1, max_tasks: 8, _ => {
+      cora.introduce(cora.api.post_json<Row>("/members", profile).id, ann)
+    })
+  })
+
+  one_more = cora.api.send("/members", web.Request { method: "POST", body: :json(profile) })
+  if one_more.status() != some(409) { panic("the board has no limit") }
+
+  timed("two offers", () => {
+    if bo.api.post_json<Visit>("/visits", `{}`).member.id != first { panic("someone was skipped") }
+    if bo.api.post_json<Visit>("/visits", `{}`).status != "invited" { panic("Bo went alone") }
+  })
+
+  timed("the board", () => {
+    if cora.api.get_json<Rows>("/members").items.size != max_members { panic("a member is lost") }
+  })
+
+  timed("retiring Ann from every circle", () => cora.set_role(ann, "waiting"))
 
   _ = exec.stop(server, :kill, 0s)
   server = start()
-  if api.post_json<Session>("/login", login).id != ann.id { panic("the account is lost") }
+  if cora.api.get_json<Rows>("/follow-ups").items.size != 1 { panic("the follow-up is lost") }
+  if bo.api.get_json<Rows>("/visits").items.size != 1 { panic("Bo's own visit is lost") }
   if exec.stop(server, :term, 10s) is not :exited(0) { panic("the server didn't stop cleanly") }
 }
