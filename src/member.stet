@@ -233,7 +233,7 @@ pub fn Member.first_opening(self, volunteer: Str, dates: [Date]) -> Date? {
 
 // Puts the volunteer on a visit, and returns its id, which is `new_id` unless they've joined one.
 pub fn Member.book(edit self, new_id: Str, volunteer: Str, date: Date) -> Text {
-  require @is_open_to(volunteer, date)
+  proved require @could_have(volunteer, date)
   claim @circle == old @circle
   claim @next_visit is some(booked)
     and booked.id == result

@@ -228,7 +228,7 @@ pub State is saved_state.Stored {
     proved require kept_visits_are_kept
 
     reports_are_final =
-      past_visits.all_old_rows(before.past_visits, row => not row.status.is_reported())
+      past_visits.all_old_rows(before.past_visits, row => row.status is not :visited | :no_answer)
     kept_reports_are_final =
       tx.keeps_rule("a report is never changed or removed", reports_are_final)
     proved require kept_reports_are_final
