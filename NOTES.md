@@ -13,3 +13,31 @@
 4. Nobody is sent to a member who'd prefer not to see them, or on a day that isn't one of their good days.
 5. A volunteer who asks gets the most overdue member whom they could visit.
 6. Only coordinators see or change a member's wishes, and only coordinators and the member's own circle see an address.
+
+## Other rules
+
+### Offers
+- A member is due from the day that they're added, and then `every_days` after the planned date of their last visit. They aren't offered for an earlier date.
+- A member has one open visit at a time. So someone who wants daily company can be booked again only once that visit has been reported.
+- Of equally overdue members, the one added first is offered, on the earliest date that suits.
+- After an unanswered door, the member is offered again from the next day, even while the follow-up is open.
+
+### Joint visits
+- If a member's only friend has a visit planned, one newcomer can join it. Otherwise the newcomer's request invites that friend, who can't ask for more visits until they've answered.
+- A newcomer gets the host's phone number, and not the member's address. A place in the circle is kept for them.
+- A newcomer who withdraws cancels an invitation, but leaves a planned visit to its host. A host who withdraws cancels the visit.
+
+### Reports
+- Only the host reports `visited`, on its day or later, and not on a canceled visit. Either volunteer can report `no_answer` at any time, even on a canceled one. The first report is final.
+- A visit that's still open at 00:00 UTC three days after its date lapses as `unreported`, which opens a follow-up and frees the member. It can still be reported, but a coordinator then has to record any introduction.
+
+### Changes by a coordinator
+- Someone who is avoided leaves that circle, and someone who is set back to `waiting` leaves every circle. A member's number can't be lowered until their circle fits it.
+- A change that rules out an open visit, or its newcomer, cancels the visit and opens a `called_off` follow-up. The service sends no messages, so the coordinator has to tell the volunteers.
+- `avoid` can only name people who have an account, so check each new volunteer against members' wishes before letting them in.
+- Coordinators can't change their own role, so one is always left.
+- Members and accounts are never deleted. Pause a member who has moved or died. There's no password reset: someone who is locked out joins again, and needs their circles and any `avoid` entries recorded again.
+
+### Sizes
+- The board holds 2,000 members, including paused ones. `every_days` is 1 to 366, `circle_limit` is 1 to 100, and `avoid` has up to 100 ids.
+- A member's name has up to 100 characters, an address 500, a note 2,000 and a phone number 40. An account's name has up to 64 bytes.
