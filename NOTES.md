@@ -38,6 +38,10 @@
 - Coordinators can't change their own role, so one is always left.
 - Members and accounts are never deleted. Pause a member who has moved or died. There's no password reset: someone who is locked out joins again, and needs their circles and any `avoid` entries recorded again.
 
+### Retries
+- A retry of `POST /visits` or of an acceptance, with the same `idempotency-key`, changes nothing and shows the visit as it is now. So its `status` may be `canceled`, and a newcomer who has since left it gets 404.
+- Once someone's role has been set, a retry of any earlier write of theirs gets 409 `already_done`.
+
 ### Sizes
 - The board holds 2,000 members, including paused ones. `every_days` is 1 to 366, `circle_limit` is 1 to 100, and `avoid` has up to 100 ids.
 - A member's name has up to 100 characters, an address 500, a note 2,000 and a phone number 40. An account's name has up to 64 bytes.

@@ -25,6 +25,11 @@ fn send_login(path: Str, name: Str) -> User {
 pub fn join(name: Str) -> User { send_login("/join", name) }
 pub fn log_in(name: Str) -> User { send_login("/login", name) }
 
+// The same user, who now sends one idempotency key each time, so that a second write is a retry.
+pub fn User.with_key(self) -> User {
+  User { id: @id, client: @client.with_header("idempotency-key", "the-same-key") }
+}
+
 pub fn User.set_role(self, of: User, role: Str) -> Reply {
   @client.put("/people/{of.id}/role", json.object().put("role", role).finish())
 }

@@ -66,6 +66,18 @@ pub fn view_next(state: State, caller_id: Str, member: Member) -> VisitView? {
   member.next_visit.map(visit => view(state, caller_id, visit.id))
 }
 
+data FirstReply is Json { id: Text }
+
+// The store answers a retry with the first reply, but that visit may since have been called off,
+// and its host taken out of the circle. So a write that replies with an open visit goes through
+// here, which shows it as it is now.
+fn refresh_repeat(caller: SignedIn<Text>, request: Request, take response: Response) -> Response {
+  if not response.is_repeat { return response }
+  body = response.bytes() else panic("a stored reply has a body")
+  first = json.decode<FirstReply>(body) catch _ { panic("the stored reply is a visit") }
+  http.json_of(response.status, show(caller, request, first.id)).as_repeat()
+}
+
 type Dates = List<Date> where 1 <= it.size <= max_days_ahead + 1, "must have 1 to 8 dates"
 data Ask is Json { dates: Dates? }
 
@@ -79,7 +91,7 @@ fn Ask.free_dates(self, today: Date) -> List<Date> {
 }
 
 fn ask(caller: SignedIn<Text>, request: Request, wanted: Ask) -> Response {
-  database.write(request, caller, (state, tx) => {
+  response = database.write(request, caller, (state, tx) => {
     access.require_volunteer(state, tx.user_id)
 
     // The invitation holds their member, who would otherwise be passed over without a word.
@@ -96,10 +108,12 @@ fn ask(caller: SignedIn<Text>, request: Request, wanted: Ask) -> Response {
     state.members.put(offer.member_id, member)
     Created(view(state, tx.user_id, id)).respond()
   })
+
+  refresh_repeat(caller, request, response)
 }
 
 fn accept(caller: SignedIn<Text>, request: Request, id: Str) -> Response {
-  database.write(request, caller, (state, tx) => {
+  response = database.write(request, caller, (state, tx) => {
     record = access.own_visit(state, tx.user_id, id)
     access.require_host(record, tx.user_id)
     if not record.status.is_open() { fail error.conflict("that visit has ended", code: "ended") }
@@ -108,6 +122,8 @@ fn accept(caller: SignedIn<Text>, request: Request, id: Str) -> Response {
     state.members.put(record.member_id, member)
     http.json_of(200, view(state, tx.user_id, id))
   })
+
+  refresh_repeat(caller, request, response)
 }
 
 fn list_open(caller: SignedIn<Text>, request: Request, wanted: paging.Wanted) -> Response {
