@@ -1,5 +1,5 @@
 import tasks
-import server/scenarios { anonymous, kill, start }
+import server/scenarios { anonymous, day, kill, start, wait }
 import ./helpers { refusal, with_server }
 
 with scenarios
@@ -53,5 +53,70 @@ test "a coordinator is always left, even if two dismiss each other at once" {
     })
 
     expect statuses.sorted() == [200, 403]
+  })
+}
+
+test "someone who is set back to waiting can't read or change any visit of theirs" {
+  with_server(() => {
+    (cora, ann, ruth) = helpers.ann_knows_ruth()
+    lapsed = ann.ask_for(["2027-03-01"]).text_at("id")
+    wait(3 * day)
+    called_off = ann.ask().text_at("id")
+    expect cora.set_role(ann, "waiting").status() == 200
+
+    for path in ["/visits", "/past-visits"] {
+      expect refusal(ann.client.get(path)) == "403 volunteers_only"
+    }
+
+    for visit in [lapsed, called_off] {
+      replies = [
+        ann.client.get("/visits/{visit}"),
+        ann.report(visit, "visited"),
+        ann.report(visit, "no_answer"),
+        ann.accept(visit),
+        ann.withdraw(visit),
+      ]
+
+      for reply in replies { expect refusal(reply) == "403 volunteers_only" }
+    }
+
+    expect cora.look_up(ruth).json_at("last_visited") == "null"
+
+    // If she's let in again, she has her history back, but not her place in the circle.
+    _ = cora.set_role(ann, "volunteer")
+    expect ann.client.get("/past-visits").int_at("items.size") == 2
+    expect cora.circle_of(ruth).is_empty()
+  })
+}
+
+test "someone who can still visit keeps their circles and visits when their role is set" {
+  with_server(() => {
+    (cora, ann, ruth) = helpers.ann_knows_ruth()
+    visit = ann.ask().text_at("id")
+    for role in ["volunteer", "coordinator", "coordinator", "volunteer"] {
+      expect cora.set_role(ann, role).text_at("role") == role
+      expect cora.circle_of(ruth) == ["ann"] and ann.status_of(visit) == "planned"
+    }
+
+    expect cora.open_follow_ups().is_empty()
+  })
+}
+
+test "a restart doesn't give the first coordinator their role back" {
+  with_server(() => {
+    (cora, dan) = (helpers.log_in("cora"), helpers.join("dan"))
+    _ = cora.set_role(dan, "coordinator")
+    _ = dan.set_role(cora, "volunteer")
+    kill()
+    start([])
+    expect refusal(helpers.log_in("cora").client.get("/members")) == "403 coordinators_only"
+  })
+}
+
+test "a token stops working once its owner logs out" {
+  with_server(() => {
+    cora = helpers.log_in("cora")
+    expect cora.client.post("/logout", "").status() == 204
+    expect cora.client.get("/members").status() == 401
   })
 }

@@ -157,3 +157,24 @@ test "no newcomer is offered a member who doesn't want them" {
     expect refusal(bo.ask()) == "409 nobody_due"
   })
 }
+
+test "a report that introduces the newcomer can raise a concern too" {
+  with_server(() => {
+    JointVisit { cora, ann, bo, ruth, visit } = joint_visit()
+    body = `{"outcome":"visited","introduced":"ID","concern":true,"note":"She seemed confused."}`
+    expect ann.client.post("/visits/{visit}/report", body.replace("ID", bo.id)).status() == 200
+    expect cora.circle_of(ruth) == ["ann", "bo"] and cora.open_follow_ups() == ["concern Ruth"]
+    expect cora.client.get("/follow-ups").text_at("items.0.visit.note") == "She seemed confused."
+  })
+}
+
+test "the coordinator gets the note of whichever volunteer found the door unanswered" {
+  with_server(() => {
+    JointVisit { cora, ann, bo, visit, .. } = joint_visit()
+    reporter = if each(true, false) { ann } else { bo }
+    body = `{"outcome":"no_answer","note":"The mail is piling up."}`
+    expect reporter.client.post("/visits/{visit}/report", body).status() == 200
+    expect cora.open_follow_ups() == ["no_answer Ruth"]
+    expect cora.client.get("/follow-ups").text_at("items.0.visit.note") == "The mail is piling up."
+  })
+}

@@ -162,3 +162,23 @@ test "a late report counts, but doesn't hide a later visit" {
       == if has_gone_again { "2027-03-04" } else { "2027-03-01" }
   })
 }
+
+test "after a knock that came early, the member is offered from the next day" {
+  with_server(() => {
+    (_, ann, _) = helpers.ann_knows_ruth()
+    _ = ann.report(ann.ask_for(["2027-03-03"]).text_at("id"), "no_answer")
+    expect refusal(ann.ask_for(["2027-03-01"])) == "409 nobody_due"
+    date = each("2027-03-02", "2027-03-03")
+    expect ann.ask_for([date]).text_at("date") == date
+  })
+}
+
+test "a knock that's reported late doesn't keep the member waiting another day" {
+  with_server(() => {
+    (_, ann, _) = helpers.ann_knows_ruth()
+    visit = ann.ask_for(["2027-03-01"]).text_at("id")
+    wait(day)
+    _ = ann.report(visit, "no_answer")
+    expect ann.ask_for(["2027-03-02"]).status() == 201
+  })
+}

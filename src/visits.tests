@@ -143,3 +143,32 @@ test "a retry shows nothing to someone who has lost their role" {
     expect refusal(dan.with_key().revise(ruth, `{"every_days":3}`)) == "409 already_done"
   })
 }
+
+test "members are ranked by how overdue they are today, whatever the visit's date" {
+  with_server(() => {
+    cora = log_in("cora")
+    ann = cora.enlist("ann")
+    _ = cora.introduce(cora.add_member("Monthly", every_days: 30), ann)
+    wait(2 * day)
+    _ = cora.introduce(cora.add_member("Weekly"), ann)
+    wait(day)
+    _ = cora.introduce(cora.add_member("Daily", every_days: 1), ann)
+
+    // Yesterday Monthly would have come first, and tomorrow Daily will.
+    offered = List.filled_by(3, _ => ann.ask().text_at("member.name"))
+    expect offered == ["Weekly", "Monthly", "Daily"]
+  })
+}
+
+test "a visit is booked and reported by the congregation's own date" {
+  // It's still Sunday, February 28 there.
+  helpers.with_server_in("Pacific/Honolulu", () => {
+    (_, ann, _) = helpers.ann_knows_ruth()
+    expect refusal(ann.ask_for(["2027-03-08"])) == "400 bad_dates"
+    visit = ann.ask()
+    expect visit.text_at("date") == "2027-03-01"
+    expect refusal(ann.report(visit.text_at("id"), "visited")) == "409 too_early"
+    wait(1h)
+    expect ann.report(visit.text_at("id"), "visited").status() == 200
+  })
+}
