@@ -15,10 +15,12 @@ pub fn days_after(date: Date, days: Int) -> Date {
   date.plus_days(days) else panic("the year 10000 is far off")
 }
 
-// Reads TIME_ZONE, for main to give to `date_at`.
+// Reads TIME_ZONE, for main to give to `local_zone`.
 pub fn zone_from_settings() -> Zone {
   name = Env.get("TIME_ZONE") else "UTC"
   tzdata.load(name) else fail settings.invalid("TIME_ZONE", "it isn't a name like America/Chicago")
 }
 
-pub fn date_at(now: Moment) -> Date { settings.Given<Zone>.get().to_local(now).date }
+pub fn local_zone() -> Zone { settings.Given<Zone>.get() }
+
+pub fn date_at(now: Moment) -> Date { local_zone().to_local(now).date }

@@ -2,14 +2,15 @@
 import error
 import json { Json }
 import time { Date }
+import zone { Zone }
 import server/http { Request, Response, SignedIn }
 import server/jobs
 import server/saved_state { Tx }
 import server/verbs { Verbs }
 import ./access
 import ./calendar
-import ./member { Note }
-import ./state { State, VisitRecord, database, record_of }
+import ./member { Member, Note }
+import ./state { State, Status, VisitRecord, database, record_of }
 import ./visits
 
 pub fn add_routes(edit router: http.Router<Text>) {
@@ -29,19 +30,85 @@ data Report is Json {
 
 fn report(caller: SignedIn<Text>, request: Request, id: Str, sent: Report) -> Response {
   database.write(request, caller, (state, tx) => {
-    record = access.own_visit(state, tx.user_id, id)
-    if record.status.is_reported() {
-      fail error.conflict("that visit has been reported", code: "already_reported")
-    }
-
-    today = calendar.date_at(tx.now)
-    match sent.outcome {
-      :visited => save_visited(edit state, edit tx, id, record, sent, today)
-      :no_answer => save_unanswered(edit state, edit tx, id, record, sent.note, today)
-    }
-
+    save_report(edit state, edit tx, id, sent, calendar.local_zone())
     http.json_of(200, visits.view(state, tx.user_id, id))
   })
+}
+
+// The route does nothing else, so that these claims cover all that a report does.
+fn save_report(edit state: State, edit tx: Tx, id: Str, sent: Report, zone: Zone) {
+  spec local_today = zone.to_local((old tx).now).date
+  claim succeeds == may_report(old state, old tx.user_id, id, sent, local_today)
+
+  // It's saved as it was sent.
+  claim if succeeds {
+    (old state).find_visit(id) is some(visit)
+      and state.past_visits.row(id) is some(saved)
+      and saved.status == (if sent.outcome is :visited { Status.visited } else { Status.no_answer })
+      and saved.note == sent.note
+      and (saved.member_id, saved.date) == (visit.member_id, visit.date)
+      and (saved.host, saved.newcomer) == (visit.host, visit.newcomer)
+  }
+
+  // A coordinator hears of every unanswered door and every concern.
+  claim if succeeds and sent.outcome is :no_answer { state.has_open_follow_up(id, :no_answer) }
+  claim if succeeds and sent.outcome is :visited and sent.concern {
+    state.has_open_follow_up(id, :concern)
+  }
+
+  // It frees its own member for another visit, and changes no other.
+  claim if succeeds {
+    (old state).find_visit(id) is some(visit)
+      and state.members.differs_only_at(old state.members, visit.member_id)
+      and (old state).members.row(visit.member_id) is some(was)
+      and state.members.row(visit.member_id) is some(now)
+      and now.next_visit == (if was.next_visit?.id == id { none } else { was.next_visit })
+      and match sent.outcome {
+        :visited => is_counted(was, now, visit.date, sent.introduced)
+        :no_answer => is_still_waiting(was, now, knocked_on: min(visit.date, local_today))
+      }
+  }
+
+  record = access.own_visit(state, tx.user_id, id)
+  if record.status.is_reported() {
+    fail error.conflict("that visit has been reported", code: "already_reported")
+  }
+
+  today = zone.to_local(tx.now).date
+  match sent.outcome {
+    :visited => save_visited(edit state, edit tx, id, record, sent, today)
+    :no_answer => save_unanswered(edit state, edit tx, id, record, sent.note, today)
+  }
+}
+
+spec fn may_report(state: State, caller_id: Str, id: Str, sent: Report, today: Date) -> Bool {
+  visit = state.find_visit(id) else return false
+  if state.role_of(caller_id) == :waiting or visit.status is :visited | :no_answer { return false }
+  if sent.outcome is :no_answer {
+    return visit.host == caller_id or visit.newcomer == caller_id
+  }
+
+  if visit.host != caller_id or visit.status is :canceled or today < visit.date { return false }
+  newcomer = sent.introduced else return true
+  next = state.members.row(visit.member_id)?.next_visit else return false
+  next.id == id and next.host == caller_id and next.newcomer == newcomer
+}
+
+spec fn is_counted(was: Member, now: Member, date: Date, introduced: Text?) -> Bool {
+  now.last_visited == max(date, was.last_visited else date)
+    and now.last_unanswered == was.last_unanswered
+    and if introduced is some(newcomer) {
+      now.circle.has(newcomer)
+    } else {
+      now.circle == was.circle
+    }
+}
+
+spec fn is_still_waiting(was: Member, now: Member, knocked_on: Date) -> Bool {
+  now.last_visited == was.last_visited
+    and now.added_on == was.added_on
+    and now.circle == was.circle
+    and now.last_unanswered == max(knocked_on, was.last_unanswered else knocked_on)
 }
 
 fn save_visited(

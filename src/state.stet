@@ -27,6 +27,10 @@ pub data MemberIndexes {
 
 pub MemberIndexes is store.Indexes<Text, Member> {
   fn add_keys(edit self, _id: Text, member: Member) {
+    claim every key: Text {
+      @visit.has(key) == ((old @visit).has(key) or member.next_visit?.id == key)
+    }
+
     for friend in member.circle { @friend.add(friend) }
     visit = member.next_visit else return
     @visit.add_unique(visit.id)
@@ -135,9 +139,31 @@ pub fn State.member(self, id: Str) -> Member {
 }
 
 pub fn State.find_visit(self, id: Str) -> VisitRecord? {
+  // Claims about the routes call this too, so only these would notice a mistake in it.
+  claim if @past_visits.row(id) is some(past) { result == past }
+  claim if @past_visits.row(id) is none and result is some(found) {
+    @members.row(found.member_id)?.next_visit is some(visit)
+      and (visit.id, visit.date) == (id, found.date)
+      and (visit.host, visit.newcomer) == (found.host, found.newcomer)
+      and found.status == (if visit.is_invitation { Status.invited } else { Status.planned })
+  }
+
+  claim every member_id: Text {
+    if @members.row(member_id)?.next_visit?.id == id { result is not none }
+  }
+
   if @past_visits.get(id) is some(record) { return record }
   (member_id, member) = try @members.find(it => it.visit, id)
   record_of(member_id, try member.next_visit)
+}
+
+pub spec fn State.has_open_follow_up(self, visit_id: Str, reason: Reason) -> Bool {
+  any id: Text {
+    @follow_ups.row(id) is some(row)
+      and row.visit_id == visit_id
+      and row.reason == reason
+      and row.closed is none
+  }
 }
 
 pub fn State.open_follow_up(edit self, edit tx: Tx, member_id: Str, visit_id: Str, reason: Reason) {
