@@ -6,7 +6,20 @@ import zone { Zone }
 
 pub type Weekday = mon | tue | wed | thu | fri | sat | sun
 
-pub fn weekday_of(date: Date) -> Weekday { Weekday.all[date.weekday() - 1] }
+pub fn weekday_of(date: Date) -> Weekday {
+  // The claims about good days call this too, so only this would notice if Weekday were reordered.
+  claim date.weekday() == match result {
+    :mon => 1
+    :tue => 2
+    :wed => 3
+    :thu => 4
+    :fri => 5
+    :sat => 6
+    :sun => 7
+  }
+
+  Weekday.all[date.weekday() - 1]
+}
 
 expect weekday_of(Date { year: 2027, month: 3, day: 1 }) == :mon
 expect weekday_of(Date { year: 2027, month: 3, day: 7 }) == :sun

@@ -31,6 +31,12 @@ pub MemberIndexes is store.Indexes<Text, Member> {
       @visit.has(key) == ((old @visit).has(key) or member.next_visit?.id == key)
     }
 
+    claim every key: Text {
+      @invited.has(key)
+        == ((old @invited).has(key)
+          or (member.next_visit is some(next) and next.is_invitation and next.host == key))
+    }
+
     for friend in member.circle { @friend.add(friend) }
     visit = member.next_visit else return
     @visit.add_unique(visit.id)

@@ -2,7 +2,9 @@
 import error
 import json { Json }
 import time { Date }
+import zone { Zone }
 import server/http { Created, Reply, Request, Response, SignedIn }
+import server/saved_state { Tx }
 import server/verbs { Verbs }
 import ./access
 import ./accounts { Contact }
@@ -83,6 +85,11 @@ data Ask is Json { dates: Dates? }
 
 // The dates on which the volunteer is free. If they don't say, it's the week from tomorrow.
 fn Ask.free_dates(self, today: Date) -> List<Date> {
+  claim succeeds == every date in @dates else [] { 0 <= time.days_between(today, date) <= 7 }
+  claim if succeeds {
+    every date: Date { result.has(date) == @is_free_on(date, today) }
+  }
+
   last = calendar.days_after(today, max_days_ahead)
   dates = @dates else return calendar.days_after(today, 1).through(last)
   is_in_range = dates.all(date => today <= date <= last)
@@ -90,26 +97,78 @@ fn Ask.free_dates(self, today: Date) -> List<Date> {
   dates
 }
 
+spec fn Ask.is_free_on(self, date: Date, today: Date) -> Bool {
+  if @dates is some(dates) { dates.has(date) } else { 1 <= time.days_between(today, date) <= 7 }
+}
+
+spec fn may_ask(state: State, volunteer: Str, wanted: Ask, today: Date) -> Bool {
+  state.role_of(volunteer) != :waiting
+    and (every date in wanted.dates else [] { 0 <= time.days_between(today, date) <= 7 })
+    and every id: Text {
+      if state.members.row(id)?.next_visit is some(visit) and visit.is_invitation {
+        visit.host != volunteer
+      }
+    }
+}
+
 fn ask(caller: SignedIn<Text>, request: Request, wanted: Ask) -> Response {
   response = database.write(request, caller, (state, tx) => {
-    access.require_volunteer(state, tx.user_id)
-
-    // The invitation holds their member, who would otherwise be passed over without a word.
-    if state.members.count_by(it => it.invited, tx.user_id) > 0 {
-      fail error.conflict("first answer your invitation, in /visits", code: "invitation_waiting")
-    }
-
-    today = calendar.date_at(tx.now)
-    offer = offers.best_offer(state, tx.user_id, wanted.free_dates(today), today)
-      else fail error.conflict("nobody is due a visit from you on those dates", code: "nobody_due")
-
-    var member = state.member(offer.member_id)
-    id = member.book(tx.new_id(), tx.user_id, offer.date)
-    state.members.put(offer.member_id, member)
-    Created(view(state, tx.user_id, id)).respond()
+    booking = book_best(edit state, edit tx, wanted, calendar.local_zone())
+    Created(view(state, tx.user_id, booking.visit_id)).respond()
   })
 
   refresh_repeat(caller, request, response)
+}
+
+data Booking { member_id: Text, visit_id: Text }
+
+// The route changes nothing else, so that these claims cover all that asking does.
+fn book_best(edit state: State, edit tx: Tx, wanted: Ask, zone: Zone) -> Booking {
+  spec asker = (old tx).user_id
+  spec local_today = zone.to_local((old tx).now).date
+  claim if succeeds { may_ask(old state, asker, wanted, local_today) }
+
+  // They're put on a visit that they could make, alone only if they're in the circle.
+  claim if succeeds {
+    state.members.differs_only_at(old state.members, result.member_id)
+      and (old state).members.row(result.member_id) is some(chosen)
+      and state.members.row(result.member_id)?.next_visit is some(visit)
+      and visit.id == result.visit_id
+      and wanted.is_free_on(visit.date, local_today)
+      and chosen.could_have(asker, visit.date)
+      and if chosen.circle.has(asker) { visit.host == asker } else { visit.newcomer == asker }
+  }
+
+  // Nobody whom they could visit is passed over for someone who is less overdue today, or for a
+  // refusal.
+  claim every id: Text {
+    every date: Date {
+      if may_ask(old state, asker, wanted, local_today)
+          and (old state).members.row(id) is some(other)
+          and wanted.is_free_on(date, local_today)
+          and other.could_have(asker, date) {
+        succeeds
+          and (old state).members.row(result.member_id) is some(chosen)
+          and not other.is_more_overdue(chosen, local_today)
+      }
+    }
+  }
+
+  access.require_volunteer(state, tx.user_id)
+
+  // The invitation holds their member, who would otherwise be passed over without a word.
+  if state.members.count_by(it => it.invited, tx.user_id) > 0 {
+    fail error.conflict("first answer your invitation, in /visits", code: "invitation_waiting")
+  }
+
+  today = zone.to_local(tx.now).date
+  offer = offers.best_offer(state, tx.user_id, wanted.free_dates(today), today)
+    else fail error.conflict("nobody is due a visit from you on those dates", code: "nobody_due")
+
+  var member = state.member(offer.member_id)
+  visit_id = member.book(tx.new_id(), tx.user_id, offer.date)
+  state.members.put(offer.member_id, member)
+  Booking { member_id: offer.member_id, visit_id }
 }
 
 fn accept(caller: SignedIn<Text>, request: Request, id: Str) -> Response {
