@@ -4,7 +4,7 @@ import json { Json }
 import server/account
 import server/http { Anyone, NoLimit, Request, Response, SignedIn }
 import server/members
-import server/saved_state { Draft }
+import server/saved_state { Draft, Tx }
 import server/verbs { Verbs }
 import ./access
 import ./paging
@@ -85,17 +85,32 @@ data NewRole is Json { role: Role }
 
 fn set_role(caller: SignedIn<Text>, request: Request, id: Str, new: NewRole) -> Response {
   database.write(request, caller, (state, tx) => {
-    access.require_coordinator(state, tx.user_id)
-
-    // So there is always a coordinator left.
-    if id == tx.user_id {
-      fail error.conflict("another coordinator has to change your role", code: "own_role")
-    }
-
-    person = Person { ..error.found(state.people.get(id)), role: new.role }
-    state.people.put(id, person)
-    if new.role == :waiting { state.retire(edit tx, id) }
-    tx.withhold_stored_responses(id)
-    http.json_of(200, view(id, person))
+    http.json_of(200, view(id, save_role(edit state, edit tx, id, new.role)))
   })
+}
+
+fn save_role(edit state: State, edit tx: Tx, id: Str, role: Role) -> Person {
+  claim succeeds
+    == ((old state).role_of(old tx.user_id) == :coordinator
+      and id != old tx.user_id
+      and (old state).people.row(id) is not none)
+  claim if succeeds {
+    state.role_of(id) == role and state.people.differs_only_at(old state.people, id)
+  }
+
+  // Someone who can still visit keeps their circles and their visits.
+  claim if role != :waiting { identical(state.members, old state.members) }
+
+  access.require_coordinator(state, tx.user_id)
+
+  // So there is always a coordinator left.
+  if id == tx.user_id {
+    fail error.conflict("another coordinator has to change your role", code: "own_role")
+  }
+
+  person = Person { ..error.found(state.people.get(id)), role }
+  state.people.put(id, person)
+  if role == :waiting { state.retire(edit tx, id) }
+  tx.withhold_stored_responses(id)
+  person
 }

@@ -113,6 +113,18 @@ pub fn Member.introduce(edit self, volunteer: Str) {
   @circle.push(volunteer)
 }
 
+// Whether this person is in the circle, or on their way into it.
+pub spec fn Member.involves(self, person_id: Str) -> Bool {
+  @circle.has(person_id) or @next_visit?.newcomer == person_id
+}
+
+// Whether everyone but this volunteer is in the circle as before, and there's no new newcomer.
+pub spec fn Member.has_only_lost(self, volunteer: Str, was: Member) -> Bool {
+  (every friend in @circle { was.circle.has(friend) })
+    and (every friend in was.circle { friend == volunteer or @circle.has(friend) })
+    and (@next_visit is none or @next_visit == was.next_visit)
+}
+
 // Takes a volunteer out of the circle, and drops any visit of theirs.
 pub fn Member.part_with(edit self, volunteer: Str) {
   if @next_visit is some(visit) and (visit.host == volunteer or visit.newcomer == volunteer) {

@@ -37,7 +37,18 @@ pub MemberIndexes is store.Indexes<Text, Member> {
           or (member.next_visit is some(next) and next.is_invitation and next.host == key))
     }
 
-    for friend in member.circle { @friend.add(friend) }
+    claim every key: Text {
+      @friend.has(key) == ((old @friend).has(key) or member.involves(key))
+    }
+
+    for done, friend in member.circle {
+      invariant every key: Text {
+        @friend.has(key) == ((old @friend).has(key) or member.circle[..done].has(key))
+      }
+
+      @friend.add(friend)
+    }
+
     visit = member.next_visit else return
     @visit.add_unique(visit.id)
     @lapses.add(visit.date.start_of_day() + time_to_report)
@@ -189,12 +200,43 @@ pub fn State.save_member(edit self, edit tx: Tx, id: Str, take member: Member) {
 // Takes someone who no longer volunteers out of every circle, so that each of their members has
 // room for a new friend.
 pub fn State.retire(edit self, edit tx: Tx, volunteer: Str) {
-  for id in @members.all_with_key(it => it.friend, volunteer).keys() {
+  claim every id: Text {
+    if @members.row(id) is some(member) {
+      not member.involves(volunteer)
+        and (old @members).row(id) is some(was)
+        and member.has_only_lost(volunteer, was)
+    }
+  }
+
+  ids = @members.all_with_key(it => it.friend, volunteer).keys()
+  for done, id in ids {
+    invariant every other: Text {
+      if @members.row(other) is some(member) {
+        (ids[done..].has(other) or not member.involves(volunteer))
+          and (old @members).row(other) is some(was)
+          and member.has_only_lost(volunteer, was)
+      }
+    }
+
     var member = @member(id)
     member.part_with(volunteer)
     @save_member(edit tx, id, member)
   }
 }
+
+// Nobody who is waiting is in a circle, or on their way into one. So nobody who has been retired
+// is invited to host, or sent an address.
+spec fn State.circles_are_volunteers(self) -> Bool {
+  every id: Text {
+    every person_id: Text {
+      if @members.row(id) is some(member) and member.involves(person_id) {
+        @people.row(person_id) is some(person) and person.role != :waiting
+      }
+    }
+  }
+}
+
+pub proof fn circles_start_as_volunteers() { claim State {}.circles_are_volunteers() }
 
 pub State is saved_state.Stored {
   keeps_members = true
@@ -282,5 +324,9 @@ pub State is saved_state.Stored {
     kept_follow_ups_stay =
       tx.keeps_rule("a follow-up stays until a coordinator closes it", follow_ups_stay)
     proved require kept_follow_ups_stay
+
+    if not tx.skips_proof {
+      proved require if before.circles_are_volunteers() { after.circles_are_volunteers() }
+    }
   }
 }
