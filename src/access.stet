@@ -1,6 +1,7 @@
 // Who may do what. A handler asks here first, inside its read or its change, so that a role that
 // has just been taken away can't be used.
 import error
+import ./member { Member }
 import ./state { State, VisitRecord }
 
 pub fn require_coordinator(state: State, caller_id: Str) {
@@ -22,11 +23,18 @@ pub fn require_volunteer(state: State, caller_id: Str) {
 // A visit that the caller is on. Anyone else's gets 404, as if it didn't exist.
 pub fn own_visit(state: State, caller_id: Str, id: Str) -> VisitRecord {
   claim if succeeds { result.host == caller_id or result.newcomer == caller_id }
+  claim if succeeds { state.role_of(caller_id) != :waiting }
 
   require_volunteer(state, caller_id)
   record = error.found(state.find_visit(id))
   if record.host != caller_id and record.newcomer != caller_id { fail error.not_found() }
   record
+}
+
+// Routes refuse sooner. This is for one that forgets to, or lists a visit under the wrong person.
+pub fn require_viewer(state: State, caller_id: Str, record: VisitRecord) {
+  is_on_it = record.host == caller_id or record.newcomer == caller_id
+  if is_on_it { require_volunteer(state, caller_id) } else { require_coordinator(state, caller_id) }
 }
 
 pub fn require_host(record: VisitRecord, caller_id: Str) {
@@ -36,6 +44,6 @@ pub fn require_host(record: VisitRecord, caller_id: Str) {
 }
 
 // A newcomer goes with the host, and so isn't told where the member lives.
-pub fn may_see_address(record: VisitRecord, caller_id: Str) -> Bool {
-  record.host == caller_id and record.status.is_open()
+pub fn may_see_address(member: Member, visit_id: Str, caller_id: Str) -> Bool {
+  member.next_visit is some(visit) and visit.id == visit_id and visit.host == caller_id
 }

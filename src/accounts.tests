@@ -64,8 +64,10 @@ test "someone who is set back to waiting can't read or change any visit of their
     called_off = ann.ask().text_at("id")
     expect cora.set_role(ann, "waiting").status() == 200
 
-    for path in ["/visits", "/past-visits"] {
-      expect refusal(ann.client.get(path)) == "403 volunteers_only"
+    for user in [ann, helpers.join("eve")] {
+      for path in ["/visits", "/past-visits"] {
+        expect refusal(user.client.get(path)) == "403 volunteers_only"
+      }
     }
 
     for visit in [lapsed, called_off] {

@@ -41,6 +41,8 @@ data MemberView {
 MemberView is Json { writes_null = true }
 
 fn view(state: State, caller_id: Str, id: Str, member: Member) -> MemberView {
+  proved require state.role_of(caller_id) == :coordinator
+
   Profile { name, address, notes, wishes } = member.profile
   MemberView {
     id,
@@ -90,18 +92,22 @@ fn board_line(id: Str, member: Member, today: Date) -> BoardLine {
 }
 
 // Every member, with the most overdue first and those who have paused their visits last.
+fn view_board(state: State, caller_id: Str, today: Date) -> Board {
+  claim succeeds == (state.role_of(caller_id) == :coordinator)
+
+  access.require_coordinator(state, caller_id)
+  var ranked = state.members.all().map(row => {
+    member = row.value()
+    (member.urgency(today), board_line(row.key(), member, today))
+  })
+
+  ranked.sort_by(((urgency, line)) => (line.is_paused, -urgency))
+  Board { items: ranked.map(((_, line)) => line) }
+}
+
 fn list(caller: SignedIn<Text>, request: Request) -> Board {
   today = calendar.date_at(Clock.now())
-  database.read(request, state => {
-    access.require_coordinator(state, caller.id)
-    var ranked = state.members.all().map(row => {
-      member = row.value()
-      (member.urgency(today), board_line(row.key(), member, today))
-    })
-
-    ranked.sort_by(((urgency, line)) => (line.is_paused, -urgency))
-    Board { items: ranked.map(((_, line)) => line) }
-  })
+  database.read(request, state => view_board(state, caller.id, today))
 }
 
 // A mistyped id would keep nobody away, so it's refused.

@@ -13,6 +13,7 @@ import ./accounts
 import ./board
 import ./calendar
 import ./follow_ups
+import ./privacy
 import ./reports
 import ./state { database }
 import ./visits

@@ -69,3 +69,34 @@ test "nobody outside the circle can tell a member's address or notes" {
     )
   })
 }
+
+test "a friend whom the member now avoids can't tell where they've moved" {
+  two_worlds.run(with_server, worlds => {
+    (cora, ann, ruth) = helpers.ann_knows_ruth()
+    _ = ann.report(ann.ask_for(["2027-03-01"]).text_at("id"), "no_answer")
+    visit = ann.with_key().ask().text_at("id")
+    _ = cora.avoid(ruth, ann)
+    _ = worlds.secretly(
+      owner: cora.client,
+      outsiders: [ann.client],
+      () => cora.client.patch("/members/{ruth}", `{"address":"9 Oak Lane","notes":"Key in pot"}`),
+    )
+    _ = [ann.with_key().ask(), ann.accept(visit), ann.withdraw(visit)]
+  })
+}
+
+// Offers follow a member's wishes, so a volunteer can work out those that bear on their own offers.
+test "no volunteer can tell a wish that doesn't change their own offers" {
+  two_worlds.run(with_server, worlds => {
+    (cora, ann, ruth) = helpers.ann_knows_ruth()
+    (bo, eve) = (cora.enlist("bo"), helpers.join("eve"))
+    _ = ann.report(ann.ask_for(["2027-03-01"]).text_at("id"), "no_answer")
+    _ = ann.accept(bo.ask().text_at("id"))
+    wishes = `{"every_days":30,"circle_limit":9,"avoid":["ID"]}`.replace("ID", eve.id)
+    _ = worlds.secretly(
+      owner: cora.client,
+      outsiders: [ann.client, bo.client, eve.client],
+      () => cora.revise(ruth, wishes),
+    )
+  })
+}

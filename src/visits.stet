@@ -27,14 +27,11 @@ pub fn add_routes(edit router: http.Router<Text>) {
 
 data Door is Json { id: Text, name: Text, address: Text? = none, notes: Text? = none }
 
-fn door(profile: Profile, record: VisitRecord, caller_id: Str) -> Door {
-  claim if result.address is not none or result.notes is not none {
-    record.host == caller_id and record.status is :invited | :planned
-  }
-
-  (id, name) = (record.member_id, profile.name)
-  if not access.may_see_address(record, caller_id) { return Door { id, name } }
-  Door { id, name, address: profile.address, notes: profile.notes }
+fn door(state: State, member_id: Str, visit_id: Str, caller_id: Str) -> Door {
+  member = state.member(member_id)
+  Profile { name, address, notes, .. } = member.profile
+  if not access.may_see_address(member, visit_id, caller_id) { return Door { id: member_id, name } }
+  Door { id: member_id, name, address, notes }
 }
 
 pub data VisitView {
@@ -50,18 +47,54 @@ pub data VisitView {
 
 pub VisitView is Json { writes_null = true }
 
+// Every reply that shows a visit is made here, so these claims cover them all.
 pub fn view(state: State, caller_id: Str, id: Str) -> VisitView {
+  claim if succeeds {
+    state.role_of(caller_id) == :coordinator
+      or (state.role_of(caller_id) == :volunteer
+        and (result.host.id == caller_id or result.newcomer?.id == caller_id))
+  }
+
+  // The host of the member's open visit is told where they live, and nobody else is.
+  claim if succeeds {
+    state.members.row(result.member.id) is some(member)
+      and if member.next_visit is some(visit) and visit.id == id and visit.host == caller_id {
+        result.member.address == member.profile.address
+          and result.member.notes == member.profile.notes
+      } else {
+        result.member.address is none and result.member.notes is none
+      }
+  }
+
+  // So it's never someone outside the circle, or someone whom they'd prefer not to see.
+  claim if succeeds and result.member.address is not none {
+    state.members.row(result.member.id) is some(member)
+      and member.circle.has(caller_id)
+      and not member.profile.wishes.avoid.has(caller_id)
+  }
+
   record = state.find_visit(id) else panic("no visit is ever removed")
+  access.require_viewer(state, caller_id, record)
   VisitView {
     id,
     status: record.status,
     date: record.date,
-    member: door(state.member(record.member_id).profile, record, caller_id),
+    member: door(state, record.member_id, id, caller_id),
     host: accounts.contact(state, record.host),
     newcomer: record.newcomer.map(newcomer => accounts.contact(state, newcomer)),
     was_introduced: record.was_introduced,
     note: record.note,
   }
+}
+
+// The whole reply to GET /visits/:id, and to a retry. privacy.stet has a proof about it.
+pub fn view_own(state: State, caller_id: Str, id: Str) -> VisitView {
+  claim if succeeds {
+    result.host.id == caller_id or result.newcomer?.id == caller_id
+  }
+
+  _ = access.own_visit(state, caller_id, id)
+  view(state, caller_id, id)
 }
 
 pub fn view_next(state: State, caller_id: Str, member: Member) -> VisitView? {
@@ -196,10 +229,7 @@ fn list_open(caller: SignedIn<Text>, request: Request, wanted: paging.Wanted) ->
 }
 
 fn show(caller: SignedIn<Text>, request: Request, id: Str) -> VisitView {
-  database.read(request, state => {
-    _ = access.own_visit(state, caller.id, id)
-    view(state, caller.id, id)
-  })
+  database.read(request, state => view_own(state, caller.id, id))
 }
 
 fn list_past(caller: SignedIn<Text>, request: Request, wanted: paging.Wanted) -> Response {
