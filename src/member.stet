@@ -85,6 +85,12 @@ fn Wishes.allow(self, visit: Visit, circle: [Text]) -> Bool {
 // Anyone whom they'd now prefer not to see leaves the circle. If it's still too large, this fails,
 // since who else leaves is for the member to say. A visit that no longer suits them is dropped.
 pub fn Member.revise(edit self, take profile: Profile) {
+  // The claims on Member are about the wishes that it holds, so those have to be the ones given.
+  claim if succeeds { @profile == old profile }
+  claim if succeeds {
+    @circle == (old @circle).filter(friend => not @profile.wishes.avoid.has(friend))
+  }
+
   circle = @circle.filter(friend => not profile.wishes.avoid.has(friend))
   if circle.size > profile.wishes.circle_limit {
     fail error.conflict("take someone out of the circle first", code: "circle_too_large")

@@ -189,6 +189,11 @@ fn withdraw(caller: SignedIn<Text>, request: Request, id: Str) -> Response {
 
 // Ends a visit that nobody has reported. Otherwise its member would never be offered again.
 fn lapse(edit state: State, edit tx: Tx, member_id: Str) {
+  claim (old state).members.row(member_id)?.next_visit is some(visit)
+    and state.members.row(member_id)?.next_visit is none
+    and state.past_visits.row(visit.id)?.status == :unreported
+    and state.has_open_follow_up(visit.id, :unreported)
+
   var member = state.member(member_id)
   visit = member.next_visit else panic("only a member with a visit has a time to lapse")
   member.end_visit(visit.id)

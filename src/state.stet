@@ -189,6 +189,11 @@ pub fn State.open_follow_up(edit self, edit tx: Tx, member_id: Str, visit_id: St
 
 // Saves a change to a member's wishes or circle. If that dropped their visit, it's called off.
 pub fn State.save_member(edit self, edit tx: Tx, id: Str, take member: Member) {
+  claim @members.differs_only_at(old @members, id) and @members.row(id) == old member
+  claim if (old @members).row(id)?.next_visit is some(visit) and (old member).next_visit is none {
+    @past_visits.row(visit.id)?.status == :canceled and @has_open_follow_up(visit.id, :called_off)
+  }
+
   if @member(id).next_visit is some(visit) and member.next_visit is none {
     @past_visits.insert(visit.id, VisitRecord { ..record_of(id, visit), status: :canceled })
     @open_follow_up(edit tx, id, visit.id, :called_off)
@@ -293,6 +298,16 @@ pub State is saved_state.Stored {
       tx.keeps_rule("only a visit that took place counts as one", only_visits_count)
     proved require kept_only_visits_count
 
+    // Someone who has had no visit is due from that day, so moving it would hide how long they've
+    // waited.
+    start_is_fixed = members.all_changes(before.members, (_, old_member, member) => {
+      old_member is none or old_member?.added_on == member?.added_on
+    })
+
+    kept_start_is_fixed =
+      tx.keeps_rule("the day that a member was added never changes", start_is_fixed)
+    proved require kept_start_is_fixed
+
     visits_are_kept = members.all_changes(before.members, (_, old_member, member) => {
       visit = old_member?.next_visit else return true
       (member?.next_visit is some(next) and next.id == visit.id) or past_visits.has(visit.id)
@@ -306,6 +321,20 @@ pub State is saved_state.Stored {
     kept_reports_are_final =
       tx.keeps_rule("a report is never changed or removed", reports_are_final)
     proved require kept_reports_are_final
+
+    visitors_report = past_visits.all_changes(before.past_visits, (_, _, new_record) => {
+      record = new_record else return true
+      is_host = record.host == tx.user_id
+      is_let_in = before.role_of(tx.user_id) != :waiting
+      match record.status {
+        :visited => is_let_in and is_host
+        :no_answer => is_let_in and (is_host or record.newcomer == tx.user_id)
+        :invited | :planned | :canceled | :unreported => true
+      }
+    })
+
+    kept_visitors_report = tx.keeps_rule("only a volunteer on a visit reports it", visitors_report)
+    proved require kept_visitors_report
 
     doors_are_followed_up = past_visits.all_changes(before.past_visits, (id, _, record) => {
       record?.status != :no_answer or follow_ups.count_by(it => it.unanswered, id) > 0

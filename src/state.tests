@@ -147,3 +147,36 @@ test "a joint visit introduces only its newcomer, once its host says that it too
   expect broken_rule(start, "ann", state => end_joint_visit(edit state, :canceled, "bo")) == rule
   expect broken_rule(start, "ann", state => end_joint_visit(edit state, :visited, "cy")) == rule
 }
+
+test "only a volunteer on a visit reports it" {
+  rule = "only a volunteer on a visit reports it"
+  var start = congregation()
+  for caller in ["bo", "cora", ""] {
+    expect broken_rule(start, caller, state => count_as_visit(edit state, :visited)) == rule
+    expect broken_rule(start, caller, state => leave_door(edit state, "v1", :no_answer)) == rule
+  }
+
+  start.people.put("ann", person(:waiting))
+  expect broken_rule(start, "ann", state => count_as_visit(edit state, :visited)) == rule
+  expect broken_rule(start, "ann", state => leave_door(edit state, "v1", :no_answer)) == rule
+}
+
+fn end_with_bo_as_newcomer(edit state: State, status: Status) {
+  leave_door(edit state, "v1", :no_answer)
+  state.past_visits.put("v1", VisitRecord { ..record(status), newcomer: "bo" })
+}
+
+test "a newcomer can report an unanswered door, but not that a visit took place" {
+  start = congregation()
+  expect broken_rule(start, "bo", state => end_with_bo_as_newcomer(edit state, :no_answer)) is none
+  expect broken_rule(start, "bo", state => end_with_bo_as_newcomer(edit state, :visited))
+    == "only a volunteer on a visit reports it"
+}
+
+test "the day that a member was added never changes" {
+  again = Member(profile(7), time.Date { year: 2027, month: 3, day: 8 })
+  start = congregation()
+  expect broken_rule(start, "cora", state => state.members.put("sam", again)) is none
+  expect broken_rule(start, "cora", state => state.members.put("ruth", again))
+    == "the day that a member was added never changes"
+}
