@@ -1,0 +1,455 @@
+// Runs the server beside a plain model of NOTES.md, on random weeks in a small congregation. The
+// model shares no code with the server. It keeps one list of visits, and works the rest out from
+// it.
+import json { Json }
+import random { Rng }
+import time
+import server/scenarios { Reply, day, kill, start, wait }
+import ./helpers { User, with_server }
+
+with scenarios
+
+type Who = cora | ann | bo | cy
+
+// Days are counted from Monday, March 1. A run has too few steps to leave that year.
+const day_names: List<Text> = ["mon", "tue", "wed", "thu", "fri", "sat", "sun"]
+
+fn date_of(day_number: Int) -> Text {
+  first = time.Date { year: 2027, month: 3, day: 1 }
+  "{first.plus_days(day_number) else panic("that's too far off")}"
+}
+
+data Wishes {
+  every_days: Int,
+  good_days: List<Text>,
+  limit: Int,
+  avoid: List<Who>,
+  is_paused: Bool,
+}
+
+data Homebound {
+  id: Text,
+  added: Int,
+  wishes: Wishes,
+  circle: List<Who> = [],
+  knocks: List<Int> = [],  // the days on which they didn't answer
+}
+
+type Status = invited | planned | visited | no_answer | canceled | unreported
+
+data Visit {
+  id: Text,
+  member: Int,
+  on: Int,
+  host: Who,
+  newcomer: Who?,
+  status: Status,
+  note: Text = "",
+}
+
+fn Visit.is_open(self) -> Bool { @status is :invited | :planned }
+fn Visit.includes(self, who: Who) -> Bool { @host == who or @newcomer == who }
+
+type Model {
+  users: List<User>,
+  waiting: List<Who> = [],
+  members: List<Homebound> = [],
+  visits: List<Visit> = [],
+  follow_ups: List<Text> = [],
+  today: Int = 0,
+}
+
+fn Model.user(self, who: Who) -> User { @users[Int(who)] }
+
+fn Model.open_visit(self, member: Int) -> Int? {
+  @visits.find_where(visit => visit.member == member and visit.is_open())
+}
+
+fn Model.due(self, member: Int) -> Int {
+  counted = @visits.filter(visit => visit.member == member and visit.status is :visited)
+  last = counted.map(visit => visit.on).max() else return @members[member].added
+  last + @members[member].wishes.every_days
+}
+
+fn Model.lateness(self, member: Int) -> F64 {
+  F64(@today - @due(member)) / F64(@members[member].wishes.every_days)
+}
+
+fn Model.end(edit self, at: Int, status: Status, follow_up: Str?) {
+  @visits[at].status = status
+  if follow_up is some(reason) { @follow_ups.push("{reason} {@visits[at].id}") }
+}
+
+// "ok", or a refusal's code.
+fn outcome(reply: Reply) -> Text {
+  if reply.status() < 300 { "ok" } else { reply.text_at("error") }
+}
+
+// ## What coordinators do
+
+fn Homebound.welcomes(self, who: Who, on: Int) -> Bool {
+  Wishes { good_days, limit, avoid, is_paused, .. } = @wishes
+  not is_paused
+    and good_days.has(day_names[on % 7])
+    and not avoid.has(who)
+    and (@circle.has(who) or @circle.size < limit)
+}
+
+// Takes this person out of the circle, and calls off any visit of theirs.
+fn Model.part(edit self, member: Int, who: Who) {
+  @members[member].circle.retain(friend => friend != who)
+  if @open_visit(member) is some(at) and @visits[at].includes(who) {
+    @end(at, :canceled, "called_off")
+  }
+}
+
+fn Model.add_member(edit self, every_days: Int) {
+  id = @user(:cora).add_member("Member {@members.size}", every_days: every_days)
+  wishes = Wishes { every_days, good_days: day_names, limit: 3, avoid: [], is_paused: false }
+  @members.push(Homebound { id, added: @today, wishes })
+}
+
+fn Model.revise(edit self, member: Int, wishes: Wishes) {
+  body = json.object()
+    .put("every_days", wishes.every_days)
+    .put("good_days", wishes.good_days)
+    .put("circle_limit", wishes.limit)
+    .put("avoid", wishes.avoid.map(who => @user(who).id))
+    .put("is_paused", wishes.is_paused)
+  got = outcome(@user(:cora).revise(@members[member].id, body.finish()))
+  fits = @members[member].circle.count(who => not wishes.avoid.has(who)) <= wishes.limit
+  expect got == if fits { "ok" } else { "circle_too_large" }
+  if not fits { return }
+
+  @members[member].wishes = wishes
+  for who in wishes.avoid { @part(member, who) }
+  at = @open_visit(member) else return
+  visit = @visits[at]
+  if Who.all.any(who => visit.includes(who) and not @members[member].welcomes(who, visit.on)) {
+    @end(at, :canceled, "called_off")
+  }
+}
+
+fn Model.introduce(edit self, member: Int, who: Who) {
+  Homebound { id, circle, wishes, .. } = @members[member]
+  newcomer = @open_visit(member).map(at => @visits[at])?.newcomer
+  places = Who.all.count(other => other == who or other == newcomer or circle.has(other))
+  expected = if @waiting.has(who) {
+    "not_a_volunteer"
+  } else if wishes.avoid.has(who) {
+    "avoided"
+  } else if places > wishes.limit {
+    "circle_full"
+  } else {
+    "ok"
+  }
+
+  expect outcome(@user(:cora).introduce(id, @user(who))) == expected
+  if expected == "ok" { @members[member].circle.push_unique(who) }
+}
+
+fn Model.remove_friend(edit self, member: Int, who: Who) {
+  reply = @user(:cora).client.delete("/members/{@members[member].id}/circle/{@user(who).id}")
+  is_friend = @members[member].circle.has(who)
+  expect reply.status() == if is_friend { 200 } else { 404 }
+  if is_friend { @part(member, who) }
+}
+
+fn Model.set_role(edit self, who: Who, role: Str) {
+  got = outcome(@user(:cora).set_role(@user(who), role))
+  expect got == if who is :cora { "own_role" } else { "ok" }
+  if who is :cora { return }
+  @waiting.retain(other => other != who)
+  if role != "waiting" { return }
+  @waiting.push(who)
+  for member in 0..@members.size { @part(member, who) }
+}
+
+// ## What volunteers do
+
+fn Model.could_visit(self, who: Who, member: Int, on: Int) -> Bool {
+  homebound = @members[member]
+  is_friend = homebound.circle.has(who)
+  if not homebound.welcomes(who, on) { return false }
+  if not is_friend and homebound.circle.size != 1 { return false }
+  at = @open_visit(member) else return on >= @due(member) and not homebound.knocks.has(on)
+  not is_friend and @visits[at].on == on and @visits[at].newcomer is none
+}
+
+// With no days, they ask for the week from tomorrow.
+fn Model.ask(edit self, who: Who, days: List<Int>) {
+  reply = if days.is_empty() {
+    @user(who).ask()
+  } else {
+    @user(who).ask_for(days.map(on => date_of(on)))
+  }
+
+  var openings = List<(Int, Int)>()
+  for member in 0..@members.size {
+    for on in @today..=@today + 7 {
+      is_free = if days.is_empty() { on > @today } else { days.has(on) }
+      if is_free and @could_visit(who, member, on) { openings.push((member, on)) }
+    }
+  }
+
+  expected = if @waiting.has(who) {
+    "volunteers_only"
+  } else if @visits.any(visit => visit.status is :invited and visit.host == who) {
+    "invitation_waiting"
+  } else if openings.is_empty() {
+    "nobody_due"
+  } else {
+    "ok"
+  }
+
+  expect outcome(reply) == expected
+  if expected != "ok" { return }
+  (member, on) = openings.sorted_by(((which, _)) => -@lateness(which))[0]
+  (id, circle) = (reply.text_at("id"), @members[member].circle)
+  if @open_visit(member) is some(at) {
+    expect id == @visits[at].id
+    @visits[at].newcomer = who
+  } else if circle.has(who) {
+    @visits.push(Visit { id, member, on, host: who, newcomer: none, status: :planned })
+  } else {
+    @visits.push(Visit { id, member, on, host: circle[0], newcomer: who, status: :invited })
+  }
+}
+
+// Returns whether the request worked. `refusals` are in the order in which they're given.
+fn Model.check(self, reply: Reply, who: Who, visit: Visit, refusals: List<(Text, Bool)>) -> Bool {
+  first: List<(Text, Bool)> = [
+    ("volunteers_only", @waiting.has(who)),
+    ("not_found", not visit.includes(who)),
+  ]
+  expected =
+    (first + refusals).first_where(refusal => refusal.1).map(refusal => copy refusal.0) else "ok"
+  expect outcome(reply) == expected
+  expected == "ok"
+}
+
+fn Model.accept(edit self, who: Who, at: Int) {
+  visit = @visits[at]
+  reply = @user(who).accept(visit.id)
+  if @check(reply, who, visit, [
+    ("hosts_only", visit.host != who),
+    ("ended", not visit.is_open()),
+  ]) {
+    @visits[at].status = :planned
+  }
+}
+
+fn Model.withdraw(edit self, who: Who, at: Int) {
+  visit = @visits[at]
+  if not @check(@user(who).withdraw(visit.id), who, visit, [("ended", not visit.is_open())]) {
+    return
+  }
+
+  if visit.status is :planned and visit.host != who {
+    @visits[at].newcomer = none
+  } else {
+    @end(at, :canceled, none)
+  }
+}
+
+data Report { was_answered: Bool, concern: Bool, introduced: Who?, note: Text }
+
+fn Model.report(edit self, who: Who, at: Int, report: Report) {
+  Report { was_answered, concern, introduced, note } = report
+  visit = @visits[at]
+  body = json.object()
+    .put("outcome", if was_answered { "visited" } else { "no_answer" })
+    .put("concern", concern)
+    .put("introduced", introduced.map(newcomer => @user(newcomer).id))
+    .put("note", note)
+  is_expected = introduced is none or (visit.is_open() and introduced == visit.newcomer)
+  is_taken = @check(
+    @user(who).client.post("/visits/{visit.id}/report", body.finish()),
+    who,
+    visit,
+    [
+      ("already_reported", visit.status is :visited | :no_answer),
+      ("hosts_only", was_answered and visit.host != who),
+      ("canceled", was_answered and visit.status is :canceled),
+      ("too_early", was_answered and @today < visit.on),
+      ("not_expected", was_answered and not is_expected),
+    ],
+  )
+
+  if not is_taken { return }
+  @visits[at].note = note
+  if was_answered {
+    @end(at, :visited, if concern { "concern" } else { none })
+    if introduced is some(newcomer) { @members[visit.member].circle.push_unique(newcomer) }
+  } else {
+    @end(at, :no_answer, "no_answer")
+    @members[visit.member].knocks.push(min(visit.on, @today))
+  }
+}
+
+fn Model.pass_days(edit self, days: Int) {
+  wait(days * day)
+  @today += days
+  for at in 0..@visits.size {
+    if @visits[at].is_open() and @today >= @visits[at].on + 3 {
+      @end(at, :unreported, "unreported")
+    }
+  }
+}
+
+// ## Comparing the two
+
+data Named { name: Text }
+data Door { id: Text, address: Text? }
+
+data ShownVisit {
+  id: Text,
+  status: Status,
+  date: Text,
+  member: Door,
+  host: Named,
+  newcomer: Named?,
+  note: Text,
+}
+
+data ShownMember is Json { circle: List<Named>, next_visit: ShownVisit? }
+data ShownVisits is Json { items: List<ShownVisit> }
+data ShownFollowUp { reason: Text, visit: ShownVisit }
+data ShownFollowUps is Json { items: List<ShownFollowUp> }
+data BoardLine { id: Text, due_on: Text, days_overdue: Int }
+data Board is Json { items: List<BoardLine> }
+
+fn Model.fetch<T: Json + Owned>(self, who: Who, path: Str) -> T {
+  json.try_decode<T>(@user(who).client.get(path).body) else panic("that reply has another shape")
+}
+
+fn Model.show(self, visit: Visit, to: Who) -> ShownVisit {
+  address: Text? = if visit.is_open() and visit.host == to {
+    "1 Member {visit.member} Street"
+  } else {
+    none
+  }
+
+  ShownVisit {
+    id: visit.id,
+    status: visit.status,
+    date: date_of(visit.on),
+    member: Door { id: @members[visit.member].id, address },
+    host: Named { name: visit.host.name },
+    newcomer: visit.newcomer.map(who => Named { name: who.name }),
+    note: visit.note,
+  }
+}
+
+fn Model.compare_member(self, member: Int) {
+  shown = @fetch<ShownMember>(:cora, "/members/{@members[member].id}")
+  expect shown.circle == @members[member].circle.map(who => Named { name: who.name })
+  expect shown.next_visit == @open_visit(member).map(at => @show(@visits[at], :cora))
+}
+
+fn Model.compare_all(self) {
+  for member in 0..@members.size { @compare_member(member) }
+  board = List
+    .filled_by(@members.size, member => member)
+    .sorted_by(member => (@members[member].wishes.is_paused, -@lateness(member)))
+    .map(member => BoardLine {
+      id: @members[member].id,
+      due_on: date_of(@due(member)),
+      days_overdue: max(@today - @due(member), 0),
+    })
+
+  expect @fetch<Board>(:cora, "/members").items == board
+
+  follow_ups = @fetch<ShownFollowUps>(:cora, "/follow-ups?limit=200").items
+  expect follow_ups.map(shown => "{shown.reason} {shown.visit.id}").sorted() == @follow_ups.sorted()
+
+  for who in Who.all.filter(who => not @waiting.has(who)) {
+    own = @visits.filter(visit => visit.includes(who)).sorted_by(visit => visit.on)
+    for (path, is_open) in [("/visits", true), ("/past-visits", false)] {
+      listed = @fetch<ShownVisits>(who, "{path}?limit=200").items
+      expected = own.filter(visit => visit.is_open() == is_open).map(visit => @show(visit, who))
+      expect listed.size == expected.size and expected.all(visit => listed.has(visit))
+      dates = expected.map(visit => visit.date)
+      expect listed.map(visit => visit.date) == if is_open { dates } else { dates.reversed() }
+    }
+  }
+}
+
+// ## Random steps
+
+fn pick<T: Copy>(edit rng: Rng, items: [T]) -> T { items[rng.below(items.size)] }
+
+const gaps = [1, 2, 3, 7]
+
+fn random_wishes(edit rng: Rng) -> Wishes {
+  Wishes {
+    every_days: pick(edit rng, gaps),
+    good_days: rng.sample(day_names, pick(edit rng, [2, 5, 7])),
+    limit: pick(edit rng, [1, 2, 2, 3]),
+    avoid: rng.sample(Who.all, pick(edit rng, [0, 0, 1])),
+    is_paused: rng.chance(0.1),
+  }
+}
+
+// It's usually an open visit, and someone who is on it, since little else is allowed.
+fn Model.act_on_visit(edit self, edit rng: Rng, anyone: Who) {
+  if @visits.is_empty() { return }
+  any_visit = rng.below(@visits.size)
+  at = if rng.chance(0.7) {
+    @open_visit(rng.below(@members.size)) else any_visit
+  } else {
+    any_visit
+  }
+
+  Visit { host, newcomer, .. } = copy @visits[at]
+  who = pick(edit rng, [host, host, host, newcomer else host, newcomer else host, anyone])
+  match rng.below(6) {
+    0 => @accept(who, at)
+    1 => @withdraw(who, at)
+    else => @report(who, at, Report {
+      was_answered: rng.chance(0.7),
+      concern: rng.chance(0.3),
+      introduced: pick(edit rng, [none, newcomer, newcomer, newcomer, some(anyone)]),
+      note: "Note {rng.below(100)}",
+    })
+  }
+}
+
+fn Model.take_step(edit self, edit rng: Rng) {
+  (who, member) = (pick(edit rng, Who.all), rng.below(@members.size))
+  match rng.below(100) {
+    0..=34 =>
+      @ask(who, List.filled_by(rng.below(4), _ => @today + pick(edit rng, [0, 0, 0, 1, 2, 7])))
+    35..=66 => @act_on_visit(edit rng, who)
+    67..=76 => @pass_days(pick(edit rng, [1, 1, 2, 3]))
+    77..=83 => @revise(member, random_wishes(edit rng))
+    84..=90 => @introduce(member, who)
+    91..=93 => @remove_friend(member, who)
+    94..=96 => @set_role(who, pick(edit rng, ["waiting", "volunteer", "coordinator"]))
+    97..=98 => @add_member(pick(edit rng, gaps))
+    else => {
+      kill()
+      start([])
+    }
+  }
+
+  @compare_member(member)
+}
+
+test "the server agrees with a plain model of the rules" (seed: u64) {
+  set_time_limit(5m)
+  with_server(() => {
+    cora = helpers.log_in("cora")
+    var rng = random.new(seed)
+    var model = Model { users: [cora, cora.enlist("ann"), cora.enlist("bo"), cora.enlist("cy")] }
+    for member in 0..3 {
+      model.add_member(pick(edit rng, gaps))
+      model.introduce(member, pick(edit rng, Who.all))
+    }
+
+    for _ in 0..8 {
+      for _ in 0..10 { model.take_step(edit rng) }
+      model.compare_all()
+    }
+  })
+}
