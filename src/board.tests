@@ -32,11 +32,17 @@ test "wishes that make no sense are refused" {
       `{"every_days":0}`,
       `{"good_days":[]}`,
       `{"good_days":["someday"]}`,
+      `{"every_days":367}`,
       `{"circle_limit":0}`,
+      `{"circle_limit":101}`,
       `{"avoid":["nobody"]}`,
     ]
 
     for wishes in bad { expect cora.revise(ruth, wishes).status() == 400 }
+
+    wishes = `{"every_days":7,"good_days":["mon"],"circle_limit":2,"avoid":["nobody"]}`
+    profile = `{"name":"Sam","address":"2 Elm","wishes":WISHES}`.replace("WISHES", wishes)
+    expect refusal(cora.client.post("/members", profile)) == "400 unknown_person"
   })
 }
 
@@ -44,6 +50,7 @@ test "days are the congregation's own" {
   helpers.with_server_in("Pacific/Honolulu", () => {
     cora = log_in("cora")
     expect cora.look_up(cora.add_member("Ruth")).text_at("added_on") == "2027-02-28"
+    expect cora.client.get("/members").int_at("items.0.days_overdue") == 0
   })
 }
 

@@ -1,6 +1,6 @@
 // Scenes of joint visits.
 import tasks
-import server/scenarios { day, wait }
+import server/scenarios { anonymous, day, wait }
 import ./helpers { User, refusal, with_server }
 
 with scenarios
@@ -57,6 +57,7 @@ test "a newcomer who didn't meet the member isn't introduced" {
     }
 
     expect cora.circle_of(ruth) == ["ann"]
+    expect ann.client.get("/visits/{visit}").json_at("was_introduced") == "false"
   })
 }
 
@@ -78,6 +79,14 @@ test "a coordinator may introduce the newcomer first" {
     expect cora.introduce(ruth, bo).status() == 200
     expect ann.report_introducing(visit, bo).status() == 200
     expect cora.circle_of(ruth) == ["ann", "bo"]
+  })
+}
+
+test "no place is kept for a newcomer who is in the circle already" {
+  with_server(() => {
+    JointVisit { cora, bo, ruth, .. } = joint_visit()
+    for friend in [bo, cora] { expect cora.introduce(ruth, friend).status() == 200 }
+    expect cora.circle_of(ruth) == ["ann", "bo", "cora"]
   })
 }
 
@@ -176,5 +185,20 @@ test "the coordinator gets the note of whichever volunteer found the door unansw
     expect reporter.client.post("/visits/{visit}/report", body).status() == 200
     expect cora.open_follow_ups() == ["no_answer Ruth"]
     expect cora.client.get("/follow-ups").text_at("items.0.visit.note") == "The mail is piling up."
+  })
+}
+
+test "the host is told how to get in, and the newcomer how to reach the host" {
+  with_server(() => {
+    cora = helpers.log_in("cora")
+    _ = anonymous().post("/join", `{"name":"ann","password":"ann password","phone":"555-0100"}`)
+    (ann, bo, ruth) = (helpers.log_in("ann"), cora.enlist("bo"), cora.add_member("Ruth"))
+    _ = cora.set_role(ann, "volunteer")
+    _ = cora.introduce(ruth, ann)
+    _ = cora.client.patch("/members/{ruth}", `{"notes":"Key in pot"}`)
+
+    offer = bo.ask()
+    expect offer.text_at("host.phone") == "555-0100" and not offer.contains("Key in pot")
+    expect ann.accept(offer.text_at("id")).text_at("member.notes") == "Key in pot"
   })
 }

@@ -182,3 +182,18 @@ test "a knock that's reported late doesn't keep the member waiting another day" 
     expect ann.ask_for(["2027-03-02"]).status() == 201
   })
 }
+
+test "a member's history has the latest visit first, and follow-ups have the oldest first" {
+  with_server(() => {
+    (cora, ann, ruth) = helpers.ann_knows_ruth()
+    first = ann.ask_for(["2027-03-01"]).text_at("id")
+    _ = ann.report(first, "no_answer")
+    second = ann.ask().text_at("id")
+    _ = cora.avoid(ruth, ann)
+
+    history = cora.client.get("/members/{ruth}/visits")
+    expect [history.text_at("items.0.id"), history.text_at("items.1.id")] == [second, first]
+    expect cora.open_follow_ups() == ["no_answer Ruth", "called_off Ruth"]
+    expect cora.client.get("/members/nobody/visits").status() == 404
+  })
+}
