@@ -5,6 +5,7 @@
 - **Who introduces the first visitor?** Nobody is familiar yet, so the coordinator does it in person and records it. Until then the member is offered to nobody, and the board says so.
 - **Who introduces a third?** The service arranges joint visits only for a second friend. The coordinator records any others, up to the member's number.
 - **What is "most overdue for their own wishes"?** Days late, as a share of the gap that the member asked for. A week late on a weekly wish comes before ten days late on a monthly one.
+- **May a volunteer work out a member's wishes from their offers?** They're never shown them, but someone who asks for each day in turn can find the good days, and someone whose visit is called off may guess that they're avoided. That's accepted, since offers have to follow the wishes.
 
 ## Rules that must always hold
 1. Nobody is sent to a member alone before being introduced to them.
@@ -20,7 +21,8 @@
 - A member is due from the day that they're added, and then `every_days` after the planned date of their last visit. They aren't offered for an earlier date.
 - A member has one open visit at a time. So someone who wants daily company can be booked again only once that visit has been reported.
 - Of equally overdue members, the one added first is offered, on the earliest date that suits.
-- After an unanswered door, the member is offered again from the next day, even while the follow-up is open.
+- Members are ranked by how overdue they are on the day of asking, whatever the visit's date.
+- After an unanswered door, the member is offered again from the next day, even while the follow-up is open. The knock counts for the visit's date, or for the day of its report if that's earlier.
 
 ### Joint visits
 - If a member's only friend has a visit planned, one newcomer can join it. Otherwise the newcomer's request invites that friend, who can't ask for more visits until they've answered.
@@ -33,6 +35,7 @@
 
 ### Changes by a coordinator
 - Someone who is avoided leaves that circle, and someone who is set back to `waiting` leaves every circle. A member's number can't be lowered until their circle fits it.
+- Someone who is `waiting` can't see or report even their old visits. If they're let in again, they get that history back, but not their circles.
 - A change that rules out an open visit, or its newcomer, cancels the visit and opens a `called_off` follow-up. The service sends no messages, so the coordinator has to tell the volunteers.
 - `avoid` can only name people who have an account, so check each new volunteer against members' wishes before letting them in.
 - Coordinators can't change their own role, so one is always left.

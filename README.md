@@ -33,7 +33,7 @@ call $cora GET /members
 
 ## Routes
 
-Bodies are JSON, and `?` marks a field that may be left out. A refusal is `{"error": code, "message": …}`. A write may carry an `idempotency-key` header, so that it's safe to retry. Lists are `{"items": […], "next": …}` and take `?limit=` and `?from=NEXT`, apart from the board, which comes whole.
+Bodies are JSON, and `?` marks a field that may be left out. A refusal is `{"error": code, "message": …}`. A write may carry an `idempotency-key` header, so that it's safe to retry. A retry shows a volunteer their visit as it is now, so read its `status`. Lists are `{"items": […], "next": …}` and take `?limit=` and `?from=NEXT`, apart from the board, which comes whole.
 
 | Anyone | |
 |-|-|
@@ -60,17 +60,28 @@ Bodies are JSON, and `?` marks a field that may be left out. A refusal is `{"err
 
 ## What's proved
 
-These hold for every route and background job, taking the store library's word for how it keeps rows (src/member.stet, and `State.rules` in src/state.stet):
+The proofs take the store library's word for how it keeps rows, and don't rule out a panic, which fails that request and saves nothing.
+
+These hold for every route and background job (src/member.stet, and `State.rules` in src/state.stet):
 
 - A circle is never larger than the member's number, and never has someone whom they'd prefer not to see.
 - Every open visit has a host from the member's circle, is on one of their good days, and has nobody whom they avoid. A paused member has none.
 - A circle changes only by a coordinator's hand, or by gaining the newcomer of a joint visit that its host reports as having taken place.
-- A member's last visit, from which their due date is counted, only moves to the date of a visit that's saved as `visited`. Saving one as `no_answer` opens a follow-up in the same change, and only a coordinator can close it. A report is never changed or removed.
+- Nobody who is `waiting` is in a circle or on an open visit. It's true of an empty store and each change keeps it so, but data that was saved before this proof isn't checked.
+- A member's last visit, from which their due date is counted, only moves to the date of a visit that's saved as `visited`, and the day that they were added never moves. Saving a visit as `no_answer` opens a follow-up in the same change, and only a coordinator can close it.
+- Only a visit's host reports it as `visited`, and only its host or newcomer as `no_answer`. Neither can while they're `waiting`. A report is never changed or removed.
 - Only a coordinator changes a member's wishes or someone else's role.
 
-These are proved of one function each, and that the routes use them rightly is only tested:
+These are proved of the function that does a route's work. That the route calls it with the real caller, request and time zone, and sends its answer, is only tested:
 
-- An offer is one that the volunteer could take, and nobody more overdue whom they could visit on those dates is passed over. If there is such a member, there is an offer. That includes a joint visit wherever a member has one friend and room for a second (src/offers.stet).
-- A visit shows the member's address and notes only to its host, and only while it's open (src/visits.stet).
+- **Asking** (`book_best` in src/visits.stet). A volunteer is booked on a date that they gave, with a member whom they could visit, and as its host only if they're in the circle. Nobody whom they could visit is passed over for someone who is less overdue today. If there's such a member, they do get a visit, unless they're `waiting`, have an invitation to answer or gave a date out of range. That includes a joint visit wherever a member has one friend and room for a second.
+- **Reporting** (`save_report` in src/reports.stet). A report is taken exactly when NOTES.md allows it, and is saved with the outcome and the note that were sent. `no_answer` leaves the member's last visit and circle as they were, and opens a follow-up. `visited` counts for its planned date, adds the newcomer if it names them, and opens a follow-up if it has a concern.
+- **Ending without a report** (`lapse` in src/reports.stet, and `State.save_member`). A visit that lapses, or that a coordinator's change drops, goes into the history and opens a follow-up. When a visit lapses, and that a change drops no visit needlessly, are only tested.
+- **Setting a role** (`save_role` in src/accounts.stet). Any role but `waiting` leaves every circle and open visit as it was.
+- **Showing a visit** (`view` in src/visits.stet, which makes every visit in a reply). It's shown only to a coordinator, or to a volunteer who is on it. It has the address and notes only for its host while it's open, and so never for someone who is outside the circle or avoided.
+- **Showing a member** (src/board.stet). The board and a member's page are made only for a coordinator.
+- **Looking up one visit** (src/privacy.stet). Neither the reply nor a refusal depends on a member's wishes, unless they call a visit off. For someone outside the circle, nor does it depend on the address or notes. This says nothing of timing, and for the other routes it's only tested, by comparing two servers that differ in those.
 
-**Only tested:** that a report is saved as it was sent, who may read what, the board's order, ties, weekdays and time zones, the lapse of unreported visits, the other follow-ups, requests that race, and surviving crashes and disk faults. test/run.stet runs a full board through the built server.
+**Only tested:** retries, accepting and withdrawing, who may list people and follow-ups, the order of lists, ties, that the earliest date is chosen, signing in, requests that race, and surviving crashes and disk faults. src/model.tests compares the server with a plain model of the rules over random weeks, and test/run.stet runs a full board through the built server.
+
+**Checked as it runs:** sizes and ranges, such as the length of a note, and that no two open visits share an id.

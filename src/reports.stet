@@ -35,7 +35,7 @@ fn report(caller: SignedIn<Text>, request: Request, id: Str, sent: Report) -> Re
   })
 }
 
-// The route does nothing else, so that these claims cover all that a report does.
+// Keep the route's decisions in here, where the claims reach them.
 fn save_report(edit state: State, edit tx: Tx, id: Str, sent: Report, zone: Zone) {
   spec local_today = zone.to_local((old tx).now).date
   claim succeeds == may_report(old state, old tx.user_id, id, sent, local_today)

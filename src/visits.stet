@@ -155,7 +155,7 @@ fn ask(caller: SignedIn<Text>, request: Request, wanted: Ask) -> Response {
 
 data Booking { member_id: Text, visit_id: Text }
 
-// The route changes nothing else, so that these claims cover all that asking does.
+// Keep the route's decisions in here, where the claims reach them, including what day it is.
 fn book_best(edit state: State, edit tx: Tx, wanted: Ask, zone: Zone) -> Booking {
   spec asker = (old tx).user_id
   spec local_today = zone.to_local((old tx).now).date
