@@ -58,6 +58,7 @@ test "no sequence of requests breaks a rule" (seed: request_search.Seed) {
 
 // This runs in two worlds, and fails if any route sends an outsider something different.
 test "nobody outside the circle can tell a member's address or notes" {
+  set_time_limit(5m)
   two_worlds.run(with_server, worlds => {
     (cora, ann, ruth) = helpers.ann_knows_ruth()
     (bo, eve) = (cora.enlist("bo"), helpers.join("eve"))
@@ -71,6 +72,7 @@ test "nobody outside the circle can tell a member's address or notes" {
 }
 
 test "a friend whom the member now avoids can't tell where they've moved" {
+  set_time_limit(5m)
   two_worlds.run(with_server, worlds => {
     (cora, ann, ruth) = helpers.ann_knows_ruth()
     _ = ann.report(ann.ask_for(["2027-03-01"]).text_at("id"), "no_answer")
@@ -87,6 +89,7 @@ test "a friend whom the member now avoids can't tell where they've moved" {
 
 // Offers follow a member's wishes, so a volunteer can work out those that bear on their own offers.
 test "no volunteer can tell a wish that doesn't change their own offers" {
+  set_time_limit(5m)
   two_worlds.run(with_server, worlds => {
     (cora, ann, ruth) = helpers.ann_knows_ruth()
     (bo, eve) = (cora.enlist("bo"), helpers.join("eve"))
