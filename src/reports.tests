@@ -118,6 +118,23 @@ test "a visit that a change rules out is called off, and the coordinator has to 
   })
 }
 
+test "a visit that was made can still be reported after the member's wishes change" {
+  with_server(() => {
+    (cora, ann, ruth) = helpers.ann_knows_ruth()
+    visit = ann.ask_for(["2027-03-01"]).text_at("id")
+
+    // Ann goes on Monday morning, and Cora hears from Ruth before Ann has sent her report.
+    wait(each(0, 1) * day)
+    expect cora.revise(ruth, each(`{"is_paused":true}`, `{"good_days":["thu"]}`)).status() == 200
+
+    worried = `{"outcome":"visited","concern":true,"note":"She had fallen."}`
+    expect ann.client.post("/visits/{visit}/report", worried).status() == 200
+    expect cora.look_up(ruth).text_at("last_visited") == "2027-03-01"
+    expect cora.open_follow_ups() == ["called_off Ruth", "concern Ruth"]
+    expect cora.client.get("/follow-ups").text_at("items.1.visit.note") == "She had fallen."
+  })
+}
+
 test "a knock on a canceled visit is followed up, and leaves the next visit alone" {
   with_server(() => {
     (cora, ann, _) = helpers.ann_knows_ruth()
