@@ -45,6 +45,7 @@ data Visit {
   newcomer: Who?,
   status: Status,
   note: Text = "",
+  could_be_made: Bool = false,  // It was open when its day came, and its host hasn't withdrawn.
 }
 
 fn Visit.is_open(self) -> Bool { @status is :invited | :planned }
@@ -245,6 +246,7 @@ fn Model.withdraw(edit self, who: Who, at: Int) {
     return
   }
 
+  if visit.host == who { @visits[at].could_be_made = false }
   if visit.status is :planned and visit.host != who {
     @visits[at].newcomer = none
   } else {
@@ -270,7 +272,7 @@ fn Model.report(edit self, who: Who, at: Int, report: Report) {
     [
       ("already_reported", visit.status is :visited | :no_answer),
       ("hosts_only", was_answered and visit.host != who),
-      ("canceled", was_answered and visit.status is :canceled),
+      ("canceled", was_answered and visit.status is :canceled and not visit.could_be_made),
       ("too_early", was_answered and @today < visit.on),
       ("not_expected", was_answered and not is_expected),
     ],
@@ -416,6 +418,10 @@ fn Model.act_on_visit(edit self, edit rng: Rng, anyone: Who) {
 }
 
 fn Model.take_step(edit self, edit rng: Rng) {
+  for edit visit in @visits {
+    if visit.is_open() and visit.on <= @today { visit.could_be_made = true }
+  }
+
   (who, member) = (pick(edit rng, Who.all), rng.below(@members.size))
   match rng.below(100) {
     0..=34 =>
@@ -436,6 +442,18 @@ fn Model.take_step(edit self, edit rng: Rng) {
   @compare_member(member)
 }
 
+// Nothing that happens to a visit once its day has come, short of a report or its host's own
+// withdrawal, keeps that host from saying that it took place.
+fn Model.report_what_was_made(edit self) {
+  for who in copy @waiting { @set_role(who, "volunteer") }
+  for at in 0..@visits.size {
+    Visit { host, status, could_be_made, .. } = copy @visits[at]
+    if not could_be_made or status is :visited | :no_answer { continue }
+    @report(host, at, Report { was_answered: true, concern: true, introduced: none, note: "Late" })
+    expect @visits[at].status is :visited
+  }
+}
+
 test "the server agrees with a plain model of the rules" (seed: u64) {
   set_time_limit(5m)
   with_server(() => {
@@ -451,5 +469,8 @@ test "the server agrees with a plain model of the rules" (seed: u64) {
       for _ in 0..10 { model.take_step(edit rng) }
       model.compare_all()
     }
+
+    model.report_what_was_made()
+    model.compare_all()
   })
 }
