@@ -30,7 +30,9 @@
 - A newcomer who withdraws cancels an invitation, but leaves a planned visit to its host. A host who withdraws cancels the visit.
 
 ### Reports
-- Only the host reports `visited`, on its day or later, and not on a canceled visit. Either volunteer can report `no_answer` at any time, even on a canceled one. The first report is final.
+- Only the host reports `visited`, on its day or later. They can't if they withdrew, or if it was canceled before its day.
+- A visit that a coordinator's change or a newcomer cancels on its day, or later, may already have been made. So its host can still report it, but a coordinator has to record any introduction.
+- Either volunteer can report `no_answer` at any time, even on a canceled one. The first report is final.
 - A visit that's still open at 00:00 UTC three days after its date lapses as `unreported`, which opens a follow-up and frees the member. It can still be reported, but a coordinator then has to record any introduction.
 
 ### Changes by a coordinator

@@ -70,6 +70,7 @@ These hold for every route and background job (src/member.stet, and `State.rules
 - Nobody who is `waiting` is in a circle or on an open visit. It's true of an empty store and each change keeps it so, but data that was saved before this proof isn't checked.
 - A member's last visit, from which their due date is counted, only moves to the date of a visit that's saved as `visited`, and the day that they were added never moves. Saving a visit as `no_answer` opens a follow-up in the same change, and only a coordinator can close it.
 - Only a visit's host reports it as `visited`, and only its host or newcomer as `no_answer`. Neither can while they're `waiting`. A report is never changed or removed.
+- When anyone but its host cancels a visit, the time is saved. That decides whether the host can still report it.
 - Only a coordinator changes a member's wishes or someone else's role.
 
 These are proved of the function that does a route's work. That the route calls it with the real caller, request and time zone, and sends its answer, is only tested:

@@ -104,6 +104,24 @@ test "a joint visit is called off if its newcomer can't join the circle" {
   })
 }
 
+test "a host can report a joint visit that was called off on its day, but it introduces nobody" {
+  with_server(() => {
+    (cora, ann, ruth) = helpers.ann_knows_ruth()
+    bo = cora.enlist("bo")
+    visit = bo.ask_for(["2027-03-01"]).text_at("id")
+    _ = match each(0..4) {
+      0 => bo.withdraw(visit)
+      1 => cora.avoid(ruth, bo)
+      2 => cora.revise(ruth, `{"circle_limit":1}`)
+      else => cora.set_role(bo, "waiting")
+    }
+
+    expect refusal(ann.report_introducing(visit, bo)) == "409 not_expected"
+    expect ann.report(visit, "visited").text_at("status") == "visited"
+    expect cora.circle_of(ruth) == ["ann"]
+  })
+}
+
 test "of two newcomers who ask at once, only one joins" {
   with_server(() => {
     (cora, ann, _) = helpers.ann_knows_ruth()

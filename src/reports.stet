@@ -38,7 +38,7 @@ fn report(caller: SignedIn<Text>, request: Request, id: Str, sent: Report) -> Re
 // Keep the route's decisions in here, where the claims reach them.
 fn save_report(edit state: State, edit tx: Tx, id: Str, sent: Report, zone: Zone) {
   spec local_today = zone.to_local((old tx).now).date
-  claim succeeds == may_report(old state, old tx.user_id, id, sent, local_today)
+  claim succeeds == may_report(old state, old tx.user_id, id, sent, local_today, zone)
 
   // It's saved as it was sent.
   claim if succeeds {
@@ -76,19 +76,35 @@ fn save_report(edit state: State, edit tx: Tx, id: Str, sent: Report, zone: Zone
 
   today = zone.to_local(tx.now).date
   match sent.outcome {
-    :visited => save_visited(edit state, edit tx, id, record, sent, today)
+    :visited => {
+      access.require_host(record, tx.user_id)
+      check_could_be_made(record, today, zone)
+      save_visited(edit state, edit tx, id, record, sent)
+    }
     :no_answer => save_unanswered(edit state, edit tx, id, record, sent.note, today)
   }
 }
 
-spec fn may_report(state: State, caller_id: Str, id: Str, sent: Report, today: Date) -> Bool {
+spec fn may_report(
+  state: State,
+  caller_id: Str,
+  id: Str,
+  sent: Report,
+  today: Date,
+  zone: Zone,
+) -> Bool {
   visit = state.find_visit(id) else return false
   if state.role_of(caller_id) == :waiting or visit.status is :visited | :no_answer { return false }
   if sent.outcome is :no_answer {
     return visit.host == caller_id or visit.newcomer == caller_id
   }
 
-  if visit.host != caller_id or visit.status is :canceled or today < visit.date { return false }
+  if visit.host != caller_id or today < visit.date { return false }
+  if visit.status is :canceled {
+    called_off_at = visit.called_off_at else return false
+    if zone.to_local(called_off_at).date < visit.date { return false }
+  }
+
   newcomer = sent.introduced else return true
   next = state.members.row(visit.member_id)?.next_visit else return false
   next.id == id and next.host == caller_id and next.newcomer == newcomer
@@ -111,23 +127,22 @@ spec fn is_still_waiting(was: Member, now: Member, knocked_on: Date) -> Bool {
     and now.last_unanswered == max(knocked_on, was.last_unanswered else knocked_on)
 }
 
-fn save_visited(
-  edit state: State,
-  edit tx: Tx,
-  id: Str,
-  record: VisitRecord,
-  sent: Report,
-  today: Date,
-) {
-  access.require_host(record, tx.user_id)
-  if record.status is :canceled { fail error.conflict("it was canceled", code: "canceled") }
+// A visit that was called off on its day, or later, may have been made by then.
+fn check_could_be_made(record: VisitRecord, today: Date, zone: Zone) {
+  had_its_day = record.called_off_at is some(at) and zone.to_local(at).date >= record.date
+  if record.status is :canceled and not had_its_day {
+    fail error.conflict("it was canceled", code: "canceled")
+  }
+
   if today < record.date {
     fail error.conflict("its day hasn't come yet", code: "too_early")
   }
+}
 
+fn save_visited(edit state: State, edit tx: Tx, id: Str, record: VisitRecord, sent: Report) {
   var member = state.member(record.member_id)
   if sent.introduced is some(newcomer) {
-    // This refuses a visit that has lapsed too, since that no longer keeps a place in the circle.
+    // This refuses a visit that has ended too, since that no longer keeps a place in the circle.
     if not member.expects_to_meet(newcomer, id, tx.user_id) {
       fail error.conflict("a coordinator has to record that introduction", code: "not_expected")
     }
@@ -177,7 +192,8 @@ fn withdraw(caller: SignedIn<Text>, request: Request, id: Str) -> Response {
     var member = state.member(record.member_id)
     if record.host == tx.user_id or record.status is :invited {
       member.end_visit(id)
-      state.past_visits.insert(id, VisitRecord { ..record, status: :canceled })
+      called_off_at = if record.host == tx.user_id { none } else { some(tx.now) }
+      state.past_visits.insert(id, VisitRecord { ..record, status: :canceled, called_off_at })
     } else {
       member.drop_newcomer()
     }

@@ -135,6 +135,26 @@ test "a visit that was made can still be reported after the member's wishes chan
   })
 }
 
+test "a visit that's called off before its day, in the congregation's own time, can't be reported" {
+  // It's 23:00 on Sunday there, and already Monday in UTC.
+  helpers.with_server_in("Pacific/Honolulu", () => {
+    (cora, ann, ruth) = helpers.ann_knows_ruth()
+    visit = ann.ask_for(["2027-03-01"]).text_at("id")
+    is_past_midnight = each(false, true)
+    if is_past_midnight { wait(1h) }
+    _ = cora.revise(ruth, `{"is_paused":true}`)
+    expect ann.status_of(visit) == "canceled"
+
+    wait(day)
+    reply = ann.report(visit, "visited")
+    if is_past_midnight {
+      expect reply.text_at("status") == "visited"
+    } else {
+      expect refusal(reply) == "409 canceled"
+    }
+  })
+}
+
 test "a knock on a canceled visit is followed up, and leaves the next visit alone" {
   with_server(() => {
     (cora, ann, _) = helpers.ann_knows_ruth()

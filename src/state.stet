@@ -74,6 +74,7 @@ pub data VisitRecord {
   status: Status,
   note: Note = "",
   was_introduced: Bool = false,
+  called_off_at: Moment? = none,  // when it was canceled, unless that was by its host's withdrawal
 }
 
 pub fn record_of(member_id: Str, visit: Visit) -> VisitRecord {
@@ -94,6 +95,12 @@ pub data PastVisitIndexes {
 
 pub PastVisitIndexes is store.Indexes<Text, VisitRecord> {
   fn add_keys(edit self, _id: Text, record: VisitRecord) {
+    claim every key: (Text, Date) {
+      @visited.has(key)
+        == ((old @visited).has(key)
+          or (record.status is :visited and key == (record.member_id, record.date)))
+    }
+
     @member.add((record.member_id, record.date))
     @visitor.add((record.host, record.date))
     if record.newcomer is some(newcomer) { @visitor.add((newcomer, record.date)) }
@@ -191,11 +198,18 @@ pub fn State.open_follow_up(edit self, edit tx: Tx, member_id: Str, visit_id: St
 pub fn State.save_member(edit self, edit tx: Tx, id: Str, take member: Member) {
   claim @members.differs_only_at(old @members, id) and @members.row(id) == old member
   claim if (old @members).row(id)?.next_visit is some(visit) and (old member).next_visit is none {
-    @past_visits.row(visit.id)?.status == :canceled and @has_open_follow_up(visit.id, :called_off)
+    @past_visits.row(visit.id)?.status == :canceled
+      and @past_visits.row(visit.id)?.called_off_at == (old tx).now
+      and @has_open_follow_up(visit.id, :called_off)
   }
 
   if @member(id).next_visit is some(visit) and member.next_visit is none {
-    @past_visits.insert(visit.id, VisitRecord { ..record_of(id, visit), status: :canceled })
+    @past_visits.insert(visit.id, VisitRecord {
+      ..record_of(id, visit),
+      status: :canceled,
+      called_off_at: tx.now,
+    })
+
     @open_follow_up(edit tx, id, visit.id, :called_off)
   }
 
@@ -315,6 +329,16 @@ pub State is saved_state.Stored {
 
     kept_visits_are_kept = tx.keeps_rule("a visit that ends goes into the history", visits_are_kept)
     proved require kept_visits_are_kept
+
+    // That's how its host can still report a visit that they had already made.
+    call_offs_are_dated = past_visits.all_changes(before.past_visits, (_, _, new_record) => {
+      record = new_record else return true
+      record.status != :canceled or record.host == tx.user_id or record.called_off_at == tx.now
+    })
+
+    kept_call_offs_are_dated =
+      tx.keeps_rule("a visit that someone else cancels says when", call_offs_are_dated)
+    proved require kept_call_offs_are_dated
 
     reports_are_final =
       past_visits.all_old_rows(before.past_visits, row => row.status is not :visited | :no_answer)

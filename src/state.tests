@@ -126,6 +126,19 @@ test "a visit that ends goes into the history" {
     == "a visit that ends goes into the history"
 }
 
+fn cancel(edit state: State, called_off_at: Moment?) {
+  state.past_visits.put("v1", VisitRecord { ..record(:canceled), called_off_at })
+}
+
+test "a visit that someone else cancels says when" {
+  rule = "a visit that someone else cancels says when"
+  start = congregation()
+  expect broken_rule(start, "ann", state => cancel(edit state, none)) is none
+  expect broken_rule(start, "cora", state => cancel(edit state, Moment.epoch())) is none
+  expect broken_rule(start, "cora", state => cancel(edit state, none)) == rule
+  expect broken_rule(start, "cora", state => cancel(edit state, Moment.epoch() - 24h)) == rule
+}
+
 fn end_joint_visit(edit state: State, status: Status, introduced: Str) {
   state.past_visits.put("v1", record(status))
   edit_ruth(edit state, ruth => {
