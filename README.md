@@ -76,7 +76,7 @@ These hold for every route and background job (src/member.stet, and `State.rules
 These are proved of the function that does a route's work. That the route calls it with the real caller, request and time zone, and sends its answer, is only tested:
 
 - **Asking** (`book_best` in src/visits.stet). A volunteer is booked on a date that they gave, with a member whom they could visit, and as its host only if they're in the circle. Nobody whom they could visit is passed over for someone who is less overdue today. If there's such a member, they do get a visit, unless they're `waiting`, have an invitation to answer or gave a date out of range. That includes a joint visit wherever a member has one friend and room for a second.
-- **Reporting** (`save_report` in src/reports.stet). A report is taken exactly when NOTES.md allows it, and is saved with the outcome and the note that were sent. `no_answer` leaves the member's last visit and circle as they were, and opens a follow-up. `visited` counts for its planned date, adds the newcomer if it names them, and opens a follow-up if it has a concern.
+- **Reporting** (`save_report` in src/reports.stet). A report is taken exactly when NOTES.md allows it, and is saved with the outcome and the note that were sent. `no_answer` leaves the member's last visit and circle as they were, and opens a follow-up. `visited` counts for its planned date, adds the newcomer if it names them and nobody else, and opens a follow-up if it has a concern.
 - **Ending without a report** (`lapse` in src/reports.stet, and `State.save_member`). A visit that lapses, or that a coordinator's change drops, goes into the history and opens a follow-up. When a visit lapses, and that a change drops no visit needlessly, are only tested.
 - **Setting a role** (`save_role` in src/accounts.stet). Any role but `waiting` leaves every circle and open visit as it was.
 - **Showing a visit** (`view` in src/visits.stet, which makes every visit in a reply). It's shown only to a coordinator, or to a volunteer who is on it. It has the address and notes only for its host while it's open, and so never for someone who is outside the circle or avoided.

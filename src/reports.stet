@@ -113,8 +113,8 @@ spec fn may_report(
 spec fn is_counted(was: Member, now: Member, date: Date, introduced: Text?) -> Bool {
   now.last_visited == max(date, was.last_visited else date)
     and now.last_unanswered == was.last_unanswered
-    and if introduced is some(newcomer) {
-      now.circle.has(newcomer)
+    and if introduced is some(newcomer) and not was.circle.has(newcomer) {
+      now.circle == was.circle + [newcomer]
     } else {
       now.circle == was.circle
     }

@@ -129,6 +129,15 @@ pub data FollowUpIndexes {
 
 pub FollowUpIndexes is store.Indexes<Text, FollowUp> {
   fn add_keys(edit self, _id: Text, follow_up: FollowUp) {
+    // The rule on unanswered doors counts these keys, so a wrong one would let it pass.
+    claim every key: Text {
+      @unanswered.has(key)
+        == ((old @unanswered).has(key)
+          or (follow_up.closed is none
+            and follow_up.reason is :no_answer
+            and key == follow_up.visit_id))
+    }
+
     is_open = follow_up.closed is none
     @stage.add(if is_open { "open" } else { "closed" })
     if is_open and follow_up.reason is :no_answer { @unanswered.add(follow_up.visit_id) }
