@@ -6,6 +6,12 @@
 - **Who introduces a third?** The service arranges joint visits only for a second friend. The coordinator records any others, up to the member's number.
 - **What is "most overdue for their own wishes"?** Days late, as a share of the gap that the member asked for. A week late on a weekly wish comes before ten days late on a monthly one.
 - **May a volunteer work out a member's wishes from their offers?** They're never shown them, but someone who asks for each day in turn can find the good days, and someone whose visit is called off may guess that they're avoided. That's accepted, since offers have to follow the wishes.
+- **Should a newcomer read the host's report?** Both volunteers see a visit's note, even one with a concern, and even after the member has asked to avoid them. So Bo can read "Ruth doesn't want Bo back". It could be shown only to coordinators and its writer.
+- **Should a visit take a second report?** The first is final, and a newcomer may send `no_answer` days early. The other volunteer is then refused, even with a concern or an unanswered door of their own. Each could have a report, or a later one could just open a follow-up.
+- **Does a visit count if it was called off before its day, and the host went anyway?** It doesn't, since the member no longer wanted it, and any concern is refused with it. Someone who has been set back to `waiting` can't report at all. Both could still open a follow-up.
+- **May one booking hold a member for a week?** A visit that's booked for next week turns away a friend who could come today, even if the member wants daily company. An earlier visit could be allowed beside it.
+- **What if a member wants to avoid someone who has no account?** That can't be recorded, and someone who is avoided can join again under a new name. Only the coordinator's care in letting people in stops them. Members could have a note that only coordinators see.
+- **Should strangers be able to fill the list of people?** One address can join 600 times an hour, with names that look like others', and accounts are never deleted. Nor is there a limit on a volunteer's bookings or follow-ups. Joining could need an invitation.
 
 ## Rules that must always hold
 1. Nobody is sent to a member alone before being introduced to them.
@@ -27,7 +33,7 @@
 ### Joint visits
 - If a member's only friend has a visit planned, one newcomer can join it. Otherwise the newcomer's request invites that friend, who can't ask for more visits until they've answered.
 - A newcomer gets the host's phone number, and not the member's address. A place in the circle is kept for them.
-- A newcomer who withdraws cancels an invitation, but leaves a planned visit to its host. A host who withdraws cancels the visit.
+- A newcomer who withdraws cancels an invitation, but leaves a planned visit to its host. A host who withdraws cancels the visit. That opens no follow-up, so they have to tell the newcomer.
 
 ### Reports
 - Only the host reports `visited`, on its day or later. They can't if they withdrew, or if it was canceled before its day.
@@ -45,6 +51,7 @@
 
 ### Retries
 - A retry of `POST /visits` or of an acceptance, with the same `idempotency-key`, changes nothing and shows the visit as it is now. So its `status` may be `canceled`, and a newcomer who has since left it gets 404.
+- A key lasts a day. After that, the same request is done again.
 - Once someone's role has been set, a retry of any earlier write of theirs gets 409 `already_done`.
 
 ### Sizes

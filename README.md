@@ -7,7 +7,7 @@ An HTTP service that offers visits to a congregation's volunteers. A coordinator
     stet build
     COORDINATOR_NAME=cora COORDINATOR_PASSWORD='a long password' tmp/main
 
-The first start creates that coordinator. It listens on `HOST` and `PORT` (127.0.0.1:8080), keeps its data in the folder `DATA` (data/), and counts days in `TIME_ZONE` (UTC), such as America/Chicago.
+The first start creates that coordinator. If every coordinator is locked out, start it with a new name to add another. It listens on `HOST` and `PORT` (127.0.0.1:8080), keeps its data in the folder `DATA` (data/), and counts days in `TIME_ZONE` (UTC), such as America/Chicago.
 
 In another shell, have Ann introduce Bo to Ruth:
 
