@@ -38,7 +38,7 @@ Bodies are JSON, and `?` marks a field that may be left out. A refusal is `{"err
 | Anyone | |
 |-|-|
 | `POST /join` | `name`, `password`, `phone?`. Returns a bearer `token`. They wait for a coordinator to let them in |
-| `POST /login`, `POST /logout` | Logging in takes `name` and `password` |
+| `POST /login`, `POST /logout` | Logging in takes `name` and `password`. A token lasts 30 days |
 | `GET /healthz` | Whether the server is ready |
 
 | Volunteers and coordinators | |

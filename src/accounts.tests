@@ -115,6 +115,17 @@ test "a restart doesn't give the first coordinator their role back" {
   })
 }
 
+test "a token lasts 30 days, however often it's used" {
+  with_server(() => {
+    cora = helpers.log_in("cora")
+    wait(29 * day)
+    expect cora.client.get("/members").status() == 200
+    wait(day + 1m)
+    expect cora.client.get("/members").status() == 401
+    expect helpers.log_in("cora").client.get("/members").status() == 200
+  })
+}
+
 test "a token stops working once its owner logs out" {
   with_server(() => {
     cora = helpers.log_in("cora")

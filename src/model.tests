@@ -292,6 +292,7 @@ fn Model.report(edit self, who: Who, at: Int, report: Report) {
 fn Model.pass_days(edit self, days: Int) {
   wait(days * day)
   @today += days
+  @users = Who.all.map(who => helpers.log_in(who.name))  // A long run outlasts a session.
   for at in 0..@visits.size {
     if @visits[at].is_open() and @today >= @visits[at].on + 3 {
       @end(at, :unreported, "unreported")
