@@ -89,6 +89,16 @@ pub fn User.report(self, visit_id: Str, outcome: Str) -> Reply {
   @client.post("/visits/{visit_id}/report", json.object().put("outcome", outcome).finish())
 }
 
+pub fn User.report_noting(self, visit_id: Str, outcome: Str, note: Str) -> Reply {
+  body = json.object().put("outcome", outcome).put("note", note).finish()
+  @client.post("/visits/{visit_id}/report", body)
+}
+
+pub fn User.report_concern(self, visit_id: Str, note: Str) -> Reply {
+  body = json.object().put("outcome", "visited").put("concern", true).put("note", note).finish()
+  @client.post("/visits/{visit_id}/report", body)
+}
+
 pub fn User.report_introducing(self, visit_id: Str, newcomer: User) -> Reply {
   body = json.object().put("outcome", "visited").put("introduced", newcomer.id).finish()
   @client.post("/visits/{visit_id}/report", body)
@@ -100,9 +110,8 @@ pub fn User.withdraw(self, visit_id: Str) -> Reply {
   @client.post("/visits/{visit_id}/withdraw", "")
 }
 
-pub fn User.status_of(self, visit_id: Str) -> Text {
-  @client.get("/visits/{visit_id}").text_at("status")
-}
+pub fn User.see(self, visit_id: Str) -> Reply { @client.get("/visits/{visit_id}") }
+pub fn User.status_of(self, visit_id: Str) -> Text { @see(visit_id).text_at("status") }
 
 // Each one's reason and member, as in "no_answer Ruth".
 pub fn User.open_follow_ups(self) -> List<Text> {
@@ -118,6 +127,18 @@ pub fn ann_knows_ruth() -> (User, User, Text) {
   (ann, ruth) = (cora.enlist("ann"), cora.add_member("Ruth"))
   expect cora.introduce(ruth, ann).status() == 200
   (cora, ann, ruth)
+}
+
+// Ann is to visit Ruth, with Bo as the newcomer.
+pub data JointVisit { cora: User, ann: User, bo: User, ruth: Text, visit: Text }
+
+// Bo asks for this date, and Ann accepts.
+pub fn accepted_visit(date: Text = "2027-03-01") -> JointVisit {
+  (cora, ann, ruth) = ann_knows_ruth()
+  bo = cora.enlist("bo")
+  visit = bo.ask_for([date]).text_at("id")
+  expect ann.accept(visit).status() == 200
+  JointVisit { cora, ann, bo, ruth, visit }
 }
 
 // A refusal's status and code, as in "409 circle_full".

@@ -1,13 +1,11 @@
 // Scenes of joint visits.
 import tasks
 import server/scenarios { anonymous, day, wait }
-import ./helpers { User, refusal, with_server }
+import ./helpers { JointVisit, refusal, with_server }
 
 with scenarios
 
 // Ann is visiting Ruth today, and Bo has joined her.
-data JointVisit { cora: User, ann: User, bo: User, ruth: Text, visit: Text }
-
 fn joint_visit() -> JointVisit {
   (cora, ann, ruth) = helpers.ann_knows_ruth()
   bo = cora.enlist("bo")
