@@ -3,7 +3,7 @@ import server/access_test { Customer }
 import server/request_search
 import server/scenarios { anonymous }
 import server/two_worlds
-import ./helpers { log_in, with_server }
+import ./helpers { JointVisit, log_in, with_server }
 
 with scenarios
 
@@ -100,6 +100,22 @@ test "no volunteer can tell a wish that doesn't change their own offers" {
       owner: cora.client,
       outsiders: [ann.client, bo.client, eve.client],
       () => cora.revise(ruth, wishes),
+    )
+  })
+}
+
+test "only coordinators and its writer can tell what a report's note says" {
+  set_time_limit(5m)
+  is_by_host = each(true, false)
+  two_worlds.run(with_server, worlds => {
+    JointVisit { cora, ann, bo, visit, .. } = helpers.accepted_visit()
+    (writer, other) = if is_by_host { (ann, bo) } else { (bo, ann) }
+    outcome = if is_by_host { "visited" } else { "no_answer" }
+    _ = worlds.secretly_either(
+      owner: writer.client,
+      outsiders: [other.client, cora.enlist("cy").client, anonymous()],
+      () => writer.report_noting(visit, outcome, "All was well"),
+      () => writer.report_noting(visit, outcome, "Ruth was upset with the other visitor"),
     )
   })
 }

@@ -45,6 +45,7 @@ data Visit {
   newcomer: Who?,
   status: Status,
   note: Text = "",
+  writer: Who? = none,
   could_be_made: Bool = false,  // It was open when its day came, and its host hasn't withdrawn.
 }
 
@@ -54,6 +55,7 @@ fn Visit.includes(self, who: Who) -> Bool { @host == who or @newcomer == who }
 type Model {
   users: List<User>,
   waiting: List<Who> = [],
+  coordinators: List<Who> = [:cora],
   members: List<Homebound> = [],
   visits: List<Visit> = [],
   follow_ups: List<Text> = [],
@@ -160,6 +162,8 @@ fn Model.set_role(edit self, who: Who, role: Str) {
   got = outcome(@user(:cora).set_role(@user(who), role))
   expect got == if who is :cora { "own_role" } else { "ok" }
   if who is :cora { return }
+  @coordinators.retain(other => other != who)
+  if role == "coordinator" { @coordinators.push(who) }
   @waiting.retain(other => other != who)
   if role != "waiting" { return }
   @waiting.push(who)
@@ -280,6 +284,7 @@ fn Model.report(edit self, who: Who, at: Int, report: Report) {
 
   if not is_taken { return }
   @visits[at].note = note
+  @visits[at].writer = who
   if was_answered {
     @end(at, :visited, if concern { "concern" } else { none })
     if introduced is some(newcomer) { @members[visit.member].circle.push_unique(newcomer) }
@@ -340,7 +345,7 @@ fn Model.show(self, visit: Visit, to: Who) -> ShownVisit {
     member: Door { id: @members[visit.member].id, address },
     host: Named { name: visit.host.name },
     newcomer: visit.newcomer.map(who => Named { name: who.name }),
-    note: visit.note,
+    note: if visit.writer == to or @coordinators.has(to) { visit.note } else { "" },
   }
 }
 
