@@ -6,7 +6,6 @@
 - **Who introduces a third?** The service arranges joint visits only for a second friend. The coordinator records any others, up to the member's number.
 - **What is "most overdue for their own wishes"?** Days late, as a share of the gap that the member asked for. A week late on a weekly wish comes before ten days late on a monthly one.
 - **May a volunteer work out a member's wishes from their offers?** They're never shown them, but someone who asks for each day in turn can find the good days, and someone whose visit is called off may guess that they're avoided. That's accepted, since offers have to follow the wishes.
-- **Should a newcomer read the host's report?** Both volunteers see a visit's note, even one with a concern, and even after the member has asked to avoid them. So Bo can read "Ruth doesn't want Bo back". It could be shown only to coordinators and its writer.
 - **Should a visit take a second report?** The first is final, and a newcomer may send `no_answer` days early. The other volunteer is then refused, even with a concern or an unanswered door of their own. Each could have a report, or a later one could just open a follow-up.
 - **Does a visit count if it was called off before its day, and the host went anyway?** It doesn't, since the member no longer wanted it, and any concern is refused with it. Someone who has been set back to `waiting` can't report at all. Both could still open a follow-up.
 - **May one booking hold a member for a week?** A visit that's booked for next week turns away a friend who could come today, even if the member wants daily company. An earlier visit could be allowed beside it.
@@ -20,6 +19,7 @@
 4. Nobody is sent to a member who'd prefer not to see them, or on a day that isn't one of their good days.
 5. A volunteer who asks gets the most overdue member whom they could visit.
 6. Only coordinators see or change a member's wishes, and only coordinators and the member's own circle see an address.
+7. Only coordinators and its writer ever see a volunteer's note.
 
 ## Other rules
 
@@ -39,6 +39,7 @@
 - Only the host reports `visited`, on its day or later. They can't if they withdrew, or if it was canceled before its day.
 - A visit that a coordinator's change or a newcomer cancels on its day, or later, may already have been made. So its host can still report it, but a coordinator has to record any introduction.
 - Either volunteer can report `no_answer` at any time, even on a canceled one. The first report is final.
+- Anyone who may not read a report's note gets `""`. Older reports don't name their writer. It's taken to be the host, unless it's a joint visit's `no_answer`, whose note only coordinators see.
 - A visit that's still open at 00:00 UTC three days after its date lapses as `unreported`, which opens a follow-up and frees the member. It can still be reported, but a coordinator then has to record any introduction.
 
 ### Changes by a coordinator

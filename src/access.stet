@@ -47,3 +47,12 @@ pub fn require_host(record: VisitRecord, caller_id: Str) {
 pub fn may_see_address(member: Member, visit_id: Str, caller_id: Str) -> Bool {
   member.next_visit is some(visit) and visit.id == visit_id and visit.host == caller_id
 }
+
+// A volunteer may write about the other one, so a report's note is for its writer and coordinators.
+pub fn may_see_note(state: State, record: VisitRecord, caller_id: Str) -> Bool {
+  if state.role_of(caller_id) == :coordinator { return true }
+  if record.reported_by is some(writer) { return writer == caller_id }
+
+  // An older report doesn't name its writer, but that's the host if nobody else could have sent it.
+  record.host == caller_id and (record.status is :visited or record.newcomer is none)
+}

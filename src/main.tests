@@ -109,13 +109,15 @@ test "only coordinators and its writer can tell what a report's note says" {
   is_by_host = each(true, false)
   two_worlds.run(with_server, worlds => {
     JointVisit { cora, ann, bo, visit, .. } = helpers.accepted_visit()
+    cy = cora.enlist("cy")
     (writer, other) = if is_by_host { (ann, bo) } else { (bo, ann) }
     outcome = if is_by_host { "visited" } else { "no_answer" }
     _ = worlds.secretly_either(
       owner: writer.client,
-      outsiders: [other.client, cora.enlist("cy").client, anonymous()],
+      outsiders: [other.client, cy.client, anonymous()],
       () => writer.report_noting(visit, outcome, "All was well"),
       () => writer.report_noting(visit, outcome, "Ruth was upset with the other visitor"),
     )
+    _ = [other.withdraw(visit), cy.withdraw(visit)]
   })
 }

@@ -46,6 +46,7 @@ fn save_report(edit state: State, edit tx: Tx, id: Str, sent: Report, zone: Zone
       and state.past_visits.row(id) is some(saved)
       and saved.status == (if sent.outcome is :visited { Status.visited } else { Status.no_answer })
       and saved.note == sent.note
+      and saved.reported_by == old tx.user_id
       and (saved.member_id, saved.date) == (visit.member_id, visit.date)
       and (saved.host, saved.newcomer) == (visit.host, visit.newcomer)
   }
@@ -158,6 +159,7 @@ fn save_visited(edit state: State, edit tx: Tx, id: Str, record: VisitRecord, se
     ..record,
     status: :visited,
     note: sent.note,
+    reported_by: tx.user_id,
     was_introduced,
   })
 
@@ -180,7 +182,13 @@ fn save_unanswered(
   member.end_visit(id)
   member.note_unanswered(min(record.date, today))
   state.members.put(record.member_id, member)
-  state.past_visits.put(id, VisitRecord { ..record, status: :no_answer, note })
+  state.past_visits.put(id, VisitRecord {
+    ..record,
+    status: :no_answer,
+    note,
+    reported_by: tx.user_id,
+  })
+
   state.open_follow_up(edit tx, record.member_id, id, :no_answer)
 }
 

@@ -73,6 +73,7 @@ pub data VisitRecord {
   newcomer: Text? = none,
   status: Status,
   note: Note = "",
+  reported_by: Text? = none,  // Older reports don't say.
   was_introduced: Bool = false,
   called_off_at: Moment? = none,  // when it was canceled, unless that was by its host's withdrawal
 }
@@ -368,6 +369,16 @@ pub State is saved_state.Stored {
 
     kept_visitors_report = tx.keeps_rule("only a volunteer on a visit reports it", visitors_report)
     proved require kept_visitors_report
+
+    // That's who may read it.
+    notes_are_signed = past_visits.all_changes(before.past_visits, (_, _, new_record) => {
+      record = new_record else return true
+      record.note == "" or record.reported_by == tx.user_id
+    })
+
+    kept_notes_are_signed =
+      tx.keeps_rule("a note is saved under its writer's name", notes_are_signed)
+    proved require kept_notes_are_signed
 
     doors_are_followed_up = past_visits.all_changes(before.past_visits, (id, _, record) => {
       record?.status != :no_answer or follow_ups.count_by(it => it.unanswered, id) > 0

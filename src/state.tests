@@ -193,3 +193,15 @@ test "the day that a member was added never changes" {
   expect broken_rule(start, "cora", state => state.members.put("ruth", again))
     == "the day that a member was added never changes"
 }
+
+fn write_note(edit state: State, reported_by: Text?) {
+  state.past_visits.put("v1", VisitRecord { ..record(:visited), note: "We had tea.", reported_by })
+}
+
+test "a note is saved under its writer's name" {
+  rule = "a note is saved under its writer's name"
+  start = congregation()
+  expect broken_rule(start, "ann", state => write_note(edit state, "ann")) is none
+  expect broken_rule(start, "ann", state => write_note(edit state, "bo")) == rule
+  expect broken_rule(start, "ann", state => write_note(edit state, none)) == rule
+}

@@ -73,6 +73,18 @@ pub fn view(state: State, caller_id: Str, id: Str) -> VisitView {
       and not member.profile.wishes.avoid.has(caller_id)
   }
 
+  // Coordinators and its writer get a report's note. Anyone else gets "", and so does a volunteer
+  // who might not have written it.
+  claim if succeeds and state.past_visits.row(id) is some(past) {
+    if state.role_of(caller_id) == :coordinator or past.reported_by == caller_id {
+      result.note == past.note
+    } else if past.reported_by is none and is_only_reporter(caller_id, past) {
+      result.note == past.note
+    } else {
+      result.note == ""
+    }
+  }
+
   record = state.find_visit(id) else panic("no visit is ever removed")
   access.require_viewer(state, caller_id, record)
   VisitView {
@@ -83,8 +95,13 @@ pub fn view(state: State, caller_id: Str, id: Str) -> VisitView {
     host: accounts.contact(state, record.host),
     newcomer: record.newcomer.map(newcomer => accounts.contact(state, newcomer)),
     was_introduced: record.was_introduced,
-    note: record.note,
+    note: if access.may_see_note(state, record, caller_id) { record.note } else { "" },
   }
+}
+
+spec fn is_only_reporter(person_id: Str, record: VisitRecord) -> Bool {
+  newcomer_could_have = record.newcomer is not none and record.status != :visited
+  person_id == record.host and not newcomer_could_have
 }
 
 // The whole reply to GET /visits/:id, and to a retry. privacy.stet has a proof about it.
