@@ -56,7 +56,7 @@ Bodies are JSON, and `?` marks a field that may be left out. A refusal is `{"err
 | `POST /members`, `PATCH /members/:id` | `name`, `address`, `notes?` (for visitors) and `wishes`: `every_days`, `good_days` (`mon` to `sun`), `circle_limit`, `avoid?` (people's ids), `is_paused?` |
 | `GET /members/:id`, `GET /members/:id/visits` | One member, and their past visits |
 | `PUT` or `DELETE /members/:id/circle/:volunteer` | Records an introduction made in person, or takes someone out |
-| `GET /follow-ups`, `POST /follow-ups/:id/close` | The open ones, or `?closed=true`. A `reason` is `no_answer`, `concern`, `called_off` or `unreported`. Closing takes `note?` |
+| `GET /follow-ups`, `POST /follow-ups/:id/close` | The open ones, or `?closed=true`. A `reason` is `no_answer`, `concern`, `called_off` or `unreported`. `raised_by` (`id`, `name` and `phone`) and `note` are who sent the warning and their words, or `null` and `""`. Closing takes `note?` |
 
 ## What's proved
 

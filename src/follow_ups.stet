@@ -4,6 +4,7 @@ import json { Json }
 import server/http { Request, Response, SignedIn }
 import server/verbs { Verbs }
 import ./access
+import ./accounts { Contact }
 import ./member { Note }
 import ./paging
 import ./state { Closing, FollowUp, Reason, State, database }
@@ -18,6 +19,8 @@ data FollowUpView {
   id: Text,
   reason: Reason,
   opened_at: Moment,
+  raised_by: Contact?,
+  note: Text,
   closed: Closing?,
   visit: VisitView,
 }
@@ -25,8 +28,14 @@ data FollowUpView {
 FollowUpView is Json { writes_null = true }
 
 fn view(state: State, caller_id: Str, id: Str, follow_up: FollowUp) -> FollowUpView {
-  FollowUp { reason, opened_at, closed, visit_id, .. } = follow_up
-  FollowUpView { id, reason, opened_at, closed, visit: visits.view(state, caller_id, visit_id) }
+  // It has a volunteer's own words, so it's checked here as well as in each route.
+  claim if succeeds { state.role_of(caller_id) == :coordinator }
+
+  access.require_coordinator(state, caller_id)
+  FollowUp { reason, opened_at, note, closed, .. } = follow_up
+  raised_by = follow_up.raised_by.map(sender => accounts.contact(state, sender))
+  visit = visits.view(state, caller_id, follow_up.visit_id)
+  FollowUpView { id, reason, opened_at, raised_by, note, closed, visit }
 }
 
 data Filter is http.Query { closed: Bool = false }

@@ -1,4 +1,4 @@
-import server/scenarios
+import server/scenarios { day, wait }
 import ./helpers { refusal, with_server }
 
 with scenarios
@@ -17,5 +17,22 @@ test "a follow-up stays open until a coordinator closes it" {
     closed = cora.client.get("/follow-ups?closed=true")
     expect closed.text_at("items.0.closed.note") == "She was at the dentist."
     expect closed.text_at("items.0.closed.by") == cora.id
+  })
+}
+
+test "a follow-up says who sent its warning, and in what words" {
+  with_server(() => {
+    (cora, ann, ruth) = helpers.ann_knows_ruth()
+    _ = ann.report_noting(ann.ask_for(["2027-03-01"]).text_at("id"), "no_answer", "Curtains shut")
+    expect cora.client.get("/follow-ups").json_at("items.0.raised_by")
+      == `{"id":"ID","name":"ann","phone":""}`.replace("ID", ann.id)
+
+    // Nobody sent these two.
+    _ = ann.ask_for(["2027-03-02"])
+    wait(4 * day)
+    _ = ann.ask()
+    _ = cora.avoid(ruth, ann)
+    expect cora.warnings()
+      == ["no_answer by ann: Curtains shut", "unreported by nobody: ", "called_off by nobody: "]
   })
 }

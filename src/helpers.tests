@@ -121,6 +121,16 @@ pub fn User.open_follow_ups(self) -> List<Text> {
   })
 }
 
+// The open follow-ups with their senders and notes, as in "concern by ann: She had fallen".
+pub fn User.warnings(self) -> List<Text> {
+  page = @client.get("/follow-ups")
+  List.filled_by(page.int_at("items.size"), i => {
+    has_sender = page.json_at("items.{i}.raised_by") != "null"
+    sender = if has_sender { page.text_at("items.{i}.raised_by.name") } else { "nobody" }
+    "{page.text_at("items.{i}.reason")} by {sender}: {page.text_at("items.{i}.note")}"
+  })
+}
+
 // Returns Cora, Ann and Ruth's id. Ruth would like a weekly visit, and knows only Ann.
 pub fn ann_knows_ruth() -> (User, User, Text) {
   cora = log_in("cora")

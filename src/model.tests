@@ -52,13 +52,15 @@ data Visit {
 fn Visit.is_open(self) -> Bool { @status is :invited | :planned }
 fn Visit.includes(self, who: Who) -> Bool { @host == who or @newcomer == who }
 
+data FollowUp { reason: Text, visit_id: Text, raised_by: Text? = none, note: Text = "" }
+
 type Model {
   users: List<User>,
   waiting: List<Who> = [],
   coordinators: List<Who> = [:cora],
   members: List<Homebound> = [],
   visits: List<Visit> = [],
-  follow_ups: List<Text> = [],
+  follow_ups: List<FollowUp> = [],
   today: Int = 0,
 }
 
@@ -80,7 +82,9 @@ fn Model.lateness(self, member: Int) -> F64 {
 
 fn Model.end(edit self, at: Int, status: Status, follow_up: Str?) {
   @visits[at].status = status
-  if follow_up is some(reason) { @follow_ups.push("{reason} {@visits[at].id}") }
+  if follow_up is some(reason) {
+    @follow_ups.push(FollowUp { reason, visit_id: @visits[at].id })
+  }
 }
 
 // "ok", or a refusal's code.
@@ -283,13 +287,18 @@ fn Model.report(edit self, who: Who, at: Int, report: Report) {
   )
 
   if not is_taken { return }
+  if not was_answered or concern {
+    reason = if was_answered { "concern" } else { "no_answer" }
+    @follow_ups.push(FollowUp { reason, visit_id: visit.id, raised_by: who.name, note })
+  }
+
   @visits[at].note = note
   @visits[at].writer = who
   if was_answered {
-    @end(at, :visited, if concern { "concern" } else { none })
+    @end(at, :visited, none)
     if introduced is some(newcomer) { @members[visit.member].circle.push_unique(newcomer) }
   } else {
-    @end(at, :no_answer, "no_answer")
+    @end(at, :no_answer, none)
     @members[visit.member].knocks.push(min(visit.on, @today))
   }
 }
@@ -322,7 +331,7 @@ data ShownVisit {
 
 data ShownMember is Json { circle: List<Named>, next_visit: ShownVisit? }
 data ShownVisits is Json { items: List<ShownVisit> }
-data ShownFollowUp { reason: Text, visit: ShownVisit }
+data ShownFollowUp { reason: Text, raised_by: Named?, note: Text, visit: ShownVisit }
 data ShownFollowUps is Json { items: List<ShownFollowUp> }
 data BoardLine { id: Text, due_on: Text, days_overdue: Int }
 data Board is Json { items: List<BoardLine> }
@@ -368,8 +377,12 @@ fn Model.compare_all(self) {
 
   expect @fetch<Board>(:cora, "/members").items == board
 
-  follow_ups = @fetch<ShownFollowUps>(:cora, "/follow-ups?limit=200").items
-  expect follow_ups.map(shown => "{shown.reason} {shown.visit.id}").sorted() == @follow_ups.sorted()
+  follow_ups = @fetch<ShownFollowUps>(:cora, "/follow-ups?limit=200").items.map(shown => {
+    ShownFollowUp { reason, raised_by, note, visit } = shown
+    FollowUp { reason, visit_id: visit.id, raised_by: raised_by?.name, note }
+  })
+
+  expect follow_ups.sorted_by(it => "{it}") == @follow_ups.sorted_by(it => "{it}")
 
   for who in Who.all.filter(who => not @waiting.has(who)) {
     own = @visits.filter(visit => visit.includes(who)).sorted_by(visit => visit.on)

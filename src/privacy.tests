@@ -16,6 +16,7 @@ test "a newcomer can't read what the host wrote" {
     expect cora.client.get("/members/{ruth}/visits").text_at("items.0.note") == note
     expect bo.see(visit).text_at("note") == ""
     expect bo.client.get("/past-visits").text_at("items.0.note") == ""
+    expect cora.warnings() == ["concern by ann: {note}"]
   })
 }
 

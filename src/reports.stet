@@ -10,7 +10,7 @@ import server/verbs { Verbs }
 import ./access
 import ./calendar
 import ./member { Member, Note }
-import ./state { State, Status, VisitRecord, database, record_of }
+import ./state { Reason, State, Status, VisitRecord, database, record_of }
 import ./visits
 
 pub fn add_routes(edit router: http.Router<Text>) {
@@ -27,6 +27,8 @@ data Report is Json {
   concern: Bool = false,  // A visit took place, but a coordinator should look into something.
   introduced: Text?,  // The newcomer's id, if they came. A host may not know that one had joined.
 }
+
+fn Report.is_warning(self) -> Bool { @outcome is :no_answer or @concern }
 
 fn report(caller: SignedIn<Text>, request: Request, id: Str, sent: Report) -> Response {
   database.write(request, caller, (state, tx) => {
@@ -51,10 +53,13 @@ fn save_report(edit state: State, edit tx: Tx, id: Str, sent: Report, zone: Zone
       and (saved.host, saved.newcomer) == (visit.host, visit.newcomer)
   }
 
-  // A coordinator hears of every unanswered door and every concern.
-  claim if succeeds and sent.outcome is :no_answer { state.has_open_follow_up(id, :no_answer) }
-  claim if succeeds and sent.outcome is :visited and sent.concern {
-    state.has_open_follow_up(id, :concern)
+  // A coordinator hears once of each unanswered door and each concern, and of no other report.
+  claim if succeeds {
+    if sent.outcome is :no_answer or sent.concern {
+      is_raised(old state, state, old tx.user_id, id, sent)
+    } else {
+      identical(state.follow_ups, old state.follow_ups)
+    }
   }
 
   // It frees its own member for another visit, and changes no other.
@@ -80,9 +85,15 @@ fn save_report(edit state: State, edit tx: Tx, id: Str, sent: Report, zone: Zone
     :visited => {
       access.require_host(record, tx.user_id)
       check_could_be_made(record, today, zone)
-      save_visited(edit state, edit tx, id, record, sent)
+      save_visited(edit state, tx.user_id, id, record, sent)
     }
-    :no_answer => save_unanswered(edit state, edit tx, id, record, sent.note, today)
+    :no_answer => save_unanswered(edit state, tx.user_id, id, record, sent.note, today)
+  }
+
+  if sent.is_warning() {
+    reason = if sent.outcome is :no_answer { Reason.no_answer } else { Reason.concern }
+    sender = copy tx.user_id
+    state.open_follow_up(edit tx, record.member_id, id, reason, raised_by: sender, note: sent.note)
   }
 }
 
@@ -109,6 +120,20 @@ spec fn may_report(
   newcomer = sent.introduced else return true
   next = state.members.row(visit.member_id)?.next_visit else return false
   next.id == id and next.host == caller_id and next.newcomer == newcomer
+}
+
+// There's one new follow-up, which is open and has the sender's name and words.
+spec fn is_raised(before: State, after: State, sender: Str, visit_id: Str, sent: Report) -> Bool {
+  any id: Text {
+    before.follow_ups.row(id) is none
+      and after.follow_ups.differs_only_at(before.follow_ups, id)
+      and after.follow_ups.row(id) is some(row)
+      and row.visit_id == visit_id
+      and row.reason == (if sent.outcome is :no_answer { Reason.no_answer } else { Reason.concern })
+      and row.raised_by == sender
+      and row.note == sent.note
+      and row.closed is none
+  }
 }
 
 spec fn is_counted(was: Member, now: Member, date: Date, introduced: Text?) -> Bool {
@@ -140,11 +165,11 @@ fn check_could_be_made(record: VisitRecord, today: Date, zone: Zone) {
   }
 }
 
-fn save_visited(edit state: State, edit tx: Tx, id: Str, record: VisitRecord, sent: Report) {
+fn save_visited(edit state: State, sender: Str, id: Str, record: VisitRecord, sent: Report) {
   var member = state.member(record.member_id)
   if sent.introduced is some(newcomer) {
     // This refuses a visit that has ended too, since that no longer keeps a place in the circle.
-    if not member.expects_to_meet(newcomer, id, tx.user_id) {
+    if not member.expects_to_meet(newcomer, id, sender) {
       fail error.conflict("a coordinator has to record that introduction", code: "not_expected")
     }
 
@@ -159,20 +184,16 @@ fn save_visited(edit state: State, edit tx: Tx, id: Str, record: VisitRecord, se
     ..record,
     status: :visited,
     note: sent.note,
-    reported_by: tx.user_id,
+    reported_by: sender,
     was_introduced,
   })
-
-  if sent.concern {
-    state.open_follow_up(edit tx, record.member_id, id, :concern)
-  }
 }
 
 // This takes even a visit that was canceled, or whose day hasn't come. If someone did knock, the
 // coordinator needs to know.
 fn save_unanswered(
   edit state: State,
-  edit tx: Tx,
+  sender: Str,
   id: Str,
   record: VisitRecord,
   note: Note,
@@ -182,14 +203,7 @@ fn save_unanswered(
   member.end_visit(id)
   member.note_unanswered(min(record.date, today))
   state.members.put(record.member_id, member)
-  state.past_visits.put(id, VisitRecord {
-    ..record,
-    status: :no_answer,
-    note,
-    reported_by: tx.user_id,
-  })
-
-  state.open_follow_up(edit tx, record.member_id, id, :no_answer)
+  state.past_visits.put(id, VisitRecord { ..record, status: :no_answer, note, reported_by: sender })
 }
 
 // This cancels the visit, unless a newcomer is leaving one that its host has agreed to.

@@ -120,6 +120,8 @@ pub data FollowUp {
   visit_id: Text,
   reason: Reason,
   opened_at: Moment,
+  raised_by: Text? = none,  // who sent the warning, if one opened it
+  note: Note = "",          // their words
   closed: Closing? = none,
 }
 
@@ -200,8 +202,17 @@ pub spec fn State.has_open_follow_up(self, visit_id: Str, reason: Reason) -> Boo
   }
 }
 
-pub fn State.open_follow_up(edit self, edit tx: Tx, member_id: Str, visit_id: Str, reason: Reason) {
-  @follow_ups.insert(tx.new_id(), FollowUp { member_id, visit_id, reason, opened_at: tx.now })
+pub fn State.open_follow_up(
+  edit self,
+  edit tx: Tx,
+  member_id: Str,
+  visit_id: Str,
+  reason: Reason,
+  raised_by: Text? = none,
+  note: Note = "",
+) {
+  follow_up = FollowUp { member_id, visit_id, reason, opened_at: tx.now, raised_by, note }
+  @follow_ups.insert(tx.new_id(), follow_up)
 }
 
 // Saves a change to a member's wishes or circle. If that dropped their visit, it's called off.
