@@ -26,8 +26,8 @@ pub fn join(name: Str) -> User { send_login("/join", name) }
 pub fn log_in(name: Str) -> User { send_login("/login", name) }
 
 // The same user, who now sends one idempotency key each time, so that a second write is a retry.
-pub fn User.with_key(self) -> User {
-  User { id: @id, client: @client.with_header("idempotency-key", "the-same-key") }
+pub fn User.with_key(self, key: Str = "the-same-key") -> User {
+  User { id: @id, client: @client.with_header("idempotency-key", key) }
 }
 
 pub fn User.set_role(self, of: User, role: Str) -> Reply {
