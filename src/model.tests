@@ -272,26 +272,33 @@ fn Model.report(edit self, who: Who, at: Int, report: Report) {
     .put("concern", concern)
     .put("introduced", introduced.map(newcomer => @user(newcomer).id))
     .put("note", note)
-  is_expected = introduced is none or (visit.is_open() and introduced == visit.newcomer)
-  is_taken = @check(
-    @user(who).client.post("/visits/{visit.id}/report", body.finish()),
-    who,
-    visit,
-    [
-      ("already_reported", visit.status is :visited | :no_answer),
-      ("hosts_only", was_answered and visit.host != who),
-      ("canceled", was_answered and visit.status is :canceled and not visit.could_be_made),
-      ("too_early", was_answered and @today < visit.on),
-      ("not_expected", was_answered and not is_expected),
-    ],
-  )
+  reply = @user(who).client.post("/visits/{visit.id}/report", body.finish())
+  obstacles: List<(Text, Bool)> = [
+    ("already_reported", visit.status is :visited | :no_answer),
+    ("hosts_only", was_answered and visit.host != who),
+    ("canceled", was_answered and visit.status is :canceled and not visit.could_be_made),
+    ("too_early", was_answered and @today < visit.on),
+  ]
 
-  if not is_taken { return }
-  if not was_answered or concern {
+  is_warning = not was_answered or concern
+  is_passed_on = is_warning and obstacles.any(obstacle => obstacle.1)
+  is_expected = introduced is none or (visit.is_open() and introduced == visit.newcomer)
+  refusals = obstacles + [("not_expected", was_answered and not is_expected)]
+  if not @check(reply, who, visit, if is_passed_on { [] } else { refusals }) { return }
+
+  if is_warning {
     reason = if was_answered { "concern" } else { "no_answer" }
     @follow_ups.push(FollowUp { reason, visit_id: visit.id, raised_by: who.name, note })
   }
 
+  if not is_passed_on { @take_report(who, at, report) }
+  expect reply.status() == if is_passed_on { 202 } else { 200 }
+  expect json.try_decode<ShownVisit>(reply.body) == @show(@visits[at], who)
+}
+
+fn Model.take_report(edit self, who: Who, at: Int, report: Report) {
+  Report { was_answered, introduced, note, .. } = report
+  visit = @visits[at]
   @visits[at].note = note
   @visits[at].writer = who
   if was_answered {
@@ -319,7 +326,7 @@ fn Model.pass_days(edit self, days: Int) {
 data Named { name: Text }
 data Door { id: Text, address: Text? }
 
-data ShownVisit {
+data ShownVisit is Json {
   id: Text,
   status: Status,
   date: Text,

@@ -53,6 +53,13 @@ fn save_report(edit state: State, edit tx: Tx, id: Str, sent: Report, zone: Zone
       and (saved.host, saved.newcomer) == (visit.host, visit.newcomer)
   }
 
+  // Whatever has become of a visit, a warning from a volunteer on it is never turned away, unless
+  // it also says that someone was introduced.
+  claim if is_on_visit(old state, old tx.user_id, id)
+      and (sent.outcome is :no_answer or (sent.concern and sent.introduced is none)) {
+    succeeds
+  }
+
   // A coordinator hears once of each unanswered door and each concern, and of no other report.
   claim if succeeds {
     if sent.outcome is :no_answer or sent.concern {
@@ -95,6 +102,11 @@ fn save_report(edit state: State, edit tx: Tx, id: Str, sent: Report, zone: Zone
     sender = copy tx.user_id
     state.open_follow_up(edit tx, record.member_id, id, reason, raised_by: sender, note: sent.note)
   }
+}
+
+spec fn is_on_visit(state: State, caller_id: Str, id: Str) -> Bool {
+  visit = state.find_visit(id) else return false
+  state.role_of(caller_id) != :waiting and (visit.host == caller_id or visit.newcomer == caller_id)
 }
 
 spec fn may_report(
