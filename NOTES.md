@@ -7,7 +7,6 @@
 - **What is "most overdue for their own wishes"?** Days late, as a share of the gap that the member asked for. A week late on a weekly wish comes before ten days late on a monthly one.
 - **May a volunteer work out a member's wishes from their offers?** They're never shown them, but someone who asks for each day in turn can find the good days, and someone whose visit is called off may guess that they're avoided. That's accepted, since offers have to follow the wishes.
 - **Should a visit take a second report?** The first is final, and a newcomer may send `no_answer` days early. The other volunteer is then refused, even with a concern or an unanswered door of their own. Each could have a report, or a later one could just open a follow-up.
-- **Does a visit count if it was called off before its day, and the host went anyway?** It doesn't, since the member no longer wanted it, and any concern is refused with it. Someone who has been set back to `waiting` can't report at all. Both could still open a follow-up.
 - **May one booking hold a member for a week?** A visit that's booked for next week turns away a friend who could come today, even if the member wants daily company. An earlier visit could be allowed beside it.
 - **What if a member wants to avoid someone who has no account?** That can't be recorded, and someone who is avoided can join again under a new name. Only the coordinator's care in letting people in stops them. Members could have a note that only coordinators see.
 - **Should strangers be able to fill the list of people?** One address can join 600 times an hour, with names that look like others', and accounts are never deleted. Nor is there a limit on a volunteer's bookings or follow-ups. Joining could need an invitation.
@@ -20,6 +19,8 @@
 5. A volunteer who asks gets the most overdue member whom they could visit.
 6. Only coordinators see or change a member's wishes, and only coordinators and the member's own circle see an address.
 7. Only coordinators and its writer ever see a volunteer's note.
+8. A warning from a volunteer who is let in and on the visit always opens a follow-up with their name and words, unless the request is malformed or refused as `not_expected`.
+9. A warning that's passed on changes no visit, circle or due date.
 
 ## Other rules
 
@@ -38,7 +39,9 @@
 ### Reports
 - Only the host reports `visited`, on its day or later. They can't if they withdrew, or if it was canceled before its day.
 - A visit that a coordinator's change or a newcomer cancels on its day, or later, may already have been made. So its host can still report it, but a coordinator has to record any introduction.
-- Either volunteer can report `no_answer` at any time, even on a canceled one. The first report is final.
+- Either volunteer can report `no_answer` at any time, even on a canceled one. The first report that's taken is final.
+- A warning that can't be taken is passed on instead of being refused as `already_reported`, `hosts_only`, `canceled` or `too_early`. Its `introduced` is ignored, and the other volunteer sees no sign of it. Each one opens its own follow-up.
+- A visit that was called off before its day doesn't count, even if the host went anyway.
 - Anyone who may not read a report's note gets `""`. Older reports don't name their writer. It's taken to be the host, unless it's a joint visit's `no_answer`, whose note only coordinators see.
 - A visit that's still open at 00:00 UTC three days after its date lapses as `unreported`, which opens a follow-up and frees the member. It can still be reported, but a coordinator then has to record any introduction.
 
@@ -51,7 +54,7 @@
 - Members and accounts are never deleted. Pause a member who has moved or died. There's no password reset: someone who is locked out joins again, and needs their circles and any `avoid` entries recorded again.
 
 ### Retries
-- A retry of `POST /visits` or of an acceptance, with the same `idempotency-key`, changes nothing and shows the visit as it is now. So its `status` may be `canceled`, and a newcomer who has since left it gets 404.
+- A retry of `POST /visits`, an acceptance or a report, with the same `idempotency-key`, changes nothing and shows the visit as it is now. So its `status` may be `canceled`, and a newcomer who has since left it gets 404.
 - A key lasts a day. After that, the same request is done again.
 - Once someone's role has been set, a retry of any earlier write of theirs gets 409 `already_done`.
 

@@ -47,7 +47,7 @@ Bodies are JSON, and `?` marks a field that may be left out. A refusal is `{"err
 | `GET /visits`, `GET /past-visits`, `GET /visits/:id` | The caller's own. A `status` is `invited`, `planned`, `visited`, `no_answer`, `canceled` or `unreported` |
 | `POST /visits/:id/accept` | The host agrees to a joint visit that a newcomer asked for |
 | `POST /visits/:id/withdraw` | Backs out, or declines an invitation |
-| `POST /visits/:id/report` | `outcome` (`visited` or `no_answer`), `note?`, `concern?` (true opens a follow-up), `introduced?` (the newcomer's id, which adds them to the circle) |
+| `POST /visits/:id/report` | `outcome` (`visited` or `no_answer`), `note?` (shown only to its writer and coordinators), `concern?`, `introduced?` (the newcomer's id, which adds them to the circle). A report with `no_answer` or `concern: true` is a *warning*, and opens a follow-up. 200 means that it was taken as the visit's report. 202 means that it couldn't be, so the warning was *passed on* to the coordinators and nothing else changed |
 
 | Coordinators | |
 |-|-|

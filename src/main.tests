@@ -17,11 +17,16 @@ fn set_up_circle(name: Str) -> Customer {
   _ = cora.client.delete("/members/{member}/circle/{newcomer.id}")
   _ = cora.avoid(member, cora)
   _ = host.withdraw(host.ask().text_at("id"))
-  for _ in 0..2 { _ = host.report(host.ask().text_at("id"), "no_answer") }
+  knock = `{"outcome":"no_answer","concern":false,"note":"Curtains shut"}`
+  for _ in 0..2 {
+    _ = host.client.post("/visits/{host.ask().text_at("id")}/report", knock)
+  }
+
   follow_up = cora.client.get("/follow-ups").text_at("items.0.id")
   _ = cora.client.post("/follow-ups/{follow_up}/close", `{}`)
   visit = newcomer.ask_for(["2027-03-02"]).text_at("id")
   _ = host.accept(visit)
+  _ = newcomer.report_concern(visit, "She sounded confused")
 
   profile = `{"name":"NAME-other","address":"2 Elm","wishes":WISHES}`.replace(
     "WISHES",
@@ -119,5 +124,17 @@ test "only coordinators and its writer can tell what a report's note says" {
       () => writer.report_noting(visit, outcome, "Ruth was upset with the other visitor"),
     )
     _ = [other.withdraw(visit), cy.withdraw(visit)]
+  })
+}
+
+test "a host can't tell that the newcomer has sent a warning that was passed on" {
+  set_time_limit(5m)
+  two_worlds.run(with_server, worlds => {
+    JointVisit { cora, ann, bo, visit, .. } = helpers.accepted_visit()
+    _ = worlds.secretly(
+      owner: cora.client,
+      outsiders: [ann.client],
+      () => bo.report_concern(visit, "Ann was sharp with her"),
+    )
   })
 }

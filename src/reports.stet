@@ -30,20 +30,27 @@ data Report is Json {
 
 fn Report.is_warning(self) -> Bool { @outcome is :no_answer or @concern }
 
+// A warning that can't be taken as the visit's report is still passed on to the coordinators.
+type Handling = taken | passed_on
+
 fn report(caller: SignedIn<Text>, request: Request, id: Str, sent: Report) -> Response {
-  database.write(request, caller, (state, tx) => {
-    save_report(edit state, edit tx, id, sent, calendar.local_zone())
-    http.json_of(200, visits.view(state, tx.user_id, id))
+  response = database.write(request, caller, (state, tx) => {
+    handling = save_report(edit state, edit tx, id, sent, calendar.local_zone())
+    http.json_of(if handling is :taken { 200 } else { 202 }, visits.view(state, tx.user_id, id))
   })
+
+  visits.refresh_repeat(caller, request, response)
 }
 
 // Keep the route's decisions in here, where the claims reach them.
-fn save_report(edit state: State, edit tx: Tx, id: Str, sent: Report, zone: Zone) {
+fn save_report(edit state: State, edit tx: Tx, id: Str, sent: Report, zone: Zone) -> Handling {
   spec local_today = zone.to_local((old tx).now).date
-  claim succeeds == may_report(old state, old tx.user_id, id, sent, local_today, zone)
+  spec expected = right_handling(old state, old tx.user_id, id, sent, local_today, zone)
+  claim succeeds == (expected is not none)
+  claim if succeeds { expected == result }
 
-  // It's saved as it was sent.
-  claim if succeeds {
+  // A report that's taken is saved as it was sent.
+  claim if succeeds and result is :taken {
     (old state).find_visit(id) is some(visit)
       and state.past_visits.row(id) is some(saved)
       and saved.status == (if sent.outcome is :visited { Status.visited } else { Status.no_answer })
@@ -69,8 +76,15 @@ fn save_report(edit state: State, edit tx: Tx, id: Str, sent: Report, zone: Zone
     }
   }
 
-  // It frees its own member for another visit, and changes no other.
-  claim if succeeds {
+  // A warning that's passed on changes nothing else.
+  claim if succeeds and result is :passed_on {
+    identical(state.members, old state.members)
+      and identical(state.past_visits, old state.past_visits)
+      and identical(state.people, old state.people)
+  }
+
+  // A report that's taken frees its own member for another visit, and changes no other.
+  claim if succeeds and result is :taken {
     (old state).find_visit(id) is some(visit)
       and state.members.differs_only_at(old state.members, visit.member_id)
       and (old state).members.row(visit.member_id) is some(was)
@@ -83,25 +97,20 @@ fn save_report(edit state: State, edit tx: Tx, id: Str, sent: Report, zone: Zone
   }
 
   record = access.own_visit(state, tx.user_id, id)
-  if record.status.is_reported() {
-    fail error.conflict("that visit has been reported", code: "already_reported")
+  today = zone.to_local(tx.now).date
+  check_can_be_taken(record, tx.user_id, sent.outcome, today, zone) catch refusal {
+    if not sent.is_warning() { fail refusal }
+    raise_warning(edit state, edit tx, id, record, sent)
+    return :passed_on
   }
 
-  today = zone.to_local(tx.now).date
   match sent.outcome {
-    :visited => {
-      access.require_host(record, tx.user_id)
-      check_could_be_made(record, today, zone)
-      save_visited(edit state, tx.user_id, id, record, sent)
-    }
+    :visited => save_visited(edit state, tx.user_id, id, record, sent)
     :no_answer => save_unanswered(edit state, tx.user_id, id, record, sent.note, today)
   }
 
-  if sent.is_warning() {
-    reason = if sent.outcome is :no_answer { Reason.no_answer } else { Reason.concern }
-    sender = copy tx.user_id
-    state.open_follow_up(edit tx, record.member_id, id, reason, raised_by: sender, note: sent.note)
-  }
+  if sent.is_warning() { raise_warning(edit state, edit tx, id, record, sent) }
+  :taken
 }
 
 spec fn is_on_visit(state: State, caller_id: Str, id: Str) -> Bool {
@@ -109,29 +118,39 @@ spec fn is_on_visit(state: State, caller_id: Str, id: Str) -> Bool {
   state.role_of(caller_id) != :waiting and (visit.host == caller_id or visit.newcomer == caller_id)
 }
 
-spec fn may_report(
+// It's none if the report should be refused.
+spec fn right_handling(
   state: State,
   caller_id: Str,
   id: Str,
   sent: Report,
   today: Date,
   zone: Zone,
+) -> Handling? {
+  visit = state.find_visit(id) else return none
+  if not is_on_visit(state, caller_id, id) { return none }
+  if not may_report(visit, caller_id, sent.outcome, today, zone) {
+    return if sent.outcome is :no_answer or sent.concern { :passed_on } else { none }
+  }
+
+  if sent.outcome is :no_answer { return :taken }
+  newcomer = sent.introduced else return :taken
+  next = state.members.row(visit.member_id)?.next_visit else return none
+  if next.id == id and next.host == caller_id and next.newcomer == newcomer { :taken } else { none }
+}
+
+spec fn may_report(
+  visit: VisitRecord,
+  caller_id: Str,
+  outcome: Outcome,
+  today: Date,
+  zone: Zone,
 ) -> Bool {
-  visit = state.find_visit(id) else return false
-  if state.role_of(caller_id) == :waiting or visit.status is :visited | :no_answer { return false }
-  if sent.outcome is :no_answer {
-    return visit.host == caller_id or visit.newcomer == caller_id
-  }
-
+  if visit.status is :visited | :no_answer { return false }
+  if outcome is :no_answer { return true }
   if visit.host != caller_id or today < visit.date { return false }
-  if visit.status is :canceled {
-    called_off_at = visit.called_off_at else return false
-    if zone.to_local(called_off_at).date < visit.date { return false }
-  }
-
-  newcomer = sent.introduced else return true
-  next = state.members.row(visit.member_id)?.next_visit else return false
-  next.id == id and next.host == caller_id and next.newcomer == newcomer
+  if visit.status is not :canceled { return true }
+  visit.called_off_at is some(at) and zone.to_local(at).date >= visit.date
 }
 
 // There's one new follow-up, which is open and has the sender's name and words.
@@ -165,8 +184,16 @@ spec fn is_still_waiting(was: Member, now: Member, knocked_on: Date) -> Bool {
     and now.last_unanswered == max(knocked_on, was.last_unanswered else knocked_on)
 }
 
-// A visit that was called off on its day, or later, may have been made by then.
-fn check_could_be_made(record: VisitRecord, today: Date, zone: Zone) {
+fn check_can_be_taken(record: VisitRecord, sender: Str, outcome: Outcome, today: Date, zone: Zone) {
+  if record.status.is_reported() {
+    fail error.conflict("that visit has been reported", code: "already_reported")
+  }
+
+  // Someone may have knocked even if the visit was canceled, or its day hasn't come.
+  if outcome is :no_answer { return }
+  access.require_host(record, sender)
+
+  // A visit that was called off on its day, or later, may have been made by then.
   had_its_day = record.called_off_at is some(at) and zone.to_local(at).date >= record.date
   if record.status is :canceled and not had_its_day {
     fail error.conflict("it was canceled", code: "canceled")
@@ -175,6 +202,12 @@ fn check_could_be_made(record: VisitRecord, today: Date, zone: Zone) {
   if today < record.date {
     fail error.conflict("its day hasn't come yet", code: "too_early")
   }
+}
+
+fn raise_warning(edit state: State, edit tx: Tx, id: Str, record: VisitRecord, sent: Report) {
+  reason = if sent.outcome is :no_answer { Reason.no_answer } else { Reason.concern }
+  sender = copy tx.user_id
+  state.open_follow_up(edit tx, record.member_id, id, reason, raised_by: sender, note: sent.note)
 }
 
 fn save_visited(edit state: State, sender: Str, id: Str, record: VisitRecord, sent: Report) {
@@ -201,8 +234,6 @@ fn save_visited(edit state: State, sender: Str, id: Str, record: VisitRecord, se
   })
 }
 
-// This takes even a visit that was canceled, or whose day hasn't come. If someone did knock, the
-// coordinator needs to know.
 fn save_unanswered(
   edit state: State,
   sender: Str,

@@ -42,7 +42,6 @@ test "an unanswered door isn't a visit, and opens a follow-up" {
     visit = ann.ask_for(["2027-03-01"]).text_at("id")
     expect ann.report(visit, "no_answer").text_at("status") == "no_answer"
     expect refusal(ann.report(visit, "visited")) == "409 already_reported"
-    expect refusal(ann.report(visit, "no_answer")) == "409 already_reported"
     expect cora.look_up(ruth).json_at("last_visited") == "null"
     expect cora.open_follow_ups() == ["no_answer Ruth"]
 
@@ -51,6 +50,10 @@ test "an unanswered door isn't a visit, and opens a follow-up" {
     expect again.text_at("date") == "2027-03-02"
     expect ann.report(again.text_at("id"), "no_answer").status() == 200
     expect cora.open_follow_ups() == ["no_answer Ruth", "no_answer Ruth"]
+
+    // So has a second knock for the first visit, which is only passed on.
+    expect ann.report(visit, "no_answer").status() == 202
+    expect cora.open_follow_ups().size == 3
   })
 }
 
@@ -71,12 +74,12 @@ test "whatever fails, an unanswered door and its follow-up are saved together, a
   with_server(() => {
     (cora, ann, _) = helpers.ann_knows_ruth()
     visit = ann.ask().text_at("id")
-    reply = simulate(() => ann.report(visit, "no_answer"))
+    reply = simulate(() => ann.with_key().report(visit, "no_answer"))
     is_saved = ann.status_of(visit) == "no_answer"
     if reply.end is :status(200) { expect is_saved }
     expect cora.open_follow_ups().size == if is_saved { 1 } else { 0 }
 
-    expect ann.report(visit, "no_answer").status() == if is_saved { 409 } else { 200 }
+    expect ann.with_key().report(visit, "no_answer").status() == 200
     expect cora.open_follow_ups() == ["no_answer Ruth"]
   })
 }

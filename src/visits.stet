@@ -123,7 +123,11 @@ data FirstReply is Json { id: Text }
 // The store answers a retry with the first reply, but that visit may since have been called off,
 // and its host taken out of the circle. So a write that replies with an open visit goes through
 // here, which shows it as it is now.
-fn refresh_repeat(caller: SignedIn<Text>, request: Request, take response: Response) -> Response {
+pub fn refresh_repeat(
+  caller: SignedIn<Text>,
+  request: Request,
+  take response: Response,
+) -> Response {
   if not response.is_repeat { return response }
   body = response.bytes() else panic("a stored reply has a body")
   first = json.decode<FirstReply>(body) catch _ { panic("the stored reply is a visit") }

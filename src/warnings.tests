@@ -1,5 +1,6 @@
 // Scenes of warnings that can't be taken as a visit's report, and are passed on to a coordinator.
 import json
+import tasks
 import server/scenarios { Reply, day, wait }
 import ./helpers { JointVisit, refusal, with_server }
 
@@ -86,5 +87,65 @@ test "a concern gets through before the visit's day, but only from someone who i
     expect refusal(ann.report(visit, "visited")) == "409 too_early"
     expect cora.enlist("bo").report(visit, "no_answer").status() == 404
     expect cora.warnings() == ["concern by ann: She sounded confused on the phone"]
+  })
+}
+
+test "a host's warning that names the wrong newcomer is refused, and can be sent again" {
+  with_server(() => {
+    JointVisit { cora, ann, visit, .. } = helpers.accepted_visit()
+    worried =
+      json.object().put("outcome", "visited").put("concern", true).put("introduced", cora.id)
+    expect answer(ann.client.post("/visits/{visit}/report", worried.finish())) == "409 not_expected"
+    expect cora.warnings().is_empty()
+    expect answer(ann.report_concern(visit, "She had fallen")) == "200 visited"
+    expect cora.warnings() == ["concern by ann: She had fallen"]
+  })
+}
+
+test "a retry of a warning doesn't send the address to a host whom the member now avoids" {
+  with_server(() => {
+    (cora, ann, ruth) = helpers.ann_knows_ruth()
+    visit = ann.ask_for(["2027-03-04"]).text_at("id")
+    expect ann.with_key().report_concern(visit, "She sounded cross").contains("Ruth Street")
+    _ = cora.avoid(ruth, ann)
+    again = ann.with_key().report_concern(visit, "She sounded cross")
+    expect answer(again) == "202 canceled" and not again.contains("Ruth Street")
+
+    _ = cora.set_role(ann, "waiting")
+    expect answer(ann.with_key().report_concern(visit, "She sounded cross")) == "409 already_done"
+    expect cora.warnings() == ["concern by ann: She sounded cross", "called_off by nobody: "]
+  })
+}
+
+test "when both volunteers send a warning at once, one is the report and both get through" {
+  with_server(() => {
+    JointVisit { cora, ann, bo, ruth, visit } = helpers.accepted_visit()
+    answers = simulate(only: [], () => tasks.map_index(2, i => {
+      if i == 0 {
+        answer(ann.report_concern(visit, "She had fallen"))
+      } else {
+        answer(bo.report_noting(visit, "no_answer", "Curtains shut"))
+      }
+    }))
+
+    if cora.look_up(ruth).json_at("last_visited") == "null" {
+      expect answers == ["202 no_answer", "200 no_answer"]
+    } else {
+      expect answers == ["200 visited", "202 visited"]
+    }
+
+    expect cora.warnings().sorted()
+      == ["concern by ann: She had fallen", "no_answer by bo: Curtains shut"]
+  })
+}
+
+// This runs once for each crash, power loss or disk fault that could come during the request.
+test "whatever fails, a warning that's passed on and retried opens one follow-up" {
+  with_server(() => {
+    JointVisit { cora, bo, visit, .. } = helpers.accepted_visit()
+    reply = simulate(() => bo.with_key().report_concern(visit, "Ann was sharp"))
+    if reply.end is :status(202) { expect cora.warnings() == ["concern by bo: Ann was sharp"] }
+    expect answer(bo.with_key().report_concern(visit, "Ann was sharp")) == "202 planned"
+    expect cora.warnings() == ["concern by bo: Ann was sharp"]
   })
 }
