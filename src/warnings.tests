@@ -149,3 +149,27 @@ test "whatever fails, a warning that's passed on and retried opens one follow-up
     expect cora.warnings() == ["concern by bo: Ann was sharp"]
   })
 }
+
+test "a newcomer's knock before the visit's day leaves the visit open" {
+  with_server(() => {
+    JointVisit { cora, ann, bo, ruth, visit } = helpers.accepted_visit("2027-03-04")
+    expect answer(bo.report(visit, "no_answer")) == "202 planned"
+    expect ann.client.get("/visits").text_at("items.0.id") == visit
+
+    wait(3 * day)
+    expect answer(ann.report_introducing(visit, bo)) == "200 visited"
+    expect cora.look_up(ruth).text_at("last_visited") == "2027-03-04"
+    expect cora.warnings() == ["no_answer by bo: "]
+  })
+}
+
+test "a newcomer's knock ends the visit from its day, in the congregation's own time" {
+  // It's 23:00 on Sunday there, and already Monday in UTC.
+  helpers.with_server_in("Pacific/Honolulu", () => {
+    JointVisit { cora, bo, visit, .. } = helpers.accepted_visit("2027-03-01")
+    expect answer(bo.report_noting(visit, "no_answer", "Sunday")) == "202 planned"
+    wait(1h)
+    expect answer(bo.report_noting(visit, "no_answer", "Monday")) == "200 no_answer"
+    expect cora.warnings() == ["no_answer by bo: Sunday", "no_answer by bo: Monday"]
+  })
+}
