@@ -277,7 +277,7 @@ fn Model.report(edit self, who: Who, at: Int, report: Report) {
     ("already_reported", visit.status is :visited | :no_answer),
     ("hosts_only", was_answered and visit.host != who),
     ("canceled", was_answered and visit.status is :canceled and not visit.could_be_made),
-    ("too_early", was_answered and @today < visit.on),
+    ("too_early", (was_answered or visit.newcomer == who) and @today < visit.on),
   ]
 
   is_warning = not was_answered or concern

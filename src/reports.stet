@@ -83,6 +83,15 @@ fn save_report(edit state: State, edit tx: Tx, id: Str, sent: Report, zone: Zone
       and identical(state.people, old state.people)
   }
 
+  // Until a visit's day comes, nothing that anyone but its host reports can take it from them.
+  claim if succeeds
+      and (old state).find_visit(id) is some(visit)
+      and visit.host != old tx.user_id
+      and local_today < visit.date {
+    identical(state.members, old state.members)
+      and identical(state.past_visits, old state.past_visits)
+  }
+
   // A report that's taken frees its own member for another visit, and changes no other.
   claim if succeeds and result is :taken {
     (old state).find_visit(id) is some(visit)
