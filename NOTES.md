@@ -6,7 +6,6 @@
 - **Who introduces a third?** The service arranges joint visits only for a second friend. The coordinator records any others, up to the member's number.
 - **What is "most overdue for their own wishes"?** Days late, as a share of the gap that the member asked for. A week late on a weekly wish comes before ten days late on a monthly one.
 - **May a volunteer work out a member's wishes from their offers?** They're never shown them, but someone who asks for each day in turn can find the good days, and someone whose visit is called off may guess that they're avoided. That's accepted, since offers have to follow the wishes.
-- **Should a visit take a second report?** The first is final, and a newcomer may send `no_answer` days early. The other volunteer is then refused, even with a concern or an unanswered door of their own. Each could have a report, or a later one could just open a follow-up.
 - **May one booking hold a member for a week?** A visit that's booked for next week turns away a friend who could come today, even if the member wants daily company. An earlier visit could be allowed beside it.
 - **What if a member wants to avoid someone who has no account?** That can't be recorded, and someone who is avoided can join again under a new name. Only the coordinator's care in letting people in stops them. Members could have a note that only coordinators see.
 - **Should strangers be able to fill the list of people?** One address can join 600 times an hour, with names that look like others', and accounts are never deleted. Nor is there a limit on a volunteer's bookings or follow-ups. Joining could need an invitation.
@@ -39,8 +38,8 @@
 ### Reports
 - Only the host reports `visited`, on its day or later. They can't if they withdrew, or if it was canceled before its day.
 - A visit that a coordinator's change or a newcomer cancels on its day, or later, may already have been made. So its host can still report it, but a coordinator has to record any introduction.
-- Either volunteer can report `no_answer` at any time, even on a canceled one. The first report that's taken is final.
-- A warning that can't be taken is passed on instead of being refused as `already_reported`, `hosts_only`, `canceled` or `too_early`. Its `introduced` is ignored, and the other volunteer sees no sign of it. Each one opens its own follow-up.
+- A host's `no_answer` is taken at any time, and a newcomer's on the visit's day or later, even if it was canceled. The first report that's taken is final.
+- A warning that can't be taken is passed on instead of being refused as `already_reported`, `hosts_only`, `canceled` or `too_early`. So is a newcomer's early `no_answer`. Its `introduced` is ignored, and the other volunteer sees no sign of it. Each one opens its own follow-up.
 - A visit that was called off before its day doesn't count, even if the host went anyway.
 - Anyone who may not read a report's note gets `""`. Older reports don't name their writer. It's taken to be the host, unless it's a joint visit's `no_answer`, whose note only coordinators see.
 - A visit that's still open at 00:00 UTC three days after its date lapses as `unreported`, which opens a follow-up and frees the member. It can still be reported, but a coordinator then has to record any introduction.

@@ -156,7 +156,7 @@ spec fn may_report(
   zone: Zone,
 ) -> Bool {
   if visit.status is :visited | :no_answer { return false }
-  if outcome is :no_answer { return true }
+  if outcome is :no_answer { return visit.host == caller_id or today >= visit.date }
   if visit.host != caller_id or today < visit.date { return false }
   if visit.status is not :canceled { return true }
   visit.called_off_at is some(at) and zone.to_local(at).date >= visit.date
@@ -198,17 +198,20 @@ fn check_can_be_taken(record: VisitRecord, sender: Str, outcome: Outcome, today:
     fail error.conflict("that visit has been reported", code: "already_reported")
   }
 
-  // Someone may have knocked even if the visit was canceled, or its day hasn't come.
-  if outcome is :no_answer { return }
-  access.require_host(record, sender)
+  // Someone may have knocked even if the visit was canceled.
+  if outcome is :visited {
+    access.require_host(record, sender)
 
-  // A visit that was called off on its day, or later, may have been made by then.
-  had_its_day = record.called_off_at is some(at) and zone.to_local(at).date >= record.date
-  if record.status is :canceled and not had_its_day {
-    fail error.conflict("it was canceled", code: "canceled")
+    // A visit that was called off on its day, or later, may have been made by then.
+    had_its_day = record.called_off_at is some(at) and zone.to_local(at).date >= record.date
+    if record.status is :canceled and not had_its_day {
+      fail error.conflict("it was canceled", code: "canceled")
+    }
   }
 
-  if today < record.date {
+  // A host may knock early, but a newcomer can't end a visit that its host has yet to make.
+  is_hosts_knock = outcome is :no_answer and sender == record.host
+  if today < record.date and not is_hosts_knock {
     fail error.conflict("its day hasn't come yet", code: "too_early")
   }
 }
