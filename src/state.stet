@@ -125,25 +125,11 @@ pub data FollowUp {
   closed: Closing? = none,
 }
 
-pub data FollowUpIndexes {
-  stage: store.Index<Text>,
-  unanswered: store.Index<Text>,  // the open follow-ups of unanswered doors, by visit
-}
+pub data FollowUpIndexes { stage: store.Index<Text> }
 
 pub FollowUpIndexes is store.Indexes<Text, FollowUp> {
   fn add_keys(edit self, _id: Text, follow_up: FollowUp) {
-    // The rule on unanswered doors counts these keys, so a wrong one would let it pass.
-    claim every key: Text {
-      @unanswered.has(key)
-        == ((old @unanswered).has(key)
-          or (follow_up.closed is none
-            and follow_up.reason is :no_answer
-            and key == follow_up.visit_id))
-    }
-
-    is_open = follow_up.closed is none
-    @stage.add(if is_open { "open" } else { "closed" })
-    if is_open and follow_up.reason is :no_answer { @unanswered.add(follow_up.visit_id) }
+    @stage.add(if follow_up.closed is none { "open" } else { "closed" })
   }
 }
 
@@ -391,8 +377,15 @@ pub State is saved_state.Stored {
       tx.keeps_rule("a note is saved under its writer's name", notes_are_signed)
     proved require kept_notes_are_signed
 
+    // One that's already open, from a warning that was passed on, doesn't stand in for it.
     doors_are_followed_up = past_visits.all_changes(before.past_visits, (id, _, record) => {
-      record?.status != :no_answer or follow_ups.count_by(it => it.unanswered, id) > 0
+      if record?.status != :no_answer { return true }
+      opens_none = follow_ups.all_changes(before.follow_ups, (_, old_row, new_row) => {
+        row = new_row else return true
+        old_row is not none or row.visit_id != id or row.reason != :no_answer or row.closed != none
+      })
+
+      not opens_none
     })
 
     kept_doors_are_followed_up =

@@ -98,6 +98,12 @@ test "an unanswered door opens a follow-up" {
   expect broken_rule(start, "ann", state => leave_door(edit state, "v1", :no_answer)) is none
   expect broken_rule(start, "ann", state => leave_door(edit state, "v2", :no_answer)) == rule
   expect broken_rule(start, "ann", state => leave_door(edit state, "v1", :concern)) == rule
+
+  var warned = copy start
+  leave_door(edit warned, "v1", :no_answer)
+  warned.past_visits.remove("v1")
+  expect broken_rule(warned, "ann", state => state.past_visits.put("v1", record(:no_answer)))
+    == rule
 }
 
 fn close_follow_up(edit state: State) {
