@@ -1,4 +1,5 @@
-// Tries the built server on real sockets and files, with a full board of the largest profiles.
+// Tries the built server on real sockets and files, with a full board of the largest profiles, and
+// many of the longest warnings.
 import exec
 import json { Json }
 import settings
@@ -7,11 +8,14 @@ import web
 
 const max_members = 2_000
 const max_listed = 100  // in a circle, and among those whom a member avoids
+const max_page = 200
 
 data Session is Json { id: Text, token: Text }
 data Row is Json { id: Text }
 data Rows is Json { items: List<Row> }
 data Visit is Json { id: Text, status: Text, member: Row }
+data FollowUp { raised_by: Row?, note: Text }
+data FollowUps is Json { items: List<FollowUp>, next: Text? }
 
 // Starts the server, and waits until it says that it's ready.
 fn start() -> exec.Child {
@@ -70,6 +74,32 @@ fn timed<E>(step: Str, run: fn() fails E) {
   Console.print("{step}: {Clock.monotonic() - began}")
 }
 
+// The host's first knock is taken as the visit's report, and the rest are passed on.
+fn send_longest_warnings(cora: User, host: User, visit_id: Str) {
+  note = "🚪".repeat(2_000)
+  knock = json.object().put("outcome", "no_answer").put("note", note).finish()
+  timed("sending warnings", () => {
+    for i in 0..max_page {
+      request = web.Request { method: "POST", body: :json(knock) }
+      status = host.api.send("/visits/{visit_id}/report", request).status()
+      if status != some(if i == 0 { 200 } else { 202 }) { panic("a warning was mishandled") }
+    }
+  })
+
+  // The store ends a page early when its items are this large.
+  timed("reading them", () => {
+    var listed = List<FollowUp>(), next: Text? = ""
+    while next is some(from) {
+      page = cora.api.get_json<FollowUps>("/follow-ups?limit={max_page}&from={from}")
+      listed = listed + page.items
+      next = page.next
+    }
+
+    is_whole = listed.all(item => item.raised_by?.id == host.id and item.note == note)
+    if listed.size != max_page or not is_whole { panic("a warning is lost") }
+  })
+}
+
 fn main() {
   var server = start()
   cora = sign_in("/login", "cora")
@@ -105,7 +135,12 @@ fn main() {
 
   _ = exec.stop(server, :kill, 0s)
   server = start()
-  if cora.api.get_json<Rows>("/follow-ups").items.size != 1 { panic("the follow-up is lost") }
-  if bo.api.get_json<Rows>("/visits").items.size != 1 { panic("Bo's own visit is lost") }
+  follow_ups = cora.api.get_json<Rows>("/follow-ups").items
+  if follow_ups.size != 1 { panic("the follow-up is lost") }
+  visits = bo.api.get_json<Rows>("/visits").items
+  if visits.size != 1 { panic("Bo's own visit is lost") }
+
+  _ = cora.api.post_json<Row>("/follow-ups/{follow_ups[0].id}/close", `{}`)
+  send_longest_warnings(cora, bo, visits[0].id)
   if exec.stop(server, :term, 10s) is not :exited(0) { panic("the server didn't stop cleanly") }
 }
