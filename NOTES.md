@@ -1,14 +1,7 @@
 # Notes
 
 ## Open questions
-- **A member chose a circle of one. Do they get a second friend?** The spec asks for a second friend wherever a member depends on one person, and also that a circle never outgrows the member's number. The number wins, and the coordinator's board shows that they depend on one person.
-- **Who introduces the first visitor?** Nobody is familiar yet, so the coordinator does it in person and records it. Until then the member is offered to nobody, and the board says so.
-- **Who introduces a third?** The service arranges joint visits only for a second friend. The coordinator records any others, up to the member's number.
-- **What is "most overdue for their own wishes"?** Days late, as a share of the gap that the member asked for. A week late on a weekly wish comes before ten days late on a monthly one.
-- **May a volunteer work out a member's wishes from their offers?** They're never shown them, but someone who asks for each day in turn can find the good days, and someone whose visit is called off may guess that they're avoided. That's accepted, since offers have to follow the wishes.
-- **May one booking hold a member for a week?** A visit that's booked for next week turns away a friend who could come today, even if the member wants daily company. An earlier visit could be allowed beside it.
-- **What if a member wants to avoid someone who has no account?** That can't be recorded, and someone who is avoided can join again under a new name. Only the coordinator's care in letting people in stops them. Members could have a note that only coordinators see.
-- **Should strangers be able to fill the list of people?** One address can join 600 times an hour, with names that look like others', and accounts are never deleted. Nor is there a limit on a volunteer's bookings or follow-ups. Joining could need an invitation.
+None.
 
 ## Rules that must always hold
 1. Nobody is sent to a member alone before being introduced to them.
@@ -23,12 +16,19 @@
 
 ## Other rules
 
+### Circles
+- A member who chose a circle of one gets no second friend. The board shows that they depend on one person.
+- The coordinator introduces the first visitor in person, and records it. Until then the member is offered to nobody, and the board says so.
+- The service arranges joint visits only for a second friend. The coordinator records any others, up to the member's number.
+
 ### Offers
+- How overdue a member is means their days late, as a share of the gap that they asked for. A week late on a weekly wish comes before ten days late on a monthly one.
 - A member is due from the day that they're added, and then `every_days` after the planned date of their last visit. They aren't offered for an earlier date.
-- A member has one open visit at a time. So someone who wants daily company can be booked again only once that visit has been reported.
+- A member has one open visit at a time. So someone who wants daily company can be booked again only once that visit has been reported, and a booking for next week turns away a friend who could come today.
 - Of equally overdue members, the one added first is offered, on the earliest date that suits.
 - Members are ranked by how overdue they are on the day of asking, whatever the visit's date.
-- After an unanswered door, the member is offered again from the next day, even while the follow-up is open. The knock counts for the visit's date, or for the day of its report if that's earlier.
+- After an unanswered door, the member is offered again from the next day, even while the follow-up is open. The knock counts for the visit's date, or for the day of its report if that's earlier. A knock that's only passed on doesn't count.
+- A volunteer is never shown a member's wishes, but may work some out from their offers. Someone who asks for each day in turn can find the good days, and someone whose visit is called off may guess that they're avoided.
 
 ### Joint visits
 - If a member's only friend has a visit planned, one newcomer can join it. Otherwise the newcomer's request invites that friend, who can't ask for more visits until they've answered.
@@ -36,19 +36,19 @@
 - A newcomer who withdraws cancels an invitation, but leaves a planned visit to its host. A host who withdraws cancels the visit. That opens no follow-up, so they have to tell the newcomer.
 
 ### Reports
-- Only the host reports `visited`, on its day or later. They can't if they withdrew, or if it was canceled before its day.
+- Only the host's `visited` is taken, on its day or later. It isn't if they withdrew, or if the visit was canceled before its day, even if they went anyway.
 - A visit that a coordinator's change or a newcomer cancels on its day, or later, may already have been made. So its host can still report it, but a coordinator has to record any introduction.
 - A host's `no_answer` is taken at any time, and a newcomer's on the visit's day or later, even if it was canceled. The first report that's taken is final.
 - A warning that can't be taken is passed on instead of being refused as `already_reported`, `hosts_only`, `canceled` or `too_early`. So is a newcomer's early `no_answer`. Its `introduced` is ignored, and the other volunteer sees no sign of it. Each one opens its own follow-up.
-- A visit that was called off before its day doesn't count, even if the host went anyway.
+- A host's warning that could be taken, but whose `introduced` isn't the visit's newcomer, is refused as `not_expected` and opens nothing. They can send it again without `introduced`.
 - Anyone who may not read a report's note gets `""`. Older reports don't name their writer. It's taken to be the host, unless it's a joint visit's `no_answer`, whose note only coordinators see.
 - A visit that's still open at 00:00 UTC three days after its date lapses as `unreported`, which opens a follow-up and frees the member. It can still be reported, but a coordinator then has to record any introduction.
 
 ### Changes by a coordinator
 - Someone who is avoided leaves that circle, and someone who is set back to `waiting` leaves every circle. A member's number can't be lowered until their circle fits it.
-- Someone who is `waiting` can't see or report even their old visits. If they're let in again, they get that history back, but not their circles.
+- Someone who is `waiting` can't see or report even their old visits, and has to phone the coordinator with any warning. If they're let in again, they get that history back, but not their circles.
 - A change that rules out an open visit, or its newcomer, cancels the visit and opens a `called_off` follow-up. The service sends no messages, so the coordinator has to tell the volunteers.
-- `avoid` can only name people who have an account, so check each new volunteer against members' wishes before letting them in.
+- `avoid` only names accounts, and anyone can make one. Only the coordinator's care in letting people in keeps out someone who is avoided and joins under a new name.
 - Coordinators can't change their own role, so one is always left.
 - Members and accounts are never deleted. Pause a member who has moved or died. There's no password reset: someone who is locked out joins again, and needs their circles and any `avoid` entries recorded again.
 
@@ -60,3 +60,4 @@
 ### Sizes
 - The board holds 2,000 members, including paused ones. `every_days` is 1 to 366, `circle_limit` is 1 to 100, and `avoid` has up to 100 ids.
 - A member's name has up to 100 characters, an address 500, a note 2,000 and a phone number 40. An account's name has up to 64 bytes.
+- There's no limit on a volunteer's bookings or warnings.

@@ -1,6 +1,6 @@
 # Familiar Faces Visiting Board
 
-An HTTP service that offers visits to a congregation's volunteers. A coordinator records each homebound member's wishes. A volunteer asks for a visit and gets the most overdue member whom they could see. Where a member depends on one friend, other volunteers get a joint visit with that friend, who introduces them. NOTES.md has the finer rules, and the open questions.
+An HTTP service that offers visits to a congregation's volunteers. A coordinator records each homebound member's wishes. A volunteer asks for a visit and gets the most overdue member whom they could see. Where a member depends on one friend, other volunteers get a joint visit with that friend, who introduces them. NOTES.md has the finer rules.
 
 ## Running it
 
@@ -33,7 +33,7 @@ call $cora GET /members
 
 ## Routes
 
-Bodies are JSON, and `?` marks a field that may be left out. A refusal is `{"error": code, "message": …}`. A write may carry an `idempotency-key` header, so that it's safe to retry. A retry shows a volunteer their visit as it is now, so read its `status`. Lists are `{"items": […], "next": …}` and take `?limit=` and `?from=NEXT`, apart from the board, which comes whole.
+Bodies are JSON, and `?` marks a field that may be left out. A refusal is `{"error": code, "message": …}`. A write may carry an `idempotency-key` header, so that it's safe to retry. A retry shows a volunteer their visit as it is now, so read its `status`. Lists are `{"items": […], "next": …}` and take `?limit=` and `?from=NEXT`, apart from the board, which comes whole. A page of long notes may end before its `limit`, so follow `next`.
 
 | Anyone | |
 |-|-|
@@ -58,6 +58,11 @@ Bodies are JSON, and `?` marks a field that may be left out. A refusal is `{"err
 | `PUT` or `DELETE /members/:id/circle/:volunteer` | Records an introduction made in person, or takes someone out |
 | `GET /follow-ups`, `POST /follow-ups/:id/close` | The open ones, or `?closed=true`. A `reason` is `no_answer`, `concern`, `called_off` or `unreported`. `raised_by` (`id`, `name` and `phone`) and `note` are who sent the warning and their words, or `null` and `""`. Closing takes `note?` |
 
+## Limits
+
+- **`avoid` can only name people who have an account.** A wish not to see anyone else can't be recorded, and someone who is avoided can join again under a new name. So check each new volunteer against members' wishes before letting them in.
+- **Anyone who can reach the server can join.** It takes no invitation. One address can join 600 times an hour, with names that look like others', and accounts are never deleted. They're all `waiting`, and see no member or visit, until a coordinator lets them in. So make sure who an account belongs to first.
+
 ## What's proved
 
 The proofs take the store library's word for how it keeps rows, and don't rule out a panic, which fails that request and saves nothing.
@@ -68,21 +73,23 @@ These hold for every route and background job (src/member.stet, and `State.rules
 - Every open visit has a host from the member's circle, is on one of their good days, and has nobody whom they avoid. A paused member has none.
 - A circle changes only by a coordinator's hand, or by gaining the newcomer of a joint visit that its host reports as having taken place.
 - Nobody who is `waiting` is in a circle or on an open visit. It's true of an empty store and each change keeps it so, but data that was saved before this proof isn't checked.
-- A member's last visit, from which their due date is counted, only moves to the date of a visit that's saved as `visited`, and the day that they were added never moves. Saving a visit as `no_answer` opens a follow-up in the same change, and only a coordinator can close it.
-- Only a visit's host reports it as `visited`, and only its host or newcomer as `no_answer`. Neither can while they're `waiting`. A report is never changed or removed.
+- A member's last visit, from which their due date is counted, only moves to the date of a visit that's saved as `visited`, and the day that they were added never moves. Saving a visit as `no_answer` opens a new follow-up in the same change, and only a coordinator can close it.
+- Only a visit's host reports it as `visited`, and only its host or newcomer as `no_answer`. Neither can while they're `waiting`. A report is never changed or removed, and its note is saved under the name of whoever sent it.
 - When anyone but its host cancels a visit, the time is saved. That decides whether the host can still report it.
 - Only a coordinator changes a member's wishes or someone else's role.
 
 These are proved of the function that does a route's work. That the route calls it with the real caller, request and time zone, and sends its answer, is only tested:
 
 - **Asking** (`book_best` in src/visits.stet). A volunteer is booked on a date that they gave, with a member whom they could visit, and as its host only if they're in the circle. Nobody whom they could visit is passed over for someone who is less overdue today. If there's such a member, they do get a visit, unless they're `waiting`, have an invitation to answer or gave a date out of range. That includes a joint visit wherever a member has one friend and room for a second.
-- **Reporting** (`save_report` in src/reports.stet). A report is taken exactly when NOTES.md allows it, and is saved with the outcome and the note that were sent. `no_answer` leaves the member's last visit and circle as they were, and opens a follow-up. `visited` counts for its planned date, adds the newcomer if it names them and nobody else, and opens a follow-up if it has a concern.
+- **Reporting** (`save_report` in src/reports.stet). A report is taken, passed on or refused exactly when NOTES.md says so. Which code a refusal has is only tested. One that's taken is saved with the outcome and the note that were sent. `no_answer` leaves the member's last visit and circle as they were. `visited` counts for its planned date, and adds the newcomer if it names them and nobody else.
+- **Warnings** (`save_report` too). A warning from a volunteer who is let in and on the visit is never refused, unless it's a host's `visited` that names someone who can't be introduced. Each one that isn't refused opens exactly one follow-up, with its sender and their words, and no other report opens any. One that's passed on changes no visit, member or person. Before a visit's day, no report but its host's changes the visit.
 - **Ending without a report** (`lapse` in src/reports.stet, and `State.save_member`). A visit that lapses, or that a coordinator's change drops, goes into the history and opens a follow-up. When a visit lapses, and that a change drops no visit needlessly, are only tested.
 - **Setting a role** (`save_role` in src/accounts.stet). Any role but `waiting` leaves every circle and open visit as it was.
-- **Showing a visit** (`view` in src/visits.stet, which makes every visit in a reply). It's shown only to a coordinator, or to a volunteer who is on it. It has the address and notes only for its host while it's open, and so never for someone who is outside the circle or avoided.
+- **Showing a visit** (`view` in src/visits.stet, which makes every visit in a reply). It's shown only to a coordinator, or to a volunteer who is on it. It has the address and notes only for its host while it's open, and so never for someone who is outside the circle or avoided. A report's note goes to coordinators and to its writer, and anyone else gets `""`. Where an older report doesn't name its writer, the host gets it only if nobody else could have sent it.
+- **Showing a follow-up** (src/follow_ups.stet). It's made only for a coordinator. That it shows the saved sender and words is only tested.
 - **Showing a member** (src/board.stet). The board and a member's page are made only for a coordinator.
 - **Looking up one visit** (src/privacy.stet). Neither the reply nor a refusal depends on a member's wishes, unless they call a visit off. For someone outside the circle, nor does it depend on the address or notes. This says nothing of timing, and for the other routes it's only tested, by comparing two servers that differ in those.
 
-**Only tested:** retries, accepting and withdrawing, who may list people and follow-ups, the order of lists, ties, that the earliest date is chosen, signing in, requests that race, and surviving crashes and disk faults. src/model.tests compares the server with a plain model of the rules over random weeks, and test/run.stet runs a full board through the built server.
+**Only tested:** retries, that the other volunteer sees no sign of a warning that's passed on, that no other part of a reply gives a note away, accepting and withdrawing, who may list people, the order of lists, ties, that the earliest date is chosen, signing in, requests that race, and surviving crashes and disk faults. src/model.tests compares the server with a plain model of the rules over random weeks, and test/run.stet runs a full board, and 200 of the longest warnings, through the built server.
 
 **Checked as it runs:** sizes and ranges, such as the length of a note, and that no two open visits share an id.
