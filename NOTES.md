@@ -13,15 +13,27 @@ None.
 7. Only coordinators and its writer ever see a volunteer's note.
 8. A warning from a volunteer who is let in and on the visit always opens a follow-up with their name and words, unless the request is malformed or refused as `not_expected`.
 9. A warning that's passed on changes no visit, circle or due date.
+10. Nobody is booked or invited for a date on which they're full or aren't free.
+11. Setting availability never changes a circle or a due date, and never leaves someone on an open visit, today or later, when they aren't free.
+12. Only that volunteer and coordinators read or change someone's availability.
 
 ## Other rules
 
 ### Circles
 - A member who chose a circle of one gets no second friend. The board shows that they depend on one person.
 - The coordinator introduces the first visitor in person, and records it. Until then the member is offered to nobody, and the board says so.
-- The service arranges joint visits only for a second friend. The coordinator records any others, up to the member's number.
+- The service arranges joint visits wherever a member has someone in their circle, fewer than two steady friends, and room for the newcomer. The coordinator records any other introductions, up to the member's number.
+- A friend is *steady* if their `days` include one of the member's good days, and their `away` spans cover fewer than 14 of the 28 days starting today. Friends who are away keep their places.
+- A member `needs_cover` if they aren't paused, and no friend is free on any of their good days in the 14 days starting today or on their due date, whichever is later. That includes a member who knows nobody. Being full or having withdrawn affects neither this nor who is steady.
+
+### Availability
+- Someone is *free* on a date that's one of their `days` and in none of their `away` spans. They're *full* once they're host or newcomer on `visits_per_day` or more of its visits, counting every status but `canceled`.
+- Availability is shown as it was sent, in the same order and with any repeats. It survives changes of role, and a coordinator can set it for someone who is `waiting`.
+- Setting it affects that person's open visits, today or later, on which they aren't free. One that they host, even as an invitation, is canceled with a `called_off` follow-up, and that isn't a withdrawal. A newcomer is taken to have withdrawn. Lowering `visits_per_day` cancels nothing.
+- A volunteer is never shown another's availability, but may work some of it out from whom their requests invite, and when.
 
 ### Offers
+- Dates on which the asker is full or isn't free are skipped. If none is left, they get `not_free`, which is checked after `invitation_waiting` and `bad_dates`.
 - How overdue a member is means their days late, as a share of the gap that they asked for. A week late on a weekly wish comes before ten days late on a monthly one.
 - A member is due from the day that they're added, and then `every_days` after the planned date of their last visit. They aren't offered for an earlier date.
 - A member has one open visit at a time. So someone who wants daily company can be booked again only once that visit has been reported, and a booking for next week turns away a friend who could come today.
@@ -31,13 +43,16 @@ None.
 - A volunteer is never shown a member's wishes, but may work some out from their offers. Someone who asks for each day in turn can find the good days, and someone whose visit is called off may guess that they're avoided.
 
 ### Joint visits
-- If a member's only friend has a visit planned, one newcomer can join it. Otherwise the newcomer's request invites that friend, who can't ask for more visits until they've answered.
+- If the member has a visit planned, one newcomer can join it, even if its host is full. Otherwise the newcomer's request invites a friend, who can't ask for more visits until they've answered.
+- The invitation goes to whoever has been in the circle longest, of those who are free on that date, aren't full, and haven't withdrawn as host from any member's visit on that date. They needn't be steady. With no such friend, that date isn't offered. Someone who left the circle and came back counts from their return.
+- A host who withdrew may still book that date themselves. Their withdrawal still counts if the visit is later reported as `no_answer`.
+- A joint visit that's been arranged stands even if a friend becomes steady again.
 - A newcomer gets the host's phone number, and not the member's address. A place in the circle is kept for them.
 - A newcomer who withdraws cancels an invitation, but leaves a planned visit to its host. A host who withdraws cancels the visit. That opens no follow-up, so they have to tell the newcomer.
 
 ### Reports
 - Only the host's `visited` is taken, on its day or later. It isn't if they withdrew, or if the visit was canceled before its day, even if they went anyway.
-- A visit that a coordinator's change or a newcomer cancels on its day, or later, may already have been made. So its host can still report it, but a coordinator has to record any introduction.
+- A visit that a coordinator's change, a change of availability or a newcomer cancels on its day, or later, may already have been made. So its host can still report it, but a coordinator has to record any introduction.
 - A host's `no_answer` is taken at any time, and a newcomer's on the visit's day or later, even if it was canceled. The first report that's taken is final.
 - A warning that can't be taken is passed on instead of being refused as `already_reported`, `hosts_only`, `canceled` or `too_early`. So is a newcomer's early `no_answer`. Its `introduced` is ignored, and the other volunteer sees no sign of it. Each one opens its own follow-up.
 - A host's warning that could be taken, but whose `introduced` isn't the visit's newcomer, is refused as `not_expected` and opens nothing. They can send it again without `introduced`.
