@@ -20,6 +20,13 @@ pub fn require_volunteer(state: State, caller_id: Str) {
   }
 }
 
+// Only a coordinator can tell whether there's such a person.
+pub fn require_self_or_coordinator(state: State, caller_id: Str, person_id: Str) {
+  if person_id == caller_id { return require_volunteer(state, caller_id) }
+  require_coordinator(state, caller_id)
+  if not state.people.has(person_id) { fail error.not_found() }
+}
+
 // A visit that the caller is on. Anyone else's gets 404, as if it didn't exist.
 pub fn own_visit(state: State, caller_id: Str, id: Str) -> VisitRecord {
   claim if succeeds { result.host == caller_id or result.newcomer == caller_id }

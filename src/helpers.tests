@@ -41,6 +41,17 @@ pub fn User.enlist(self, name: Str) -> User {
   volunteer
 }
 
+pub fn User.availability_of(self, person: User) -> Reply {
+  @client.get("/people/{person.id}/availability")
+}
+
+pub fn User.plan_for(self, person: User, availability: Str) -> Reply {
+  @client.put("/people/{person.id}/availability", availability)
+}
+
+// Sets their own availability.
+pub fn User.plan(self, availability: Str) -> Reply { @plan_for(self, availability) }
+
 const any_day: List<Text> = ["mon", "tue", "wed", "thu", "fri", "sat", "sun"]
 
 // Returns the new member's id.

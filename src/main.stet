@@ -13,6 +13,7 @@ import ./accounts
 import ./board
 import ./calendar
 import ./follow_ups
+import ./plans
 import ./privacy
 import ./reports
 import ./state { database }
@@ -20,6 +21,7 @@ import ./visits
 
 fn add_routes(edit router: http.Router<Text>) {
   accounts.add_routes(edit router)
+  plans.add_routes(edit router)
   board.add_routes(edit router)
   visits.add_routes(edit router)
   reports.add_routes(edit router)

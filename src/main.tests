@@ -16,6 +16,7 @@ fn set_up_circle(name: Str) -> Customer {
   for friend in [host, newcomer] { _ = cora.introduce(member, friend) }
   _ = cora.client.delete("/members/{member}/circle/{newcomer.id}")
   _ = cora.avoid(member, cora)
+  _ = host.plan(`{"away":[{"from":"2027-03-06","to":"2027-03-07"}],"visits_per_day":3}`)
   _ = host.withdraw(host.ask().text_at("id"))
   knock = `{"outcome":"no_answer","concern":false,"note":"Curtains shut"}`
   for _ in 0..2 {
@@ -40,7 +41,7 @@ fn set_up_circle(name: Str) -> Customer {
   Customer {
     people: [host.client, newcomer.client],
     staff: [cora.client],
-    staff_only: ["/people/*", "/members/*", "/follow-ups/*"],
+    staff_only: ["/people", "/people/:id/role", "/members/*", "/follow-ups/*"],
   }
 }
 
@@ -136,5 +137,20 @@ test "a host can't tell that the newcomer has sent a warning that was passed on"
       outsiders: [ann.client],
       () => bo.report_concern(visit, "Ann was sharp with her"),
     )
+  })
+}
+
+// Invitations follow a friend's availability, so only what doesn't bear on them is hidden.
+test "no other volunteer can tell someone's availability" {
+  set_time_limit(5m)
+  two_worlds.run(with_server, worlds => {
+    JointVisit { ann, bo, .. } = helpers.accepted_visit()
+    eve = helpers.join("eve")
+    _ = worlds.secretly(
+      owner: ann.client,
+      outsiders: [bo.client, eve.client, anonymous()],
+      () => ann.plan(`{"away":[{"from":"2028-01-01"}],"visits_per_day":20}`),
+    )
+    _ = [bo.availability_of(ann), eve.availability_of(ann)]
   })
 }

@@ -3,6 +3,7 @@ import json { Json }
 import time { Date }
 import server/saved_state { Tx }
 import server/store
+import ./availability { Availability }
 import ./member { Member, Note, Visit }
 
 pub type Phone = Text where it.char_count() <= 40, "must have at most 40 characters"
@@ -134,7 +135,8 @@ pub FollowUpIndexes is store.Indexes<Text, FollowUp> {
 }
 
 pub type State {
-  pub people: store.Table<Text, Person> = store.Table(),  // by account id
+  pub people: store.Table<Text, Person> = store.Table(),              // by account id
+  pub availability: store.Table<Text, Availability> = store.Table(),  // of those who have set it
   pub members: store.Table<Text, Member, store.InMemory, MemberIndexes> = store.Table(),
   pub past_visits: store.Table<Text, VisitRecord, store.InMemory, PastVisitIndexes> = store.Table(),
   pub follow_ups: store.Table<Text, FollowUp, store.InMemory, FollowUpIndexes> = store.Table(),
@@ -153,6 +155,10 @@ pub fn State.role_of(self, person_id: Str) -> Role {
   }
 
   @people.get(person_id)?.role else :waiting
+}
+
+pub fn State.availability_of(self, person_id: Str) -> Availability {
+  @availability.get(person_id) else Availability {}
 }
 
 // This is for an id that's stored in another row.
@@ -269,7 +275,7 @@ pub State is saved_state.Stored {
 
   fn rules(before: State, after: State, edit tx: Tx) {
     // A new table won't compile until it's listed here.
-    State { people, members, past_visits, follow_ups } = after
+    State { people, availability, members, past_visits, follow_ups } = after
     by_coordinator = before.role_of(tx.user_id) == :coordinator
 
     // Only an account that the operator names in the settings has a `tx.role` above 0.
@@ -284,6 +290,14 @@ pub State is saved_state.Stored {
     kept_roles_are_granted =
       tx.keeps_rule("only a coordinator sets a role, and never their own", roles_are_granted)
     proved require kept_roles_are_granted
+
+    plans_are_own = availability.all_changes(before.availability, (id, _, _) => {
+      by_coordinator or (id == tx.user_id and before.role_of(id) == :volunteer)
+    })
+
+    kept_plans_are_own =
+      tx.keeps_rule("only that volunteer or a coordinator sets availability", plans_are_own)
+    proved require kept_plans_are_own
 
     wishes_are_kept = members.all_changes(before.members, (_, old_member, member) => {
       member is not none and (by_coordinator or old_member?.profile == member?.profile)

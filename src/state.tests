@@ -211,3 +211,17 @@ test "a note is saved under its writer's name" {
   expect broken_rule(start, "ann", state => write_note(edit state, "bo")) == rule
   expect broken_rule(start, "ann", state => write_note(edit state, none)) == rule
 }
+
+fn set_anns_days(edit state: State) { state.availability.put("ann", Availability { days: [:tue] }) }
+
+test "only that volunteer or a coordinator sets availability" {
+  rule = "only that volunteer or a coordinator sets availability"
+  var start = congregation()
+  for caller in ["ann", "cora"] { expect broken_rule(start, caller, set_anns_days) is none }
+  for caller in ["bo", ""] { expect broken_rule(start, caller, set_anns_days) == rule }
+
+  start.people.put("ann", person(:waiting))
+  expect broken_rule(start, "ann", set_anns_days) == rule
+  set_anns_days(edit start)
+  expect broken_rule(start, "bo", state => state.availability.remove("ann")) == rule
+}

@@ -1,0 +1,102 @@
+// Scenes of volunteers saying when they're free or away.
+import server/scenarios { kill, start }
+import ./helpers { User, refusal, with_server }
+
+with scenarios
+
+const at_first =
+  `{"days":["mon","tue","wed","thu","fri","sat","sun"],"away":[],"visits_per_day":null}`
+
+test "a volunteer replaces their availability, and a coordinator reads the same" {
+  with_server(() => {
+    (cora, ann, _) = helpers.ann_knows_ruth()
+    expect ann.availability_of(ann).body == at_first
+    expect ann.plan(`{"visits_per_day":2}`).int_at("visits_per_day") == 2
+
+    reply = ann.plan(`{"days":["wed","fri"],"away":[{"from":"2027-03-03","to":"2027-03-03"}]}`)
+    expect reply.status() == 200 and reply.json_at("days") == `["wed","fri"]`
+    expect reply.json_at("away") == `[{"from":"2027-03-03","to":"2027-03-03"}]`
+    expect reply.json_at("visits_per_day") == "null"
+
+    kill()
+    start([])
+    expect cora.availability_of(ann).body == reply.body
+    expect cora.availability_of(cora).body == at_first
+    expect ann.plan(`{}`).body == at_first
+  })
+}
+
+test "a span with no end is shown with a null" {
+  with_server(() => {
+    (_, ann, _) = helpers.ann_knows_ruth()
+    for body in [`{"away":[{"from":"2027-03-01"}]}`, `{"away":[{"from":"2027-03-01","to":null}]}`] {
+      expect ann.plan(body).json_at("away") == `[{"from":"2027-03-01","to":null}]`
+    }
+  })
+}
+
+fn many_spans(count: Size) -> Text {
+  spans = List.filled(count, `{"from":"0001-01-01","to":"9999-12-31"}`)
+  `{"away":[SPANS]}`.replace("SPANS", spans.join(","))
+}
+
+test "availability that's out of range is refused, and changes nothing" {
+  with_server(() => {
+    (_, ann, _) = helpers.ann_knows_ruth()
+    expect ann.plan(many_spans(20)).int_at("away.size") == 20
+    kept = ann.plan(`{"visits_per_day":20}`)
+    expect kept.status() == 200 and ann.plan(many_spans(21)).status() == 400
+    for body in [
+      `{"away":[{"from":"2027-03-04","to":"2027-03-03"}]}`,
+      `{"away":[{"to":"2027-03-03"}]}`,
+      `{"away":[{"from":"2027-02-30"}]}`,
+      `{"days":[]}`,
+      `{"days":null}`,
+      `{"days":["monday"]}`,
+      `{"days":["mon","tue","wed","thu","fri","sat","sun","mon"]}`,
+      `{"visits_per_day":0}`,
+      `{"visits_per_day":21}`,
+    ] {
+      expect ann.plan(body).status() == 400
+    }
+
+    expect ann.availability_of(ann).body == kept.body
+  })
+}
+
+// Reading and setting have to be refused alike.
+fn refusal_for(caller: User, of: User) -> Text {
+  refused = refusal(caller.availability_of(of))
+  expect refusal(caller.plan_for(of, `{}`)) == refused
+  refused
+}
+
+test "availability is for that volunteer and coordinators, and survives changes of role" {
+  with_server(() => {
+    (cora, ann, _) = helpers.ann_knows_ruth()
+    (bo, nobody) = (cora.enlist("bo"), User { ..ann, id: "nobody" })
+    expect cora.plan_for(ann, `{"days":["wed"]}`).status() == 200
+    for other in [ann, nobody] { expect refusal_for(bo, other) == "403 coordinators_only" }
+    expect refusal_for(cora, nobody) == "404 not_found"
+
+    _ = cora.set_role(ann, "waiting")
+    expect refusal_for(ann, ann) == "403 volunteers_only"
+    expect refusal_for(ann, bo) == "403 coordinators_only"
+    expect cora.availability_of(ann).json_at("days") == `["wed"]`
+    expect cora.plan_for(ann, `{"days":["thu"]}`).status() == 200
+
+    _ = cora.set_role(ann, "volunteer")
+    expect ann.availability_of(ann).json_at("days") == `["thu"]`
+  })
+}
+
+test "a retry doesn't show someone's availability to a former coordinator" {
+  with_server(() => {
+    (cora, ann, _) = helpers.ann_knows_ruth()
+    bo = cora.enlist("bo").with_key()
+    _ = cora.set_role(bo, "coordinator")
+    expect bo.plan_for(ann, `{}`).status() == 200
+    _ = cora.set_role(bo, "volunteer")
+    expect refusal(bo.plan_for(ann, `{}`)) == "409 already_done"
+  })
+}
