@@ -19,3 +19,25 @@ pub data Availability {
 }
 
 pub Availability is Json
+
+pub spec fn Availability.has_span_on(self, date: Date) -> Bool {
+  any span in @away {
+    span.from <= date and if span.to is some(last) { date <= last } else { true }
+  }
+}
+
+pub spec fn Availability.leaves_free(self, date: Date) -> Bool {
+  @days.has(calendar.weekday_of(date)) and not @has_span_on(date)
+}
+
+fn Availability.is_away_on(self, date: Date) -> Bool {
+  claim result == @has_span_on(date)
+
+  @away.any(span => span.from <= date <= (span.to else date))
+}
+
+pub fn Availability.is_free_on(self, date: Date) -> Bool {
+  claim result == @leaves_free(date)
+
+  @days.has(calendar.weekday_of(date)) and not @is_away_on(date)
+}

@@ -54,8 +54,18 @@ fn Visit.includes(self, who: Who) -> Bool { @host == who or @newcomer == who }
 
 data FollowUp { reason: Text, visit_id: Text, raised_by: Text? = none, note: Text = "" }
 
+data Span { from: Int, to: Int? }
+data Plans { days: List<Text> = day_names, away: List<Span> = [], per_day: Int? = none }
+
+fn Plans.is_away(self, on: Int) -> Bool {
+  @away.any(span => on >= span.from and not (span.to is some(to) and on > to))
+}
+
+fn Plans.is_free(self, on: Int) -> Bool { @days.has(day_names[on % 7]) and not @is_away(on) }
+
 type Model {
   users: List<User>,
+  plans: List<Plans> = List.filled(Who.all.size, Plans {}),
   waiting: List<Who> = [],
   coordinators: List<Who> = [:cora],
   members: List<Homebound> = [],
@@ -176,6 +186,32 @@ fn Model.set_role(edit self, who: Who, role: Str) {
 
 // ## What volunteers do
 
+data SentSpan is Json { from: Text, to: Text? }
+
+fn Model.plan(edit self, sender: Who, who: Who, plans: Plans) {
+  away = plans.away.map(span => SentSpan { from: date_of(span.from), to: span.to.map(date_of) })
+  body =
+    json.object().put("days", plans.days).put("away", away).put("visits_per_day", plans.per_day)
+  expected = if sender != who and not @coordinators.has(sender) {
+    "coordinators_only"
+  } else if @waiting.has(sender) {
+    "volunteers_only"
+  } else {
+    "ok"
+  }
+
+  expect outcome(@user(sender).plan_for(@user(who), body.finish())) == expected
+  if expected != "ok" { return }
+  @plans[Int(who)] = plans
+}
+
+fn Model.has_time(self, who: Who, on: Int) -> Bool {
+  plans = @plans[Int(who)]
+  taken =
+    @visits.count(visit => visit.on == on and visit.includes(who) and visit.status != :canceled)
+  plans.is_free(on) and not (plans.per_day is some(most) and taken >= most)
+}
+
 fn Model.could_visit(self, who: Who, member: Int, on: Int) -> Bool {
   homebound = @members[member]
   is_friend = homebound.circle.has(who)
@@ -193,11 +229,12 @@ fn Model.ask(edit self, who: Who, days: List<Int>) {
     @user(who).ask_for(days.map(on => date_of(on)))
   }
 
+  asked = if days.is_empty() { List.filled_by(7, i => @today + 1 + i) } else { days.sorted() }
+  left = asked.filter(on => @has_time(who, on))
   var openings = List<(Int, Int)>()
   for member in 0..@members.size {
-    for on in @today..=@today + 7 {
-      is_free = if days.is_empty() { on > @today } else { days.has(on) }
-      if is_free and @could_visit(who, member, on) { openings.push((member, on)) }
+    for on in left {
+      if @could_visit(who, member, on) { openings.push((member, on)) }
     }
   }
 
@@ -205,6 +242,8 @@ fn Model.ask(edit self, who: Who, days: List<Int>) {
     "volunteers_only"
   } else if @visits.any(visit => visit.status is :invited and visit.host == who) {
     "invitation_waiting"
+  } else if left.is_empty() {
+    "not_free"
   } else if openings.is_empty() {
     "nobody_due"
   } else {
@@ -419,6 +458,19 @@ fn random_wishes(edit rng: Rng) -> Wishes {
   }
 }
 
+fn random_span(edit rng: Rng, today: Int) -> Span {
+  from = today + pick(edit rng, [-3, 0, 1, 2, 7, 14, 15, 16])
+  Span { from, to: if rng.chance(0.3) { none } else { from + pick(edit rng, [0, 1, 6, 12, 13]) } }
+}
+
+fn random_plans(edit rng: Rng, today: Int) -> Plans {
+  Plans {
+    days: rng.sample(day_names, pick(edit rng, [1, 5, 7, 7])),
+    away: List.filled_by(rng.below(3), _ => random_span(edit rng, today)),
+    per_day: pick(edit rng, [none, some(1), some(1), some(2)]),
+  }
+}
+
 // It's usually an open visit, and someone who is on it, since little else is allowed.
 fn Model.act_on_visit(edit self, edit rng: Rng, anyone: Who) {
   if @visits.is_empty() { return }
@@ -449,7 +501,7 @@ fn Model.take_step(edit self, edit rng: Rng) {
   }
 
   (who, member) = (pick(edit rng, Who.all), rng.below(@members.size))
-  match rng.below(100) {
+  match rng.below(115) {
     0..=34 =>
       @ask(who, List.filled_by(rng.below(4), _ => @today + pick(edit rng, [0, 0, 0, 1, 2, 7])))
     35..=66 => @act_on_visit(edit rng, who)
@@ -459,6 +511,10 @@ fn Model.take_step(edit self, edit rng: Rng) {
     91..=93 => @remove_friend(member, who)
     94..=96 => @set_role(who, pick(edit rng, ["waiting", "volunteer", "coordinator"]))
     97..=98 => @add_member(pick(edit rng, gaps))
+    99..=113 => {
+      sender = pick(edit rng, [who, who, :cora, pick(edit rng, Who.all)])
+      @plan(sender, who, random_plans(edit rng, @today))
+    }
     else => {
       kill()
       start([])
@@ -492,7 +548,7 @@ test "the server agrees with a plain model of the rules" (seed: u64) {
     }
 
     for _ in 0..8 {
-      for _ in 0..10 { model.take_step(edit rng) }
+      for _ in 0..12 { model.take_step(edit rng) }
       model.compare_all()
     }
 

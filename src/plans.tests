@@ -1,6 +1,6 @@
 // Scenes of volunteers saying when they're free or away.
 import server/scenarios { kill, start }
-import ./helpers { User, refusal, with_server }
+import ./helpers { JointVisit, User, refusal, with_server }
 
 with scenarios
 
@@ -98,5 +98,46 @@ test "a retry doesn't show someone's availability to a former coordinator" {
     expect bo.plan_for(ann, `{}`).status() == 200
     _ = cora.set_role(bo, "volunteer")
     expect refusal(bo.plan_for(ann, `{}`)) == "409 already_done"
+  })
+}
+
+// ## Asking
+
+test "dates on which the asker isn't free are skipped" {
+  with_server(() => {
+    (_, ann, _) = helpers.ann_knows_ruth()
+    _ = ann.plan(`{"days":["wed","fri"],"away":[{"from":"2027-03-03","to":"2027-03-03"}]}`)
+    expect refusal(ann.ask_for(["2027-03-03"])) == "409 not_free"
+    expect refusal(ann.ask_for(["2027-03-02", "2027-03-04"])) == "409 not_free"
+    expect refusal(ann.ask_for(["2027-03-09"])) == "400 bad_dates"
+    expect ann.ask().text_at("date") == "2027-03-05"
+  })
+}
+
+test "every visit that wasn't canceled counts toward a full day, for its host and its newcomer" {
+  with_server(() => {
+    JointVisit { cora, ann, bo, visit, .. } = helpers.accepted_visit()
+    for user in [ann, bo] {
+      _ = cora.introduce(cora.add_member("Sam", circle_limit: 1), user)
+      _ = user.plan(`{"visits_per_day":1}`)
+    }
+
+    status = each("planned", "visited", "no_answer", "canceled")
+    if status == "canceled" { _ = ann.withdraw(visit) }
+    if status is "visited" | "no_answer" { _ = ann.report(visit, status) }
+    expect ann.status_of(visit) == status
+    for user in [ann, bo] {
+      if status == "canceled" { expect user.ask_for(["2027-03-01"]).status() == 201 }
+      expect refusal(user.ask_for(["2027-03-01"])) == "409 not_free"
+    }
+  })
+}
+
+test "someone whose invitation fills their day is first told to answer it" {
+  with_server(() => {
+    (cora, ann, _) = helpers.ann_knows_ruth()
+    _ = ann.plan(`{"visits_per_day":1}`)
+    expect cora.ask_for(["2027-03-01"]).status() == 201
+    expect refusal(ann.ask_for(["2027-03-01"])) == "409 invitation_waiting"
   })
 }

@@ -92,7 +92,8 @@ pub fn record_of(member_id: Str, visit: Visit) -> VisitRecord {
 pub data PastVisitIndexes {
   member: store.Index<(Text, Date)>,
   visitor: store.Index<(Text, Date)>,
-  visited: store.Index<(Text, Date)>,  // by member, with only the visits that took place
+  visited: store.Index<(Text, Date)>,     // by member, with only the visits that took place
+  uncanceled: store.Index<(Text, Date)>,  // by visitor
 }
 
 pub PastVisitIndexes is store.Indexes<Text, VisitRecord> {
@@ -107,6 +108,9 @@ pub PastVisitIndexes is store.Indexes<Text, VisitRecord> {
     @visitor.add((record.host, record.date))
     if record.newcomer is some(newcomer) { @visitor.add((newcomer, record.date)) }
     if record.status is :visited { @visited.add((record.member_id, record.date)) }
+    if record.status is :canceled { return }
+    @uncanceled.add((record.host, record.date))
+    if record.newcomer is some(newcomer) { @uncanceled.add((newcomer, record.date)) }
   }
 }
 
@@ -159,6 +163,20 @@ pub fn State.role_of(self, person_id: Str) -> Role {
 
 pub fn State.availability_of(self, person_id: Str) -> Availability {
   @availability.get(person_id) else Availability {}
+}
+
+// How many of that date's visits they're host or newcomer on, leaving out any that were canceled.
+fn State.count_visits(self, person_id: Str, date: Date) -> Int {
+  @members.count_by(it => it.visitor, (person_id, date))
+    + @past_visits.count_by(it => it.uncanceled, (person_id, date))
+}
+
+// Whether they're free on that date, and not full.
+pub fn State.can_be_booked(self, person_id: Str, date: Date) -> Bool {
+  theirs = @availability_of(person_id)
+  if not theirs.is_free_on(date) { return false }
+  limit = theirs.visits_per_day else return true
+  @count_visits(person_id, date) < limit
 }
 
 // This is for an id that's stored in another row.

@@ -137,11 +137,11 @@ pub fn refresh_repeat(
 type Dates = List<Date> where 1 <= it.size <= max_days_ahead + 1, "must have 1 to 8 dates"
 data Ask is Json { dates: Dates? }
 
-// The dates on which the volunteer is free. If they don't say, it's the week from tomorrow.
-fn Ask.free_dates(self, today: Date) -> List<Date> {
+// The dates that the volunteer asks for. If they don't say, it's the week from tomorrow.
+fn Ask.all_dates(self, today: Date) -> List<Date> {
   claim succeeds == every date in @dates else [] { 0 <= time.days_between(today, date) <= 7 }
   claim if succeeds {
-    every date: Date { result.has(date) == @is_free_on(date, today) }
+    every date: Date { result.has(date) == @includes(date, today) }
   }
 
   last = calendar.days_after(today, max_days_ahead)
@@ -151,7 +151,7 @@ fn Ask.free_dates(self, today: Date) -> List<Date> {
   dates
 }
 
-spec fn Ask.is_free_on(self, date: Date, today: Date) -> Bool {
+spec fn Ask.includes(self, date: Date, today: Date) -> Bool {
   if @dates is some(dates) { dates.has(date) } else { 1 <= time.days_between(today, date) <= 7 }
 }
 
@@ -188,7 +188,8 @@ fn book_best(edit state: State, edit tx: Tx, wanted: Ask, zone: Zone) -> Booking
       and (old state).members.row(result.member_id) is some(chosen)
       and state.members.row(result.member_id)?.next_visit is some(visit)
       and visit.id == result.visit_id
-      and wanted.is_free_on(visit.date, local_today)
+      and wanted.includes(visit.date, local_today)
+      and (old state).can_be_booked(asker, visit.date)
       and chosen.could_have(asker, visit.date)
       and if chosen.circle.has(asker) { visit.host == asker } else { visit.newcomer == asker }
   }
@@ -199,7 +200,8 @@ fn book_best(edit state: State, edit tx: Tx, wanted: Ask, zone: Zone) -> Booking
     every date: Date {
       if may_ask(old state, asker, wanted, local_today)
           and (old state).members.row(id) is some(other)
-          and wanted.is_free_on(date, local_today)
+          and wanted.includes(date, local_today)
+          and (old state).can_be_booked(asker, date)
           and other.could_have(asker, date) {
         succeeds
           and (old state).members.row(result.member_id) is some(chosen)
@@ -216,7 +218,12 @@ fn book_best(edit state: State, edit tx: Tx, wanted: Ask, zone: Zone) -> Booking
   }
 
   today = zone.to_local(tx.now).date
-  offer = offers.best_offer(state, tx.user_id, wanted.free_dates(today), today)
+  dates = wanted.all_dates(today).filter(date => state.can_be_booked(tx.user_id, date))
+  if dates.is_empty() {
+    fail error.conflict("you're full or aren't free on each of those dates", code: "not_free")
+  }
+
+  offer = offers.best_offer(state, tx.user_id, dates, today)
     else fail error.conflict("nobody is due a visit from you on those dates", code: "nobody_due")
 
   var member = state.member(offer.member_id)
