@@ -203,6 +203,12 @@ fn Model.plan(edit self, sender: Who, who: Who, plans: Plans) {
   expect outcome(@user(sender).plan_for(@user(who), body.finish())) == expected
   if expected != "ok" { return }
   @plans[Int(who)] = plans
+  for at in 0..@visits.size {
+    visit = @visits[at]
+    if not visit.is_open() or visit.on < @today or plans.is_free(visit.on) { continue }
+    if visit.host == who { @end(at, :canceled, "called_off") }
+    if visit.newcomer == who { @leave(who, at) }
+  }
 }
 
 fn Model.has_time(self, who: Who, on: Int) -> Bool {
@@ -289,10 +295,13 @@ fn Model.accept(edit self, who: Who, at: Int) {
 
 fn Model.withdraw(edit self, who: Who, at: Int) {
   visit = @visits[at]
-  if not @check(@user(who).withdraw(visit.id), who, visit, [("ended", not visit.is_open())]) {
-    return
+  if @check(@user(who).withdraw(visit.id), who, visit, [("ended", not visit.is_open())]) {
+    @leave(who, at)
   }
+}
 
+fn Model.leave(edit self, who: Who, at: Int) {
+  visit = @visits[at]
   if visit.host == who { @visits[at].could_be_made = false }
   if visit.status is :planned and visit.host != who {
     @visits[at].newcomer = none

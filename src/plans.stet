@@ -1,6 +1,7 @@
 // The routes by which volunteers say when they're free or away.
 import json { Json }
 import time { Date }
+import zone { Zone }
 import server/http { Request, Response, SignedIn }
 import server/saved_state { Tx }
 import server/verbs { Verbs }
@@ -45,14 +46,14 @@ fn show(caller: SignedIn<Text>, request: Request, id: Str) -> AvailabilityView {
 
 fn set(caller: SignedIn<Text>, request: Request, id: Str, sent: Availability) -> Response {
   database.write(request, caller, (state, tx) => {
-    save_availability(edit state, tx, id, sent)
+    save_availability(edit state, edit tx, id, sent, calendar.local_zone())
     http.json_of(200, view(state, tx.user_id, id))
   })
 }
 
 // Keep the route's decisions in here, where the claims reach them.
-fn save_availability(edit state: State, tx: Tx, id: Str, sent: Availability) {
-  claim succeeds == may_use(old state, tx.user_id, id)
+fn save_availability(edit state: State, edit tx: Tx, id: Str, sent: Availability, zone: Zone) {
+  claim succeeds == may_use(old state, old tx.user_id, id)
   claim if succeeds {
     state.availability.row(id) == sent
       and state.availability.differs_only_at(old state.availability, id)
@@ -60,4 +61,16 @@ fn save_availability(edit state: State, tx: Tx, id: Str, sent: Availability) {
 
   access.require_self_or_coordinator(state, tx.user_id, id)
   state.availability.put(id, sent)
+  today = zone.to_local(tx.now).date
+  for member_id in state.members.all_with_key(it => it.friend, id).keys() {
+    var member = state.member(member_id)
+    visit = member.next_visit else continue
+    if not visit.includes(id) or visit.date < today or sent.is_free_on(visit.date) { continue }
+    if visit.host == id {
+      member.end_visit(visit.id)
+      state.save_member(edit tx, member_id, member)
+    } else {
+      state.withdraw(member_id, id, tx.now)
+    }
+  }
 }

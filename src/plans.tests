@@ -1,5 +1,5 @@
 // Scenes of volunteers saying when they're free or away.
-import server/scenarios { kill, start }
+import server/scenarios { day, kill, start, wait }
 import ./helpers { JointVisit, User, refusal, with_server }
 
 with scenarios
@@ -139,5 +139,74 @@ test "someone whose invitation fills their day is first told to answer it" {
     _ = ann.plan(`{"visits_per_day":1}`)
     expect cora.ask_for(["2027-03-01"]).status() == 201
     expect refusal(ann.ask_for(["2027-03-01"])) == "409 invitation_waiting"
+  })
+}
+
+// ## When plans change
+
+test "a host who goes away has their visit called off, and can still report it on its day" {
+  with_server(() => {
+    (cora, ann, ruth) = helpers.ann_knows_ruth()
+    visit = ann.ask_for(["2027-03-01"]).text_at("id")
+    sender = if each(true, false) { ann } else { cora }
+    expect sender.plan_for(ann, `{"away":[{"from":"2027-03-01"}]}`).status() == 200
+    expect ann.status_of(visit) == "canceled" and cora.open_follow_ups() == ["called_off Ruth"]
+    board = cora.client.get("/members")
+    expect board.text_at("items.0.due_on") == "2027-03-01"
+    expect board.text_at("items.0.knows") == "one_person"
+
+    expect ann.report(visit, "visited").status() == 200
+    expect cora.look_up(ruth).text_at("last_visited") == "2027-03-01"
+  })
+}
+
+test "an invitation is called off too, and only on the dates that its host can't make" {
+  with_server(() => {
+    (cora, ann, _) = helpers.ann_knows_ruth()
+    _ = cora.introduce(cora.add_member("Sam"), ann)
+    kept = ann.ask_for(["2027-03-03"]).text_at("id")
+    invitation = cora.ask_for(["2027-03-02"]).text_at("id")
+    _ = ann.plan(`{"days":["wed"]}`)
+    expect ann.status_of(kept) == "planned" and cora.open_follow_ups() == ["called_off Sam"]
+
+    wait(day)
+    expect refusal(ann.report(invitation, "visited")) == "409 canceled"
+  })
+}
+
+test "a newcomer who is no longer free is taken to have withdrawn" {
+  with_server(() => {
+    (cora, ann, _) = helpers.ann_knows_ruth()
+    (bo, cy) = (cora.enlist("bo"), cora.enlist("cy"))
+    invitation = bo.ask_for(["2027-03-04"]).text_at("id")
+    _ = cora.plan_for(bo, `{"days":["mon"]}`)
+    expect ann.status_of(invitation) == "canceled"
+
+    visit = cy.ask_for(["2027-03-04"]).text_at("id")
+    _ = ann.accept(visit)
+    _ = cy.plan(`{"days":["mon"]}`)
+    expect ann.status_of(visit) == "planned" and ann.see(visit).json_at("newcomer") == "null"
+    expect cora.open_follow_ups().is_empty()
+  })
+}
+
+test "lowering the visits per day cancels nothing" {
+  with_server(() => {
+    (cora, ann, _) = helpers.ann_knows_ruth()
+    _ = cora.introduce(cora.add_member("Sam"), ann)
+    visits = [ann, cora].map(user => user.ask_for(["2027-03-02"]).text_at("id"))
+    _ = ann.plan(`{"visits_per_day":1}`)
+    for visit in visits { expect ann.accept(visit).text_at("status") == "planned" }
+  })
+}
+
+test "a visit is left alone once its day is over where the congregation is" {
+  helpers.with_server_in("America/Chicago", () => {
+    (_, ann, _) = helpers.ann_knows_ruth()
+    visit = ann.ask_for(["2027-03-01"]).text_at("id")
+    is_over = each(true, false)
+    wait(if is_over { 22h } else { 20h })  // It's Tuesday in UTC either way.
+    _ = ann.plan(`{"away":[{"from":"2027-03-01"}]}`)
+    expect ann.status_of(visit) == if is_over { "planned" } else { "canceled" }
   })
 }

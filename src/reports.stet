@@ -261,21 +261,11 @@ fn save_unanswered(
   state.past_visits.put(id, VisitRecord { ..record, status: :no_answer, note, reported_by: sender })
 }
 
-// This cancels the visit, unless a newcomer is leaving one that its host has agreed to.
 fn withdraw(caller: SignedIn<Text>, request: Request, id: Str) -> Response {
   database.write(request, caller, (state, tx) => {
     record = access.own_visit(state, tx.user_id, id)
     if not record.status.is_open() { fail error.conflict("that visit has ended", code: "ended") }
-    var member = state.member(record.member_id)
-    if record.host == tx.user_id or record.status is :invited {
-      member.end_visit(id)
-      called_off_at = if record.host == tx.user_id { none } else { some(tx.now) }
-      state.past_visits.insert(id, VisitRecord { ..record, status: :canceled, called_off_at })
-    } else {
-      member.drop_newcomer()
-    }
-
-    state.members.put(record.member_id, member)
+    state.withdraw(record.member_id, tx.user_id, tx.now)
     http.empty(204)
   })
 }

@@ -225,7 +225,7 @@ pub fn State.open_follow_up(
   @follow_ups.insert(tx.new_id(), follow_up)
 }
 
-// Saves a change to a member's wishes or circle. If that dropped their visit, it's called off.
+// Saves a change to a member. If that dropped their visit, it's called off.
 pub fn State.save_member(edit self, edit tx: Tx, id: Str, take member: Member) {
   claim @members.differs_only_at(old @members, id) and @members.row(id) == old member
   claim if (old @members).row(id)?.next_visit is some(visit) and (old member).next_visit is none {
@@ -245,6 +245,25 @@ pub fn State.save_member(edit self, edit tx: Tx, id: Str, take member: Member) {
   }
 
   @members.put(id, member)
+}
+
+// Takes a volunteer off this member's open visit. That cancels it, unless a newcomer is leaving one
+// that its host has agreed to.
+pub fn State.withdraw(edit self, member_id: Str, volunteer: Str, now: Moment) {
+  var member = @member(member_id)
+  visit = member.next_visit else panic("only an open visit is withdrawn from")
+  if visit.host == volunteer or visit.is_invitation {
+    member.end_visit(visit.id)
+    @past_visits.insert(visit.id, VisitRecord {
+      ..record_of(member_id, visit),
+      status: :canceled,
+      called_off_at: if visit.host == volunteer { none } else { some(now) },
+    })
+  } else {
+    member.drop_newcomer()
+  }
+
+  @members.put(member_id, member)
 }
 
 // Takes someone who no longer volunteers out of every circle, so that each of their members has
