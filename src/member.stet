@@ -45,7 +45,7 @@ pub fn Visit.includes(self, person_id: Str) -> Bool { @host == person_id or @new
 pub type Member {
   pub readonly profile: Profile,
   pub readonly added_on: Date,
-  pub readonly circle: List<Text> = [],  // the volunteers who have been introduced to them
+  pub readonly circle: List<Text> = [],  // volunteers, in the order of their introductions
   pub readonly last_visited: Date? = none,
   pub readonly last_unanswered: Date? = none,
   pub readonly next_visit: Visit? = none,
@@ -241,19 +241,10 @@ pub fn Member.is_open_to(self, volunteer: Str, date: Date) -> Bool {
     and @last_unanswered != date
 }
 
-// The earliest of these dates on which this volunteer could visit.
-pub fn Member.first_opening(self, volunteer: Str, dates: [Date]) -> Date? {
-  claim if result is some(first) { dates.has(first) and @could_have(volunteer, first) }
-  claim every date in dates {
-    if @could_have(volunteer, date) { result is some(first) and first <= date }
-  }
-
-  dates.filter(date => @is_open_to(volunteer, date)).min()
-}
-
 // Puts the volunteer on a visit, and returns its id, which is `new_id` unless they've joined one.
-pub fn Member.book(edit self, new_id: Str, volunteer: Str, date: Date) -> Text {
-  proved require @could_have(volunteer, date)
+// If a newcomer has no visit to join, `host` is invited to bring them.
+pub fn Member.book(edit self, new_id: Str, volunteer: Str, date: Date, host: Str) -> Text {
+  proved require @could_have(volunteer, date) and @circle.has(host)
   claim @circle == old @circle
   claim @next_visit is some(booked)
     and booked.id == result
@@ -263,7 +254,7 @@ pub fn Member.book(edit self, new_id: Str, volunteer: Str, date: Date) -> Text {
   visit = match @next_visit {
     some(planned) => Visit { ..planned, newcomer: volunteer }
     none if @circle.has(volunteer) => Visit { id: new_id, date, host: volunteer }
-    none => Visit { id: new_id, date, host: @circle[0], newcomer: volunteer, is_invitation: true }
+    none => Visit { id: new_id, date, host, newcomer: volunteer, is_invitation: true }
   }
 
   @next_visit = visit

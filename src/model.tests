@@ -71,6 +71,7 @@ type Model {
   members: List<Homebound> = [],
   visits: List<Visit> = [],
   follow_ups: List<FollowUp> = [],
+  withdrawals: List<(Who, Int)> = [],  // hosts, and the days that they withdrew from
   today: Int = 0,
 }
 
@@ -218,12 +219,18 @@ fn Model.has_time(self, who: Who, on: Int) -> Bool {
   plans.is_free(on) and not (plans.per_day is some(most) and taken >= most)
 }
 
+fn Model.hosts(self, member: Int, on: Int) -> List<Who> {
+  @members[member].circle.filter(who => @has_time(who, on) and not @withdrawals.has((who, on)))
+}
+
 fn Model.could_visit(self, who: Who, member: Int, on: Int) -> Bool {
   homebound = @members[member]
   is_friend = homebound.circle.has(who)
   if not homebound.welcomes(who, on) { return false }
   if not is_friend and homebound.circle.size != 1 { return false }
-  at = @open_visit(member) else return on >= @due(member) and not homebound.knocks.has(on)
+  has_host = is_friend or not @hosts(member, on).is_empty()
+  at = @open_visit(member)
+    else return has_host and on >= @due(member) and not homebound.knocks.has(on)
   not is_friend and @visits[at].on == on and @visits[at].newcomer is none
 }
 
@@ -266,7 +273,8 @@ fn Model.ask(edit self, who: Who, days: List<Int>) {
   } else if circle.has(who) {
     @visits.push(Visit { id, member, on, host: who, newcomer: none, status: :planned })
   } else {
-    @visits.push(Visit { id, member, on, host: circle[0], newcomer: who, status: :invited })
+    host = @hosts(member, on)[0]
+    @visits.push(Visit { id, member, on, host, newcomer: who, status: :invited })
   }
 }
 
@@ -302,7 +310,11 @@ fn Model.withdraw(edit self, who: Who, at: Int) {
 
 fn Model.leave(edit self, who: Who, at: Int) {
   visit = @visits[at]
-  if visit.host == who { @visits[at].could_be_made = false }
+  if visit.host == who {
+    @visits[at].could_be_made = false
+    @withdrawals.push((who, visit.on))
+  }
+
   if visit.status is :planned and visit.host != who {
     @visits[at].newcomer = none
   } else {

@@ -1,9 +1,17 @@
 // Which visit a volunteer is offered.
 import time { Date }
 import ./member { Member }
+import ./roster { Roster }
 import ./state { State }
 
-pub data Offer { member_id: Text, date: Date }
+pub data Offer { member_id: Text, date: Date, host: Text }
+
+// Who would host this volunteer's visit on this date, if they could make one.
+fn find_host(roster: Roster, member: Member, volunteer: Str, date: Date) -> Text? {
+  if not member.is_open_to(volunteer, date) { return none }
+  if member.circle.has(volunteer) { return volunteer }
+  member.next_visit?.host else roster.first_host(member, date)
+}
 
 // Finds the most overdue member whom this volunteer could visit on one of these dates. Of two who
 // are equally overdue, it takes the one who was added first.
@@ -23,6 +31,7 @@ pub fn best_offer(state: State, volunteer: Str, dates: [Date], today: Date) -> O
     }
   }
 
+  roster = Roster(state, dates)
   var best: Offer? = none, best_urgency = 0
   for row in state.members.all() {
     invariant if best is some(offer) {
@@ -41,10 +50,12 @@ pub fn best_offer(state: State, volunteer: Str, dates: [Date], today: Date) -> O
     }
 
     member = row.value()
-    date = member.first_opening(volunteer, dates) else continue
+    date =
+      dates.filter(day => find_host(roster, member, volunteer, day) is not none).min() else continue
     urgency = member.urgency(today)
     if best is none or urgency > best_urgency {
-      best = Offer { member_id: row.key(), date }
+      host = find_host(roster, member, volunteer, date) else panic("that date has a host")
+      best = Offer { member_id: row.key(), date, host }
       best_urgency = urgency
     }
   }

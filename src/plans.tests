@@ -1,4 +1,5 @@
 // Scenes of volunteers saying when they're free or away.
+import tasks
 import server/scenarios { day, kill, start, wait }
 import ./helpers { JointVisit, User, refusal, with_server }
 
@@ -208,5 +209,19 @@ test "a visit is left alone once its day is over where the congregation is" {
     wait(if is_over { 22h } else { 20h })  // It's Tuesday in UTC either way.
     _ = ann.plan(`{"away":[{"from":"2027-03-01"}]}`)
     expect ann.status_of(visit) == if is_over { "planned" } else { "canceled" }
+  })
+}
+
+test "someone who goes away just as they're booked or invited is left on no visit" {
+  with_server(() => {
+    (cora, ann, _) = helpers.ann_knows_ruth()
+    bo = cora.enlist("bo")
+    _ = simulate(only: [], () => tasks.map_index(3, i => match i {
+      0 => ann.ask().status()
+      1 => bo.ask().status()
+      else => cora.plan_for(ann, `{"away":[{"from":"2027-03-01"}]}`).status()
+    }))
+
+    expect ann.client.get("/visits").int_at("items.size") == 0
   })
 }

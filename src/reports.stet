@@ -258,7 +258,13 @@ fn save_unanswered(
   member.end_visit(id)
   member.note_unanswered(min(record.date, today))
   state.members.put(record.member_id, member)
-  state.past_visits.put(id, VisitRecord { ..record, status: :no_answer, note, reported_by: sender })
+  state.past_visits.put(id, VisitRecord {
+    ..record,
+    status: :no_answer,
+    note,
+    reported_by: sender,
+    was_withdrawn_first: record.host_withdrew(),
+  })
 }
 
 fn withdraw(caller: SignedIn<Text>, request: Request, id: Str) -> Response {

@@ -77,6 +77,11 @@ pub data VisitRecord {
   reported_by: Text? = none,  // Older reports don't say.
   was_introduced: Bool = false,
   called_off_at: Moment? = none,  // when it was canceled, unless that was by its host's withdrawal
+  was_withdrawn_first: Bool = false,  // Its host had withdrawn before it was reported.
+}
+
+pub fn VisitRecord.host_withdrew(self) -> Bool {
+  @was_withdrawn_first or (@status is :canceled and @called_off_at is none)
 }
 
 pub fn record_of(member_id: Str, visit: Visit) -> VisitRecord {
@@ -94,6 +99,7 @@ pub data PastVisitIndexes {
   visitor: store.Index<(Text, Date)>,
   visited: store.Index<(Text, Date)>,     // by member, with only the visits that took place
   uncanceled: store.Index<(Text, Date)>,  // by visitor
+  withdrawn: store.Index<(Text, Date)>,   // by the host who withdrew
 }
 
 pub PastVisitIndexes is store.Indexes<Text, VisitRecord> {
@@ -108,6 +114,7 @@ pub PastVisitIndexes is store.Indexes<Text, VisitRecord> {
     @visitor.add((record.host, record.date))
     if record.newcomer is some(newcomer) { @visitor.add((newcomer, record.date)) }
     if record.status is :visited { @visited.add((record.member_id, record.date)) }
+    if record.host_withdrew() { @withdrawn.add((record.host, record.date)) }
     if record.status is :canceled { return }
     @uncanceled.add((record.host, record.date))
     if record.newcomer is some(newcomer) { @uncanceled.add((newcomer, record.date)) }
@@ -177,6 +184,11 @@ pub fn State.can_be_booked(self, person_id: Str, date: Date) -> Bool {
   if not theirs.is_free_on(date) { return false }
   limit = theirs.visits_per_day else return true
   @count_visits(person_id, date) < limit
+}
+
+pub fn State.can_be_invited(self, person_id: Str, date: Date) -> Bool {
+  @can_be_booked(person_id, date)
+    and @past_visits.count_by(it => it.withdrawn, (person_id, date)) == 0
 }
 
 // This is for an id that's stored in another row.

@@ -125,7 +125,7 @@ test "a visit that ends goes into the history" {
   var start = congregation()
   edit_ruth(edit start, ruth => {
     ruth.introduce("ann")
-    _ = ruth.book("v1", "ann", monday())
+    _ = ruth.book("v1", "ann", monday(), "ann")
   })
 
   expect broken_rule(start, "ann", state => edit_ruth(edit state, ruth => ruth.end_visit("v1")))
@@ -158,7 +158,7 @@ test "a joint visit introduces only its newcomer, once its host says that it too
   var start = congregation()
   edit_ruth(edit start, ruth => {
     ruth.introduce("ann")
-    for volunteer in ["ann", "bo"] { _ = ruth.book("v1", volunteer, monday()) }
+    for volunteer in ["ann", "bo"] { _ = ruth.book("v1", volunteer, monday(), "ann") }
   })
 
   expect broken_rule(start, "ann", state => end_joint_visit(edit state, :visited, "bo")) is none

@@ -227,7 +227,7 @@ fn book_best(edit state: State, edit tx: Tx, wanted: Ask, zone: Zone) -> Booking
     else fail error.conflict("nobody is due a visit from you on those dates", code: "nobody_due")
 
   var member = state.member(offer.member_id)
-  visit_id = member.book(tx.new_id(), tx.user_id, offer.date)
+  visit_id = member.book(tx.new_id(), tx.user_id, offer.date, offer.host)
   state.members.put(offer.member_id, member)
   Booking { member_id: offer.member_id, visit_id }
 }

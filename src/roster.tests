@@ -1,0 +1,103 @@
+// Scenes of which friends a member can count on.
+import tasks
+import server/scenarios { Reply }
+import ./helpers { refusal, with_server }
+
+with scenarios
+
+// A visit, as in "invited ann Ruth 2027-03-02".
+fn summary(visit: Reply) -> Text {
+  ["status", "host.name", "member.name", "date"].map(field => visit.text_at(field)).join(" ")
+}
+
+test "a friend is invited only for a date on which they're free" {
+  with_server(() => {
+    (cora, ann, _) = helpers.ann_knows_ruth()
+    _ = ann.plan(`{"days":["wed","fri"],"away":[{"from":"2027-03-03","to":"2027-03-03"}]}`)
+    expect summary(cora.enlist("bo").ask()) == "invited ann Ruth 2027-03-05"
+  })
+}
+
+test "a friend who is full isn't invited" {
+  with_server(() => {
+    (cora, ann, _) = helpers.ann_knows_ruth()
+    bo = cora.enlist("bo")
+    _ = cora.introduce(cora.add_member("Sam"), ann)
+    _ = ann.plan(`{"visits_per_day":1}`)
+    _ = ann.report(ann.ask_for(["2027-03-01"]).text_at("id"), "visited")
+    expect refusal(ann.ask_for(["2027-03-01"])) == "409 not_free"
+    expect refusal(bo.ask_for(["2027-03-01"])) == "409 nobody_due"
+    expect summary(bo.ask_for(["2027-03-01", "2027-03-02"])) == "invited ann Sam 2027-03-02"
+  })
+}
+
+test "a newcomer can join the visit that fills its host's day" {
+  with_server(() => {
+    (cora, ann, _) = helpers.ann_knows_ruth()
+    _ = ann.plan(`{"visits_per_day":1}`)
+    visit = ann.ask().text_at("id")
+    expect cora.ask().text_at("id") == visit
+  })
+}
+
+test "a host who withdrew isn't invited for that date again, but may book it" {
+  with_server(() => {
+    (cora, ann, _) = helpers.ann_knows_ruth()
+    (bo, cy) = (cora.enlist("bo"), cora.enlist("cy"))
+    _ = ann.withdraw(bo.ask_for(["2027-03-02"]).text_at("id"))
+    for user in [bo, cy] {
+      expect refusal(user.ask_for(["2027-03-02"])) == "409 nobody_due"
+    }
+
+    own = ann.ask_for(["2027-03-02"])
+    expect summary(own) == "planned ann Ruth 2027-03-02"
+    joined = bo.ask_for(["2027-03-02"])
+    expect joined.text_at("id") == own.text_at("id") and joined.text_at("newcomer.name") == "bo"
+  })
+}
+
+test "a withdrawal covers every member on that date, even once a knock has been reported" {
+  with_server(() => {
+    (cora, ann, _) = helpers.ann_knows_ruth()
+    _ = cora.introduce(cora.add_member("Sam"), ann)
+    visit = ann.ask_for(["2027-03-02"]).text_at("id")
+    _ = ann.withdraw(visit)
+    if each(false, true) { expect ann.report(visit, "no_answer").status() == 200 }
+    expect refusal(cora.ask_for(["2027-03-02"])) == "409 nobody_due"
+    expect summary(cora.ask()) == "invited ann Ruth 2027-03-03"
+  })
+}
+
+test "a visit that's canceled in any other way isn't a withdrawal by its host" {
+  with_server(() => {
+    (cora, ann, ruth) = helpers.ann_knows_ruth()
+    bo = cora.enlist("bo")
+    _ = cora.set_role(ann, "coordinator")
+    visit = bo.ask().text_at("id")
+    match each(0..4) {
+      0 => expect bo.withdraw(visit).status() == 204
+      1 => for body in [`{"days":["mon"]}`, `{}`] { _ = ann.plan(body) }
+      2 => for body in [`{"days":["mon"]}`, `{}`] { _ = ann.plan_for(bo, body) }
+      else => for body in [`{"is_paused":true}`, `{"is_paused":false}`] {
+        _ = cora.revise(ruth, body)
+      }
+    }
+
+    expect ann.status_of(visit) == "canceled"
+    expect summary(bo.ask()) == "invited ann Ruth 2027-03-02"
+  })
+}
+
+test "of several requests at once, only one gets a friend's last visit of the day" {
+  with_server(() => {
+    (cora, ann, _) = helpers.ann_knows_ruth()
+    askers = [cora, cora.enlist("bo"), cora.enlist("cy")]
+    for name in ["Sam", "Tess"] { _ = cora.introduce(cora.add_member(name), ann) }
+    _ = ann.plan(`{"visits_per_day":1}`)
+    statuses = simulate(only: [], () => {
+      tasks.map_index(3, i => askers[i].ask_for(["2027-03-02"]).status())
+    })
+
+    expect statuses.sorted() == [201, 409, 409]
+  })
+}
