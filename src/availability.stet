@@ -3,6 +3,10 @@ import json { Json }
 import time { Date }
 import ./calendar { Weekday }
 
+// Someone who is away on 14 of the next 28 days is nobody's steady friend.
+const outlook_days = 28
+const long_absence_days = 14
+
 // Both dates are included. With no `to`, it lasts until further notice.
 pub data Span { from: Date, to: Date? = none }
   where (@to else @from) >= @from, "can't end before it starts"
@@ -40,4 +44,9 @@ pub fn Availability.is_free_on(self, date: Date) -> Bool {
   claim result == @leaves_free(date)
 
   @days.has(calendar.weekday_of(date)) and not @is_away_on(date)
+}
+
+pub fn Availability.is_long_away(self, today: Date) -> Bool {
+  outlook = today.through(calendar.days_after(today, outlook_days - 1))
+  outlook.count(date => @is_away_on(date)) >= long_absence_days
 }

@@ -203,24 +203,25 @@ proof fn millionths_keep_order(late_a: Int, gap_a: Gap, late_b: Int, gap_b: Gap)
 
 // ## Visits
 
-// Whether they depend on one person, and this volunteer could be the second.
+// Whether they have a friend to introduce this volunteer, and room for them.
 fn Member.would_meet(self, volunteer: Str) -> Bool {
-  @circle.size == 1
+  not @circle.is_empty()
     and not @circle.has(volunteer)
     and @profile.wishes.have_room_for(volunteer, @circle)
 }
 
-// Whether this volunteer could visit on this date, alone or as a newcomer.
+// Whether they could have this volunteer on this date, alone or as a newcomer. offers.stet adds
+// what depends on anyone's availability.
 pub spec fn Member.could_have(self, volunteer: Str, date: Date) -> Bool {
   wishes = @profile.wishes
   is_welcome = not wishes.is_paused
     and wishes.good_days.has(calendar.weekday_of(date))
     and not wishes.avoid.has(volunteer)
   is_friend = @circle.has(volunteer)
-  is_second = not is_friend and @circle.size == 1 and wishes.circle_limit >= 2
+  is_newcomer = not is_friend and 1 <= @circle.size < wishes.circle_limit
   is_welcome and match @next_visit {
-    some(visit) => is_second and visit.date == date and visit.newcomer is none
-    none => (is_friend or is_second) and @days_late(date) >= 0 and @last_unanswered != date
+    some(visit) => is_newcomer and visit.date == date and visit.newcomer is none
+    none => (is_friend or is_newcomer) and @days_late(date) >= 0 and @last_unanswered != date
   }
 }
 

@@ -91,6 +91,14 @@ fn Model.lateness(self, member: Int) -> F64 {
   F64(@today - @due(member)) / F64(@members[member].wishes.every_days)
 }
 
+fn Model.steady(self, member: Int) -> Int {
+  @members[member].circle.count(who => {
+    plans = @plans[Int(who)]
+    days_away = List.filled_by(28, i => @today + i).count(on => plans.is_away(on))
+    days_away < 14 and @members[member].wishes.good_days.any(name => plans.days.has(name))
+  })
+}
+
 fn Model.end(edit self, at: Int, status: Status, follow_up: Str?) {
   @visits[at].status = status
   if follow_up is some(reason) {
@@ -227,7 +235,7 @@ fn Model.could_visit(self, who: Who, member: Int, on: Int) -> Bool {
   homebound = @members[member]
   is_friend = homebound.circle.has(who)
   if not homebound.welcomes(who, on) { return false }
-  if not is_friend and homebound.circle.size != 1 { return false }
+  if not is_friend and (homebound.circle.is_empty() or @steady(member) > 1) { return false }
   has_host = is_friend or not @hosts(member, on).is_empty()
   at = @open_visit(member)
     else return has_host and on >= @due(member) and not homebound.knocks.has(on)

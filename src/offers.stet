@@ -4,6 +4,9 @@ import ./member { Member }
 import ./roster { Roster }
 import ./state { State }
 
+// A member who has this many steady friends is offered no newcomer.
+const enough_steady = 2
+
 pub data Offer { member_id: Text, date: Date, host: Text }
 
 // Who would host this volunteer's visit on this date, if they could make one.
@@ -31,7 +34,7 @@ pub fn best_offer(state: State, volunteer: Str, dates: [Date], today: Date) -> O
     }
   }
 
-  roster = Roster(state, dates)
+  roster = Roster(state, today, dates)
   var best: Offer? = none, best_urgency = 0
   for row in state.members.all() {
     invariant if best is some(offer) {
@@ -50,6 +53,10 @@ pub fn best_offer(state: State, volunteer: Str, dates: [Date], today: Date) -> O
     }
 
     member = row.value()
+    if not member.circle.has(volunteer) and roster.count_steady(member) >= enough_steady {
+      continue
+    }
+
     date =
       dates.filter(day => find_host(roster, member, volunteer, day) is not none).min() else continue
     urgency = member.urgency(today)

@@ -1,6 +1,6 @@
 // Scenes of which friends a member can count on.
 import tasks
-import server/scenarios { Reply }
+import server/scenarios { Reply, day, wait }
 import ./helpers { refusal, with_server }
 
 with scenarios
@@ -99,5 +99,75 @@ test "of several requests at once, only one gets a friend's last visit of the da
     })
 
     expect statuses.sorted() == [201, 409, 409]
+  })
+}
+
+// ## Steady friends
+
+test "a member meets a new friend before an old one leaves" {
+  with_server(() => {
+    (cora, ann, ruth) = helpers.ann_knows_ruth()
+    (bo, cy) = (cora.enlist("bo"), cora.enlist("cy"))
+    _ = cora.introduce(ruth, bo)
+    _ = ann.plan(`{"away":[{"from":"2027-03-16","to":"2027-04-30"}]}`)
+    expect refusal(cy.ask()) == "409 nobody_due"
+
+    wait(day)
+    offer = cy.ask()
+    expect summary(offer) == "invited ann Ruth 2027-03-03"
+    _ = ann.accept(offer.text_at("id"))
+
+    wait(day)
+    expect ann.report_introducing(offer.text_at("id"), cy).status() == 200
+    expect cora.circle_of(ruth) == ["ann", "bo", "cy"]
+  })
+}
+
+test "a friend who is away keeps their place" {
+  with_server(() => {
+    (cora, ann, ruth) = helpers.ann_knows_ruth()
+    (bo, cy) = (cora.enlist("bo"), cora.enlist("cy"))
+    _ = cora.introduce(ruth, bo)
+    _ = cora.revise(ruth, `{"circle_limit":2}`)
+    _ = ann.plan(`{"away":[{"from":"2027-03-01"}]}`)
+    expect refusal(cy.ask()) == "409 nobody_due"
+
+    _ = cora.revise(ruth, `{"circle_limit":3}`)
+    expect summary(cy.ask()) == "invited bo Ruth 2027-03-02"
+  })
+}
+
+test "a newcomer joins a planned visit, which stands when a friend becomes steady again" {
+  with_server(() => {
+    (cora, ann, ruth) = helpers.ann_knows_ruth()
+    (bo, cy) = (cora.enlist("bo"), cora.enlist("cy"))
+    _ = cora.introduce(ruth, bo)
+    _ = cora.revise(ruth, `{"good_days":["mon"]}`)
+    visit = ann.ask_for(["2027-03-01"]).text_at("id")
+    expect refusal(cy.ask_for(["2027-03-01"])) == "409 nobody_due"
+
+    _ = bo.plan(`{"days":["tue"]}`)
+    expect cy.ask_for(["2027-03-01"]).text_at("id") == visit
+    _ = bo.plan(`{}`)
+    _ = cora.revise(ruth, `{"every_days":14}`)
+    expect ann.report_introducing(visit, cy).status() == 200
+    expect cora.circle_of(ruth) == ["ann", "bo", "cy"]
+  })
+}
+
+test "the earliest date comes first, and then the friend who has been in the circle longest" {
+  with_server(() => {
+    cora = helpers.log_in("cora")
+    (ann, bo, cy) = (cora.enlist("ann"), cora.enlist("bo"), cora.enlist("cy"))
+    ruth = cora.add_member("Ruth", circle_limit: 4)
+    for friend in [cy, bo, ann] {
+      _ = cora.introduce(ruth, friend)
+      _ = friend.plan(`{"away":[{"from":"2027-03-10"}]}`)
+    }
+
+    first = cora.ask()
+    expect summary(first) == "invited cy Ruth 2027-03-02"
+    _ = cy.withdraw(first.text_at("id"))
+    expect summary(cora.ask_for(["2027-03-03", "2027-03-02"])) == "invited bo Ruth 2027-03-02"
   })
 }
