@@ -9,6 +9,7 @@ import ./accounts { Contact }
 import ./calendar
 import ./member { Member, Profile, Wishes }
 import ./paging
+import ./roster { Roster }
 import ./state { State, database }
 import ./visits { VisitView }
 
@@ -72,6 +73,8 @@ data BoardLine {
   due_on: Date,
   days_overdue: Int,
   knows: Knows,
+  steady_friends: Int,
+  needs_cover: Bool,
   is_paused: Bool,
   next_visit_on: Date?,
 }
@@ -79,13 +82,15 @@ data BoardLine {
 BoardLine is Json { writes_null = true }
 data Board is Json { items: List<BoardLine> }
 
-fn board_line(id: Str, member: Member, today: Date) -> BoardLine {
+fn board_line(roster: Roster, id: Str, member: Member, today: Date) -> BoardLine {
   BoardLine {
     id,
     name: member.profile.name,
     due_on: member.due_on(),
     days_overdue: max(member.days_overdue(today), 0),
     knows: knows(member.circle.size),
+    steady_friends: roster.count_steady(member),
+    needs_cover: roster.needs_cover(member, today),
     is_paused: member.profile.wishes.is_paused,
     next_visit_on: member.next_visit?.date,
   }
@@ -96,9 +101,10 @@ fn view_board(state: State, caller_id: Str, today: Date) -> Board {
   claim succeeds == (state.role_of(caller_id) == :coordinator)
 
   access.require_coordinator(state, caller_id)
+  roster = Roster(state, today, dates: [])
   var ranked = state.members.all().map(row => {
     member = row.value()
-    (member.urgency(today), board_line(row.key(), member, today))
+    (member.urgency(today), board_line(roster, row.key(), member, today))
   })
 
   ranked.sort_by(((urgency, line)) => (line.is_paused, -urgency))

@@ -124,6 +124,13 @@ pub fn User.withdraw(self, visit_id: Str) -> Reply {
 pub fn User.see(self, visit_id: Str) -> Reply { @client.get("/visits/{visit_id}") }
 pub fn User.status_of(self, visit_id: Str) -> Text { @see(visit_id).text_at("status") }
 
+// The board's first line, as in "several, 1 steady, needs cover".
+pub fn User.top_line(self) -> Text {
+  board = @client.get("/members")
+  cover = if board.json_at("items.0.needs_cover") == "true" { ", needs cover" } else { "" }
+  "{board.text_at("items.0.knows")}, {board.int_at("items.0.steady_friends")} steady{cover}"
+}
+
 // Each one's reason and member, as in "no_answer Ruth".
 pub fn User.open_follow_ups(self) -> List<Text> {
   page = @client.get("/follow-ups")

@@ -71,7 +71,7 @@ pub fn Member.new(take profile: Profile, today: Date) -> Member {
 
 // ## Wishes and the circle
 
-fn Wishes.suit(self, date: Date) -> Bool {
+pub fn Wishes.suit(self, date: Date) -> Bool {
   not @is_paused and @good_days.has(calendar.weekday_of(date))
 }
 

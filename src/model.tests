@@ -99,6 +99,17 @@ fn Model.steady(self, member: Int) -> Int {
   })
 }
 
+fn Model.needs_cover(self, member: Int) -> Bool {
+  Homebound { wishes, circle, .. } = @members[member]
+  first = max(@today, @due(member))
+  for on in first..first + 14 {
+    is_good = wishes.good_days.has(day_names[on % 7])
+    if is_good and circle.any(who => @plans[Int(who)].is_free(on)) { return false }
+  }
+
+  not wishes.is_paused
+}
+
 fn Model.end(edit self, at: Int, status: Status, follow_up: Str?) {
   @visits[at].status = status
   if follow_up is some(reason) {
@@ -408,7 +419,7 @@ data ShownMember is Json { circle: List<Named>, next_visit: ShownVisit? }
 data ShownVisits is Json { items: List<ShownVisit> }
 data ShownFollowUp { reason: Text, raised_by: Named?, note: Text, visit: ShownVisit }
 data ShownFollowUps is Json { items: List<ShownFollowUp> }
-data BoardLine { id: Text, due_on: Text, days_overdue: Int }
+data BoardLine { id: Text, due_on: Text, days_overdue: Int, steady_friends: Int, needs_cover: Bool }
 data Board is Json { items: List<BoardLine> }
 
 fn Model.fetch<T: Json + Owned>(self, who: Who, path: Str) -> T {
@@ -448,6 +459,8 @@ fn Model.compare_all(self) {
       id: @members[member].id,
       due_on: date_of(@due(member)),
       days_overdue: max(@today - @due(member), 0),
+      steady_friends: @steady(member),
+      needs_cover: @needs_cover(member),
     })
 
   expect @fetch<Board>(:cora, "/members").items == board

@@ -152,9 +152,8 @@ test "a host who goes away has their visit called off, and can still report it o
     sender = if each(true, false) { ann } else { cora }
     expect sender.plan_for(ann, `{"away":[{"from":"2027-03-01"}]}`).status() == 200
     expect ann.status_of(visit) == "canceled" and cora.open_follow_ups() == ["called_off Ruth"]
-    board = cora.client.get("/members")
-    expect board.text_at("items.0.due_on") == "2027-03-01"
-    expect board.text_at("items.0.knows") == "one_person"
+    expect cora.client.get("/members").text_at("items.0.due_on") == "2027-03-01"
+    expect cora.top_line() == "one_person, 0 steady, needs cover"
 
     expect ann.report(visit, "visited").status() == 200
     expect cora.look_up(ruth).text_at("last_visited") == "2027-03-01"

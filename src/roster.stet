@@ -2,8 +2,12 @@
 // request works this out once for each of them.
 import time { Date }
 import ./availability { Availability }
+import ./calendar
 import ./member { Member }
 import ./state { State }
+
+// A member needs cover if no friend can come within this many days of when they're next wanted.
+const cover_days = 14
 
 data Friend { availability: Availability, is_long_away: Bool, can_host_on: List<Date> }
 
@@ -45,5 +49,17 @@ pub fn Roster.count_steady(self, member: Member) -> Int {
     friend = @friend(id)
     not friend.is_long_away
       and friend.availability.days.any(day => member.profile.wishes.good_days.has(day))
+  })
+}
+
+pub fn Roster.needs_cover(self, member: Member, today: Date) -> Bool {
+  wishes = member.profile.wishes
+  if wishes.is_paused { return false }
+  first = max(today, member.due_on())
+  last = calendar.days_after(first, cover_days - 1)
+  dates = first.through(last).filter(date => wishes.suit(date))
+  not member.circle.any(id => {
+    friend = @friend(id)
+    dates.any(date => friend.availability.is_free_on(date))
   })
 }
