@@ -46,7 +46,15 @@ pub fn Availability.is_free_on(self, date: Date) -> Bool {
   @days.has(calendar.weekday_of(date)) and not @is_away_on(date)
 }
 
+// On how many of the 28 days from today they're away.
+pub spec fn Availability.days_away(self, today: Date) -> Int {
+  last = today.plus_days(27) else return 0
+  today.through(last).count(date => @has_span_on(date))
+}
+
 pub fn Availability.is_long_away(self, today: Date) -> Bool {
+  claim result == (@days_away(today) >= 14)
+
   outlook = today.through(calendar.days_after(today, outlook_days - 1))
   outlook.count(date => @is_away_on(date)) >= long_absence_days
 }

@@ -90,7 +90,7 @@ fn board_line(roster: Roster, id: Str, member: Member, today: Date) -> BoardLine
     days_overdue: max(member.days_overdue(today), 0),
     knows: knows(member.circle.size),
     steady_friends: roster.count_steady(member),
-    needs_cover: roster.needs_cover(member, today),
+    needs_cover: roster.needs_cover(member),
     is_paused: member.profile.wishes.is_paused,
     next_visit_on: member.next_visit?.date,
   }

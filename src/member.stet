@@ -225,10 +225,6 @@ pub spec fn Member.could_have(self, volunteer: Str, date: Date) -> Bool {
   }
 }
 
-pub spec fn Member.could_have_one(self, volunteer: Str, dates: [Date]) -> Bool {
-  any date in dates { @could_have(volunteer, date) }
-}
-
 pub fn Member.is_open_to(self, volunteer: Str, date: Date) -> Bool {
   claim result == @could_have(volunteer, date)
 
@@ -251,6 +247,7 @@ pub fn Member.book(edit self, new_id: Str, volunteer: Str, date: Date, host: Str
     and booked.id == result
     and booked.date == date
     and if @circle.has(volunteer) { booked.host == volunteer } else { booked.newcomer == volunteer }
+  claim if (old @next_visit) is none and not @circle.has(volunteer) { @next_visit?.host == host }
 
   visit = match @next_visit {
     some(planned) => Visit { ..planned, newcomer: volunteer }

@@ -9,11 +9,83 @@ const enough_steady = 2
 
 pub data Offer { member_id: Text, date: Date, host: Text }
 
-// Who would host this volunteer's visit on this date, if they could make one.
-fn find_host(roster: Roster, member: Member, volunteer: Str, date: Date) -> Text? {
+// A newcomer needs a visit to join, or a friend to invite.
+spec fn has_opening(state: State, member: Member, volunteer: Str, date: Date) -> Bool {
+  member.could_have(volunteer, date)
+    and (member.circle.has(volunteer)
+      or member.next_visit is not none
+      or any id in member.circle { state.could_host(id, date) })
+}
+
+pub spec fn could_visit(
+  state: State,
+  member: Member,
+  volunteer: Str,
+  date: Date,
+  today: Date,
+) -> Bool {
+  has_opening(state, member, volunteer, date)
+    and (member.circle.has(volunteer) or roster.steady_friends(state, member, today) < 2)
+}
+
+spec fn could_visit_once(
+  state: State,
+  member: Member,
+  volunteer: Str,
+  dates: [Date],
+  today: Date,
+) -> Bool {
+  any date in dates { could_visit(state, member, volunteer, date, today) }
+}
+
+pub spec fn is_right_host(
+  state: State,
+  member: Member,
+  volunteer: Str,
+  date: Date,
+  host: Str,
+) -> Bool {
+  if member.circle.has(volunteer) { return host == volunteer }
+  if member.next_visit is some(visit) { return host == visit.host }
+  roster.is_first_host(state, member, date, host)
+}
+
+fn find_host(friends: Roster, member: Member, volunteer: Str, date: Date) -> Text? {
+  proved require friends.dates.has(date)
+  claim (result is not none) == has_opening(friends.state, member, volunteer, date)
+  claim if result is some(host) { is_right_host(friends.state, member, volunteer, date, host) }
+
   if not member.is_open_to(volunteer, date) { return none }
   if member.circle.has(volunteer) { return volunteer }
-  member.next_visit?.host else roster.first_host(member, date)
+  member.next_visit?.host else friends.first_host(member, date)
+}
+
+// The earliest of the roster's dates on which this volunteer could visit, and who would be host.
+fn first_opening(friends: Roster, member: Member, volunteer: Str) -> (Date, Text)? {
+  claim if result is some((first, host)) {
+    friends.dates.has(first)
+      and could_visit(friends.state, member, volunteer, first, friends.today)
+      and is_right_host(friends.state, member, volunteer, first, host)
+  }
+
+  claim every date in friends.dates {
+    if could_visit(friends.state, member, volunteer, date, friends.today) {
+      result is some((first, _)) and first <= date
+    }
+  }
+
+  if not member.circle.has(volunteer) and friends.count_steady(member) >= enough_steady {
+    return none
+  }
+
+  openings = friends.dates.filter(date => find_host(friends, member, volunteer, date) is not none)
+  prove every date in friends.dates {
+    if has_opening(friends.state, member, volunteer, date) { openings.has(date) }
+  }
+
+  earliest = try openings.min()
+  prove every date in openings { earliest <= date }
+  (earliest, find_host(friends, member, volunteer, earliest) else panic("an opening has a host"))
 }
 
 // Finds the most overdue member whom this volunteer could visit on one of these dates. Of two who
@@ -22,46 +94,43 @@ pub fn best_offer(state: State, volunteer: Str, dates: [Date], today: Date) -> O
   claim if result is some(offer) {
     state.members.row(offer.member_id) is some(chosen)
       and dates.has(offer.date)
-      and chosen.could_have(volunteer, offer.date)
+      and could_visit(state, chosen, volunteer, offer.date, today)
+      and is_right_host(state, chosen, volunteer, offer.date, offer.host)
   }
 
   // Nobody whom they could visit is passed over for someone less overdue, or for no offer at all.
   claim every id: Text {
-    if state.members.row(id) is some(other) and other.could_have_one(volunteer, dates) {
+    if state.members.row(id) is some(other)
+        and could_visit_once(state, other, volunteer, dates, today) {
       result is some(offer)
         and state.members.row(offer.member_id) is some(chosen)
         and not other.is_more_overdue(chosen, today)
     }
   }
 
-  roster = Roster(state, today, dates)
+  friends = Roster(state, today, dates)
   var best: Offer? = none, best_urgency = 0
   for row in state.members.all() {
     invariant if best is some(offer) {
       state.members.row(offer.member_id) is some(chosen)
         and dates.has(offer.date)
-        and chosen.could_have(volunteer, offer.date)
+        and could_visit(state, chosen, volunteer, offer.date, today)
+        and is_right_host(state, chosen, volunteer, offer.date, offer.host)
         and best_urgency == chosen.exact_urgency(today)
     }
 
     invariant every id: Text {
       if state.members.row(id) is some(other)
           and not _rest.rows_left().has(id)
-          and other.could_have_one(volunteer, dates) {
+          and could_visit_once(state, other, volunteer, dates, today) {
         best is not none and other.exact_urgency(today) <= best_urgency
       }
     }
 
     member = row.value()
-    if not member.circle.has(volunteer) and roster.count_steady(member) >= enough_steady {
-      continue
-    }
-
-    date =
-      dates.filter(day => find_host(roster, member, volunteer, day) is not none).min() else continue
+    (date, host) = first_opening(friends, member, volunteer) else continue
     urgency = member.urgency(today)
     if best is none or urgency > best_urgency {
-      host = find_host(roster, member, volunteer, date) else panic("that date has a host")
       best = Offer { member_id: row.key(), date, host }
       best_urgency = urgency
     }

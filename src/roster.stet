@@ -11,21 +11,40 @@ const cover_days = 14
 
 data Friend { availability: Availability, is_long_away: Bool, can_host_on: List<Date> }
 
-pub type Roster { friends: Map<Text, Friend> }
+spec fn Friend.is_true_to(self, state: State, id: Str, today: Date, dates: [Date]) -> Bool {
+  @availability == (state.availability.row(id) else Availability {})
+    and @is_long_away == (@availability.days_away(today) >= 14)
+    and every date in dates { @can_host_on.has(date) == state.could_host(id, date) }
+}
 
-// `dates` are those for which a host may be needed.
+pub type Roster {
+  pub readonly state: read State,
+  pub readonly today: Date,
+  pub readonly dates: [Date],  // those for which a host may be needed
+  friends: Map<Text, Friend>,
+}
+  claim every id, friend in @friends { friend.is_true_to(@state, id, @today, @dates) }
+
 pub fn Roster.new(state: State, today: Date, dates: [Date]) -> Roster {
+  claim identical(result.state, state) and result.today == today and result.dates == dates
+
   var friends = Map<Text, Friend>()
   for row in state.members.all() {
+    invariant every known, friend in friends { friend.is_true_to(state, known, today, dates) }
+
     for id in row.value().circle {
+      invariant every known, friend in friends { friend.is_true_to(state, known, today, dates) }
+
       if not friends.has(id) { friends[id] = look_up(state, id, today, dates) }
     }
   }
 
-  Roster { friends }
+  Roster { state, today, dates, friends }
 }
 
 fn look_up(state: State, id: Str, today: Date, dates: [Date]) -> Friend {
+  claim result.is_true_to(state, id, today, dates)
+
   availability = state.availability_of(id)
   is_long_away = availability.is_long_away(today)
   Friend {
@@ -40,11 +59,40 @@ fn Roster.friend(self, id: Str) -> read Friend {
 }
 
 // Of the friends who could be invited for this date, the one who has been in the circle longest.
+pub spec fn is_first_host(state: State, member: Member, date: Date, host: Str) -> Bool {
+  any at in 0..member.circle.size {
+    member.circle[at] == host
+      and state.could_host(host, date)
+      and every earlier in 0..at { not state.could_host(member.circle[earlier], date) }
+  }
+}
+
 pub fn Roster.first_host(self, member: Member, date: Date) -> Text? {
+  proved require @dates.has(date)
+  claim if result is some(host) {
+    member.circle.has(host)
+      and @state.could_host(host, date)
+      and is_first_host(@state, member, date, host)
+  } else {
+    every id in member.circle { not @state.could_host(id, date) }
+  }
+
   member.circle.first_where(id => @friend(id).can_host_on.has(date))
 }
 
+spec fn is_steady(state: State, member: Member, id: Str, today: Date) -> Bool {
+  theirs = state.availability.row(id) else Availability {}
+  theirs.days_away(today) < 14
+    and any day in theirs.days { member.profile.wishes.good_days.has(day) }
+}
+
+pub spec fn steady_friends(state: State, member: Member, today: Date) -> Int {
+  member.circle.count(id => is_steady(state, member, id, today))
+}
+
 pub fn Roster.count_steady(self, member: Member) -> Int {
+  claim result == steady_friends(@state, member, @today)
+
   member.circle.count(id => {
     friend = @friend(id)
     not friend.is_long_away
@@ -52,10 +100,10 @@ pub fn Roster.count_steady(self, member: Member) -> Int {
   })
 }
 
-pub fn Roster.needs_cover(self, member: Member, today: Date) -> Bool {
+pub fn Roster.needs_cover(self, member: Member) -> Bool {
   wishes = member.profile.wishes
   if wishes.is_paused { return false }
-  first = max(today, member.due_on())
+  first = max(@today, member.due_on())
   last = calendar.days_after(first, cover_days - 1)
   dates = first.through(last).filter(date => wishes.suit(date))
   not member.circle.any(id => {

@@ -42,6 +42,14 @@ pub MemberIndexes is store.Indexes<Text, Member> {
       @friend.has(key) == ((old @friend).has(key) or member.involves(key))
     }
 
+    claim every key: (Text, Date) {
+      @visitor.has(key)
+        == ((old @visitor).has(key)
+          or (member.next_visit is some(next)
+            and next.date == key.1
+            and (next.host == key.0 or next.newcomer == key.0)))
+    }
+
     for done, friend in member.circle {
       invariant every key: Text {
         @friend.has(key) == ((old @friend).has(key) or member.circle[..done].has(key))
@@ -110,6 +118,20 @@ pub PastVisitIndexes is store.Indexes<Text, VisitRecord> {
           or (record.status is :visited and key == (record.member_id, record.date)))
     }
 
+    claim every key: (Text, Date) {
+      @uncanceled.has(key)
+        == ((old @uncanceled).has(key)
+          or (record.status != :canceled
+            and record.date == key.1
+            and (record.host == key.0 or record.newcomer == key.0)))
+    }
+
+    claim every key: (Text, Date) {
+      @withdrawn.has(key)
+        == ((old @withdrawn).has(key)
+          or (record.host_withdrew() and key == (record.host, record.date)))
+    }
+
     @member.add((record.member_id, record.date))
     @visitor.add((record.host, record.date))
     if record.newcomer is some(newcomer) { @visitor.add((newcomer, record.date)) }
@@ -172,14 +194,45 @@ pub fn State.availability_of(self, person_id: Str) -> Availability {
   @availability.get(person_id) else Availability {}
 }
 
+pub spec fn State.is_free(self, person_id: Str, date: Date) -> Bool {
+  theirs = @availability.row(person_id) else return true
+  theirs.leaves_free(date)
+}
+
+// The claims in each `add_keys` say which visits these indexes hold.
+pub spec fn State.is_full(self, person_id: Str, date: Date) -> Bool {
+  limit = @availability.row(person_id)?.visits_per_day else return false
+  open = @members.rows_with(it => it.visitor, (person_id, date))
+  ended = @past_visits.rows_with(it => it.uncanceled, (person_id, date))
+  open.size() + ended.size() >= limit
+}
+
+pub spec fn State.has_time(self, person_id: Str, date: Date) -> Bool {
+  @is_free(person_id, date) and not @is_full(person_id, date)
+}
+
+pub spec fn State.has_withdrawn(self, person_id: Str, date: Date) -> Bool {
+  any id: Text {
+    @past_visits.row(id) is some(past)
+      and past.host == person_id
+      and past.date == date
+      and past.host_withdrew()
+  }
+}
+
+pub spec fn State.could_host(self, person_id: Str, date: Date) -> Bool {
+  @has_time(person_id, date) and not @has_withdrawn(person_id, date)
+}
+
 // How many of that date's visits they're host or newcomer on, leaving out any that were canceled.
 fn State.count_visits(self, person_id: Str, date: Date) -> Int {
   @members.count_by(it => it.visitor, (person_id, date))
     + @past_visits.count_by(it => it.uncanceled, (person_id, date))
 }
 
-// Whether they're free on that date, and not full.
 pub fn State.can_be_booked(self, person_id: Str, date: Date) -> Bool {
+  claim result == @has_time(person_id, date)
+
   theirs = @availability_of(person_id)
   if not theirs.is_free_on(date) { return false }
   limit = theirs.visits_per_day else return true
@@ -187,6 +240,8 @@ pub fn State.can_be_booked(self, person_id: Str, date: Date) -> Bool {
 }
 
 pub fn State.can_be_invited(self, person_id: Str, date: Date) -> Bool {
+  claim result == @could_host(person_id, date)
+
   @can_be_booked(person_id, date)
     and @past_visits.count_by(it => it.withdrawn, (person_id, date)) == 0
 }

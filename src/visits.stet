@@ -189,8 +189,9 @@ fn book_best(edit state: State, edit tx: Tx, wanted: Ask, zone: Zone) -> Booking
       and state.members.row(result.member_id)?.next_visit is some(visit)
       and visit.id == result.visit_id
       and wanted.includes(visit.date, local_today)
-      and (old state).can_be_booked(asker, visit.date)
-      and chosen.could_have(asker, visit.date)
+      and (old state).has_time(asker, visit.date)
+      and offers.could_visit(old state, chosen, asker, visit.date, local_today)
+      and offers.is_right_host(old state, chosen, asker, visit.date, visit.host)
       and if chosen.circle.has(asker) { visit.host == asker } else { visit.newcomer == asker }
   }
 
@@ -201,8 +202,8 @@ fn book_best(edit state: State, edit tx: Tx, wanted: Ask, zone: Zone) -> Booking
       if may_ask(old state, asker, wanted, local_today)
           and (old state).members.row(id) is some(other)
           and wanted.includes(date, local_today)
-          and (old state).can_be_booked(asker, date)
-          and other.could_have(asker, date) {
+          and (old state).has_time(asker, date)
+          and offers.could_visit(old state, other, asker, date, local_today) {
         succeeds
           and (old state).members.row(result.member_id) is some(chosen)
           and not other.is_more_overdue(chosen, local_today)
