@@ -455,6 +455,20 @@ pub State is saved_state.Stored {
     kept_visits_are_kept = tx.keeps_rule("a visit that ends goes into the history", visits_are_kept)
     proved require kept_visits_are_kept
 
+    bookings_fit = members.all_changes(before.members, (_, old_member, member) => {
+      visit = member?.next_visit else return true
+      was = old_member?.next_visit
+      is_same = was?.id == visit.id and was?.date == visit.date
+      had_host = is_same and was?.host == visit.host
+      if not had_host and not before.can_be_booked(visit.host, visit.date) { return false }
+      newcomer = visit.newcomer else return true
+      (is_same and was?.newcomer == newcomer) or before.can_be_booked(newcomer, visit.date)
+    })
+
+    kept_bookings_fit =
+      tx.keeps_rule("nobody is booked when they're full or not free", bookings_fit)
+    proved require kept_bookings_fit
+
     // That's how its host can still report a visit that they had already made.
     call_offs_are_dated = past_visits.all_changes(before.past_visits, (_, _, new_record) => {
       record = new_record else return true

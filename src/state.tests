@@ -225,3 +225,22 @@ test "only that volunteer or a coordinator sets availability" {
   set_anns_days(edit start)
   expect broken_rule(start, "bo", state => state.availability.remove("ann")) == rule
 }
+
+fn book_ruth(edit state: State, volunteer: Str) {
+  edit_ruth(edit state, ruth => { _ = ruth.book("v2", volunteer, monday(), "ann") })
+}
+
+test "nobody is booked when they're full or not free" {
+  rule = "nobody is booked when they're full or not free"
+  var start = congregation()
+  edit_ruth(edit start, ruth => ruth.introduce("ann"))
+  start.past_visits.put("v1", VisitRecord { ..record(:unreported), newcomer: "bo" })
+  (asker, busy) = each(("ann", "ann"), ("bo", "bo"), ("bo", "ann"))
+  expect broken_rule(start, asker, state => book_ruth(edit state, asker)) is none
+
+  start.availability.put(
+    busy,
+    each(Availability { days: [:tue] }, Availability { visits_per_day: 1 }),
+  )
+  expect broken_rule(start, asker, state => book_ruth(edit state, asker)) == rule
+}
