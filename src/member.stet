@@ -40,8 +40,6 @@ pub data Visit {
   is_invitation: Bool = false,
 }
 
-pub fn Visit.includes(self, person_id: Str) -> Bool { @host == person_id or @newcomer == person_id }
-
 pub type Member {
   pub readonly profile: Profile,
   pub readonly added_on: Date,

@@ -8,6 +8,7 @@ import server/verbs { Verbs }
 import ./access
 import ./availability { Availability }
 import ./calendar { Weekday }
+import ./member { Member, Visit }
 import ./state { State, database }
 
 pub fn add_routes(edit router: http.Router<Text>) {
@@ -53,24 +54,88 @@ fn set(caller: SignedIn<Text>, request: Request, id: Str, sent: Availability) ->
 
 // Keep the route's decisions in here, where the claims reach them.
 fn save_availability(edit state: State, edit tx: Tx, id: Str, sent: Availability, zone: Zone) {
+  spec local_today = zone.to_local((old tx).now).date
   claim succeeds == may_use(old state, old tx.user_id, id)
   claim if succeeds {
     state.availability.row(id) == sent
       and state.availability.differs_only_at(old state.availability, id)
   }
 
+  // They're left on no open visit, today or later, when they aren't free.
+  claim every member_id: Text {
+    if succeeds
+        and state.members.row(member_id)?.next_visit is some(visit)
+        and (visit.host == id or visit.newcomer == id)
+        and visit.date >= local_today {
+      state.is_free(id, visit.date)
+    }
+  }
+
+  // No circle or due date changes, and nor does any other open visit.
+  claim every member_id: Text {
+    if succeeds and (old state).members.row(member_id) is some(was) {
+      state.members.row(member_id) is some(now) and is_replanned(was, now, id, sent, local_today)
+    }
+  }
+
   access.require_self_or_coordinator(state, tx.user_id, id)
   state.availability.put(id, sent)
   today = zone.to_local(tx.now).date
-  for member_id in state.members.all_with_key(it => it.friend, id).keys() {
-    var member = state.member(member_id)
-    visit = member.next_visit else continue
-    if not visit.includes(id) or visit.date < today or sent.is_free_on(visit.date) { continue }
-    if visit.host == id {
-      member.end_visit(visit.id)
-      state.save_member(edit tx, member_id, member)
-    } else {
-      state.withdraw(member_id, id, tx.now)
+  member_ids = state.members.all_with_key(it => it.friend, id).keys()
+  for done, member_id in member_ids {
+    invariant every other: Text {
+      if (old state).members.row(other) is some(was) and not member_ids[done..].has(other) {
+        state.members.row(other) is some(now) and is_replanned(was, now, id, sent, today)
+      } else {
+        state.members.row(other) == (old state).members.row(other)
+      }
     }
+
+    replan(edit state, edit tx, member_id, id, sent, today)
+  }
+}
+
+spec fn cannot_make(visit: Visit, id: Str, sent: Availability, today: Date) -> Bool {
+  (visit.host == id or visit.newcomer == id)
+    and visit.date >= today
+    and not sent.leaves_free(visit.date)
+}
+
+spec fn is_replanned(was: Member, now: Member, id: Str, sent: Availability, today: Date) -> Bool {
+  (now.profile, now.circle) == (was.profile, was.circle)
+    and (now.added_on, now.last_visited) == (was.added_on, was.last_visited)
+    and if was.next_visit is some(visit) and cannot_make(visit, id, sent, today) {
+      if visit.host == id or visit.is_invitation {
+        now.next_visit is none
+      } else {
+        now.next_visit == Visit { ..visit, newcomer: none }
+      }
+    } else {
+      now.next_visit == was.next_visit
+    }
+}
+
+// Takes this person off the member's open visit, if they can no longer make it.
+fn replan(
+  edit state: State,
+  edit tx: Tx,
+  member_id: Str,
+  id: Str,
+  sent: Availability,
+  today: Date,
+) {
+  claim state.members.differs_only_at(old state.members, member_id)
+    and (old state).members.row(member_id) is some(was)
+    and state.members.row(member_id) is some(now)
+    and is_replanned(was, now, id, sent, today)
+
+  var member = state.member(member_id)
+  visit = member.next_visit else return
+  if visit.date < today or sent.is_free_on(visit.date) { return }
+  if visit.host == id {
+    member.end_visit(visit.id)
+    state.save_member(edit tx, member_id, member)
+  } else if visit.newcomer == id {
+    state.withdraw(member_id, id, tx.now)
   }
 }
