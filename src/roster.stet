@@ -100,7 +100,18 @@ pub fn Roster.count_steady(self, member: Member) -> Int {
   })
 }
 
+// The smaller of the two counts is the one from the later of today and the due date.
+spec fn is_covered_on(state: State, member: Member, date: Date, today: Date) -> Bool {
+  0 <= min(time.days_between(today, date), member.days_late(date)) < 14
+    and member.profile.wishes.good_days.has(calendar.weekday_of(date))
+    and any id in member.circle { state.is_free(id, date) }
+}
+
 pub fn Roster.needs_cover(self, member: Member) -> Bool {
+  claim result
+    == (not member.profile.wishes.is_paused
+      and every date: Date { not is_covered_on(@state, member, date, @today) })
+
   wishes = member.profile.wishes
   if wishes.is_paused { return false }
   first = max(@today, member.due_on())
