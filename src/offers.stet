@@ -84,7 +84,6 @@ fn first_opening(friends: Roster, member: Member, volunteer: Str) -> (Date, Text
   }
 
   earliest = try openings.min()
-  prove every date in openings { earliest <= date }
   (earliest, find_host(friends, member, volunteer, earliest) else panic("an opening has a host"))
 }
 

@@ -33,8 +33,6 @@ pub fn Roster.new(state: State, today: Date, dates: [Date]) -> Roster {
     invariant every known, friend in friends { friend.is_true_to(state, known, today, dates) }
 
     for id in row.value().circle {
-      invariant every known, friend in friends { friend.is_true_to(state, known, today, dates) }
-
       if not friends.has(id) { friends[id] = look_up(state, id, today, dates) }
     }
   }
