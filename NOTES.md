@@ -1,7 +1,7 @@
 # Notes
 
 ## Open questions
-None.
+- Of two members who are equally overdue, should the one with the earlier possible date come first? "The most overdue member still comes first, then the earliest date" is read as keeping the old order, so the one who was added first does.
 
 ## Rules that must always hold
 1. Nobody is sent to a member alone before being introduced to them.
