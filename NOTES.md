@@ -1,7 +1,8 @@
 # Notes
 
 ## Open questions
-- Of two members who are equally overdue, should the one with the earlier possible date come first? "The most overdue member still comes first, then the earliest date" is read as keeping the old order, so the one who was added first does.
+- Should naming a visit's newcomer as its stand-in count as introducing them? It's taken not to, since they'd go alone (rule 1). They get `cannot_host` until a coordinator has recorded the introduction.
+- May a newcomer stand in if that very visit is what makes them full? It's taken that they may, since they're already booked on it and their day gets no fuller (rule 10).
 
 ## Rules that must always hold
 1. Nobody is sent to a member alone before being introduced to them.
@@ -16,6 +17,8 @@
 10. Nobody is booked or invited for a date on which they're full or aren't free.
 11. Setting availability never changes a circle or a due date, and never leaves someone on an open visit, today or later, when they aren't free.
 12. Only that volunteer and coordinators read or change someone's availability.
+13. Only a coordinator changes a visit's host.
+14. Sending a stand-in never changes the visit's member or date, a due date, or any other visit.
 
 ## Other rules
 
@@ -37,7 +40,7 @@
 - How overdue a member is means their days late, as a share of the gap that they asked for. A week late on a weekly wish comes before ten days late on a monthly one.
 - A member is due from the day that they're added, and then `every_days` after the planned date of their last visit. They aren't offered for an earlier date.
 - A member has one open visit at a time. So someone who wants daily company can be booked again only once that visit has been reported, and a booking for next week turns away a friend who could come today.
-- Of equally overdue members, the one added first is offered, on the earliest date that suits.
+- Of equally overdue members, the one added first is offered, on the earliest date that suits, even if the other could be seen sooner.
 - Members are ranked by how overdue they are on the day of asking, whatever the visit's date.
 - After an unanswered door, the member is offered again from the next day, even while the follow-up is open. The knock counts for the visit's date, or for the day of its report if that's earlier. A knock that's only passed on doesn't count.
 - A volunteer is never shown a member's wishes, but may work some out from their offers. Someone who asks for each day in turn can find the good days, and someone whose visit is called off may guess that they're avoided.
@@ -49,6 +52,13 @@
 - A joint visit that's been arranged stands even if a friend becomes steady again.
 - A newcomer gets the host's phone number, and not the member's address. A place in the circle is kept for them.
 - A newcomer who withdraws cancels an invitation, but leaves a planned visit to its host. A host who withdraws cancels the visit. That opens no follow-up, so they have to tell the newcomer.
+
+### Stand-ins
+- A stand-in has to be let in, not avoided, in the member's circle, free on the visit's date, and not full without counting this visit. Otherwise it's `cannot_host`, and the message gives the first of those that fails. A withdrawal on that date, or an invitation to answer, doesn't matter.
+- Any open visit can have one, even after its day. An invitation becomes `planned`. The newcomer stays, unless they're the stand-in.
+- Naming the present host of an open visit changes nothing and is never `cannot_host`, so an invitation stays one.
+- The old host hasn't withdrawn, and may be invited for that date again. No follow-up opens, so the coordinator has to tell them and any newcomer.
+- The old host is no longer on the visit, and gets 404 for it. If they went anyway, they have to phone the coordinator with any warning.
 
 ### Reports
 - Only the host's `visited` is taken, on its day or later. It isn't if they withdrew, or if the visit was canceled before its day, even if they went anyway.
@@ -68,7 +78,8 @@
 - Members and accounts are never deleted. Pause a member who has moved or died. There's no password reset: someone who is locked out joins again, and needs their circles and any `avoid` entries recorded again.
 
 ### Retries
-- A retry of `POST /visits`, an acceptance or a report, with the same `idempotency-key`, changes nothing and shows the visit as it is now. So its `status` may be `canceled`, and a newcomer who has since left it gets 404.
+- A retry of `POST /visits`, an acceptance or a report, with the same `idempotency-key`, changes nothing and shows the visit as it is now. So its `status` may be `canceled`, and a newcomer who has since left it, or a host who has been replaced, gets 404.
+- A retry of sending a stand-in changes nothing and gets the first reply, like a coordinator's other changes.
 - A key lasts a day. After that, the same request is done again.
 - Once someone's role has been set, a retry of any earlier write of theirs gets 409 `already_done`.
 
