@@ -121,6 +121,10 @@ pub fn User.withdraw(self, visit_id: Str) -> Reply {
   @client.post("/visits/{visit_id}/withdraw", "")
 }
 
+pub fn User.set_host(self, visit_id: Str, host: User) -> Reply {
+  @client.put("/visits/{visit_id}/host", json.object().put("host", host.id).finish())
+}
+
 pub fn User.see(self, visit_id: Str) -> Reply { @client.get("/visits/{visit_id}") }
 pub fn User.status_of(self, visit_id: Str) -> Text { @see(visit_id).text_at("status") }
 

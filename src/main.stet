@@ -16,6 +16,7 @@ import ./follow_ups
 import ./plans
 import ./privacy
 import ./reports
+import ./stand_ins
 import ./state { database }
 import ./visits
 
@@ -24,6 +25,7 @@ fn add_routes(edit router: http.Router<Text>) {
   plans.add_routes(edit router)
   board.add_routes(edit router)
   visits.add_routes(edit router)
+  stand_ins.add_routes(edit router)
   reports.add_routes(edit router)
   follow_ups.add_routes(edit router)
   router.health("/healthz", () => true)

@@ -14,6 +14,9 @@ fn set_up_circle(name: Str) -> Customer {
   (host, newcomer) = (cora.enlist(name), cora.enlist("{name}-new"))
   member = cora.add_member("{name}-member", every_days: 1, circle_limit: 2)
   for friend in [host, newcomer] { _ = cora.introduce(member, friend) }
+  handed_over = newcomer.ask_for(["2027-03-04"]).text_at("id")
+  _ = cora.set_host(handed_over, host)
+  _ = host.withdraw(handed_over)
   _ = cora.client.delete("/members/{member}/circle/{newcomer.id}")
   _ = cora.avoid(member, cora)
   _ = host.plan(`{"away":[{"from":"2027-03-06","to":"2027-03-07"}],"visits_per_day":3}`)
@@ -41,7 +44,7 @@ fn set_up_circle(name: Str) -> Customer {
   Customer {
     people: [host.client, newcomer.client],
     staff: [cora.client],
-    staff_only: ["/people", "/people/:id/role", "/members/*", "/follow-ups/*"],
+    staff_only: ["/people", "/people/:id/role", "/members/*", "/visits/:id/host", "/follow-ups/*"],
   }
 }
 
@@ -89,7 +92,7 @@ test "a friend whom the member now avoids can't tell where they've moved" {
       outsiders: [ann.client],
       () => cora.client.patch("/members/{ruth}", `{"address":"9 Oak Lane","notes":"Key in pot"}`),
     )
-    _ = [ann.with_key().ask(), ann.accept(visit), ann.withdraw(visit)]
+    _ = [ann.with_key().ask(), ann.accept(visit), ann.withdraw(visit), ann.set_host(visit, ann)]
   })
 }
 
@@ -100,13 +103,14 @@ test "no volunteer can tell a wish that doesn't change their own offers" {
     (cora, ann, ruth) = helpers.ann_knows_ruth()
     (bo, eve) = (cora.enlist("bo"), helpers.join("eve"))
     _ = ann.report(ann.ask_for(["2027-03-01"]).text_at("id"), "no_answer")
-    _ = ann.accept(bo.ask().text_at("id"))
+    visit = ann.accept(bo.ask().text_at("id")).text_at("id")
     wishes = `{"every_days":30,"circle_limit":9,"avoid":["ID"]}`.replace("ID", eve.id)
     _ = worlds.secretly(
       owner: cora.client,
       outsiders: [ann.client, bo.client, eve.client],
       () => cora.revise(ruth, wishes),
     )
+    for outsider in [ann, bo, eve] { _ = outsider.set_host(visit, eve) }
   })
 }
 

@@ -266,6 +266,18 @@ pub fn Member.accept_invitation(edit self) {
   @next_visit = @next_visit.map(visit => Visit { ..visit, is_invitation: false })
 }
 
+// The stand-in has already agreed to go, so there's no invitation left to answer.
+pub fn Member.hand_over_visit(edit self, stand_in: Str) {
+  proved require @circle.has(stand_in)
+
+  @next_visit = @next_visit.map(visit => Visit {
+    ..visit,
+    host: stand_in,
+    newcomer: if visit.newcomer == stand_in { none } else { visit.newcomer },
+    is_invitation: false,
+  })
+}
+
 // The host goes alone after all.
 pub fn Member.drop_newcomer(edit self) {
   @next_visit = @next_visit.map(visit => Visit { ..visit, newcomer: none })
