@@ -37,6 +37,18 @@ test "the most overdue member comes first, measured against their own wishes" {
   })
 }
 
+test "of two equally overdue members, the first added is offered, even for a later date" {
+  with_server(() => {
+    (cora, ann, ruth) = helpers.ann_knows_ruth()
+    _ = cora.introduce(ruth, cora.enlist("bo"))
+    _ = cora.introduce(cora.add_member("Sam"), ann)
+    _ = cora.revise(ruth, `{"good_days":["fri"]}`)
+    visit = ann.ask()
+    expect visit.status() == 201 and visit.text_at("member.id") == ruth
+    expect visit.text_at("date") == "2027-03-05"
+  })
+}
+
 test "a visit is on the first date that suits them both, within a week" {
   with_server(() => {
     cora = log_in("cora")
