@@ -44,7 +44,7 @@ fn check_can_host(state: State, member: Member, visit: Visit, stand_in: Str) {
     "they haven't been introduced to the member"
   } else if not state.availability_of(stand_in).is_free_on(visit.date) {
     "they aren't free on that date"
-  } else if not state.can_be_booked(stand_in, visit.date) {
+  } else if not state.can_take_over(stand_in, visit) {
     "they're full on that date"
   } else {
     return

@@ -152,6 +152,20 @@ test "a newcomer stands in only once they've been introduced, and then goes alon
   })
 }
 
+test "a newcomer who stands in is full only by their other visits" {
+  with_server(() => {
+    JointVisit { cora, bo, ruth, visit, .. } = helpers.accepted_visit()
+    for member in [ruth, cora.add_member("Sam")] { _ = cora.introduce(member, bo) }
+    other = book(bo, monday)
+    _ = bo.plan(`{"visits_per_day":1}`)
+    expect why_not(cora, ruth, bo) == "they're full on that date"
+
+    _ = bo.withdraw(other)
+    expect cora.set_host(visit, bo).status() == 200
+    expect refusal(bo.ask_for([monday])) == "409 not_free"
+  })
+}
+
 test "a host who is replaced has room again, and hasn't withdrawn" {
   with_server(() => {
     Cast { cora, ann, bo, cy, ruth } = two_friends()

@@ -246,6 +246,16 @@ pub fn State.can_be_invited(self, person_id: Str, date: Date) -> Bool {
     and @past_visits.count_by(it => it.withdrawn, (person_id, date)) == 0
 }
 
+// Whether they have time to become this open visit's host. It's already among its newcomer's
+// visits, and mustn't count against them twice.
+pub fn State.can_take_over(self, person_id: Str, visit: Visit) -> Bool {
+  if visit.newcomer != person_id { return @can_be_booked(person_id, visit.date) }
+  theirs = @availability_of(person_id)
+  if not theirs.is_free_on(visit.date) { return false }
+  limit = theirs.visits_per_day else return true
+  @count_visits(person_id, visit.date) <= limit
+}
+
 // This is for an id that's stored in another row.
 pub fn State.member(self, id: Str) -> Member {
   @members.get(id) else panic("no member is ever removed")
@@ -459,8 +469,13 @@ pub State is saved_state.Stored {
       visit = member?.next_visit else return true
       was = old_member?.next_visit
       is_same = was?.id == visit.id and was?.date == visit.date
-      had_host = is_same and was?.host == visit.host
-      if not had_host and not before.can_be_booked(visit.host, visit.date) { return false }
+      host_fits = if is_same and was is some(open) {
+        open.host == visit.host or before.can_take_over(visit.host, open)
+      } else {
+        before.can_be_booked(visit.host, visit.date)
+      }
+
+      if not host_fits { return false }
       newcomer = visit.newcomer else return true
       (is_same and was?.newcomer == newcomer) or before.can_be_booked(newcomer, visit.date)
     })

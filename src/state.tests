@@ -244,3 +244,23 @@ test "nobody is booked when they're full or not free" {
   )
   expect broken_rule(start, asker, state => book_ruth(edit state, asker)) == rule
 }
+
+fn send_bo_instead(edit state: State) { edit_ruth(edit state, ruth => ruth.hand_over_visit("bo")) }
+
+test "a stand-in has to be free, and not full of other visits, even if they were the newcomer" {
+  var start = congregation()
+  edit_ruth(edit start, ruth => ruth.introduce("ann"))
+  book_ruth(edit start, each("ann", "bo"))
+  edit_ruth(edit start, ruth => ruth.introduce("bo"))
+  start.availability.put("bo", Availability { visits_per_day: 1 })
+  expect broken_rule(start, "cora", send_bo_instead) is none
+
+  if each(true, false) {
+    start.availability.put("bo", Availability { days: [:tue] })
+  } else {
+    start.past_visits.put("v1", VisitRecord { ..record(:unreported), host: "bo" })
+  }
+
+  expect broken_rule(start, "cora", send_bo_instead)
+    == "nobody is booked when they're full or not free"
+}
