@@ -465,6 +465,21 @@ pub State is saved_state.Stored {
     kept_visits_are_kept = tx.keeps_rule("a visit that ends goes into the history", visits_are_kept)
     proved require kept_visits_are_kept
 
+    // Once a visit is in the history, it's the host there that counts.
+    open_hosts_stay = members.all_changes(before.members, (_, old_member, member) => {
+      was = old_member?.next_visit else return true
+      if member?.next_visit is some(visit) and visit.id == was.id { return visit.host == was.host }
+      before.past_visits.has(was.id) or past_visits.get(was.id)?.host == was.host
+    })
+
+    past_hosts_stay = past_visits.all_changes(before.past_visits, (_, old_record, record) => {
+      old_record is none or old_record?.host == record?.host
+    })
+
+    hosts_stay = by_coordinator or (open_hosts_stay and past_hosts_stay)
+    kept_hosts_stay = tx.keeps_rule("only a coordinator changes a visit's host", hosts_stay)
+    proved require kept_hosts_stay
+
     bookings_fit = members.all_changes(before.members, (_, old_member, member) => {
       visit = member?.next_visit else return true
       was = old_member?.next_visit

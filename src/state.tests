@@ -264,3 +264,22 @@ test "a stand-in has to be free, and not full of other visits, even if they were
   expect broken_rule(start, "cora", send_bo_instead)
     == "nobody is booked when they're full or not free"
 }
+
+fn lapse_under_bo(edit state: State) {
+  edit_ruth(edit state, ruth => ruth.end_visit("v2"))
+  state.past_visits.put("v2", VisitRecord { ..record(:unreported), host: "bo" })
+}
+
+test "only a coordinator changes a visit's host" {
+  rule = "only a coordinator changes a visit's host"
+  var start = congregation()
+  for friend in ["ann", "bo"] { edit_ruth(edit start, ruth => ruth.introduce(friend)) }
+  book_ruth(edit start, "ann")
+  expect broken_rule(start, "cora", send_bo_instead) is none
+
+  caller = each("ann", "bo", "")
+  expect broken_rule(start, caller, send_bo_instead) == rule
+  expect broken_rule(start, caller, lapse_under_bo) == rule
+  start.withdraw("ruth", "ann", Moment.epoch())
+  expect broken_rule(start, caller, lapse_under_bo) == rule
+}
