@@ -204,6 +204,38 @@ fn Model.set_role(edit self, who: Who, role: Str) {
   for member in 0..@members.size { @part(member, who) }
 }
 
+fn Model.set_host(edit self, sender: Who, who: Who, at: Int) {
+  (visit, plans) = (@visits[at], @plans[Int(who)])
+  others = @visits.count(other => {
+    other.id != visit.id
+      and other.on == visit.on
+      and other.includes(who)
+      and other.status != :canceled
+  })
+
+  can_go = not @waiting.has(who)
+    and @members[visit.member].circle.has(who)
+    and @members[visit.member].welcomes(who, visit.on)
+    and plans.is_free(visit.on)
+    and not (plans.per_day is some(most) and others >= most)
+  expected = if not @coordinators.has(sender) {
+    "coordinators_only"
+  } else if not visit.is_open() {
+    "ended"
+  } else if who != visit.host and not can_go {
+    "cannot_host"
+  } else {
+    "ok"
+  }
+
+  reply = @user(sender).set_host(visit.id, @user(who))
+  expect outcome(reply) == expected
+  if expected != "ok" { return }
+  if who != visit.host { @visits[at] = Visit { ..visit, host: who, status: :planned } }
+  if who == visit.newcomer { @visits[at].newcomer = none }
+  expect json.try_decode<ShownVisit>(reply.body) == @show(@visits[at], sender)
+}
+
 // ## What volunteers do
 
 data SentSpan is Json { from: Text, to: Text? }
@@ -537,13 +569,22 @@ fn Model.act_on_visit(edit self, edit rng: Rng, anyone: Who) {
   }
 }
 
+// Few circles have a second friend, so the stand-in is often introduced first.
+fn Model.send_stand_in(edit self, edit rng: Rng, anyone: Who, member: Int) {
+  if @visits.is_empty() { return }
+  at = @open_visit(member) else rng.below(@visits.size)
+  who = pick(edit rng, [anyone, @visits[at].newcomer else anyone])
+  if rng.chance(0.5) { @introduce(@visits[at].member, who) }
+  @set_host(pick(edit rng, [:cora, :cora, :cora, anyone]), who, at)
+}
+
 fn Model.take_step(edit self, edit rng: Rng) {
   for edit visit in @visits {
     if visit.is_open() and visit.on <= @today { visit.could_be_made = true }
   }
 
   (who, member) = (pick(edit rng, Who.all), rng.below(@members.size))
-  match rng.below(115) {
+  match rng.below(130) {
     0..=34 =>
       @ask(who, List.filled_by(rng.below(4), _ => @today + pick(edit rng, [0, 0, 0, 1, 2, 7])))
     35..=66 => @act_on_visit(edit rng, who)
@@ -557,6 +598,7 @@ fn Model.take_step(edit self, edit rng: Rng) {
       sender = pick(edit rng, [who, who, :cora, pick(edit rng, Who.all)])
       @plan(sender, who, random_plans(edit rng, @today))
     }
+    114..=128 => @send_stand_in(edit rng, who, member)
     else => {
       kill()
       start([])
@@ -590,7 +632,7 @@ test "the server agrees with a plain model of the rules" (seed: u64) {
     }
 
     for _ in 0..8 {
-      for _ in 0..12 { model.take_step(edit rng) }
+      for _ in 0..14 { model.take_step(edit rng) }
       model.compare_all()
     }
 
