@@ -53,6 +53,11 @@ fn User.introduce(self, member_id: Str, to: User) {
   _ = @api.request("/members/{member_id}/circle/{to.id}", web.Request { method: "PUT" })
 }
 
+fn User.set_host(self, visit_id: Str, host: User) {
+  body = json.object().put("host", host.id).finish()
+  _ = @api.request("/visits/{visit_id}/host", web.Request { method: "PUT", body: :json(body) })
+}
+
 fn largest_profile(avoid: List<Text>) -> Text {
   days: List<Text> = ["mon", "tue", "wed", "thu", "fri", "sat", "sun"]
   wishes = json.object()
@@ -139,6 +144,12 @@ fn main() {
   if follow_ups.size != 1 { panic("the follow-up is lost") }
   visits = bo.api.get_json<Rows>("/visits").items
   if visits.size != 1 { panic("Bo's own visit is lost") }
+
+  timed("sending each of a full circle as a stand-in", () => {
+    for friend in friends[2..] { cora.set_host(visits[0].id, friend) }
+    if not bo.api.get_json<Rows>("/visits").items.is_empty() { panic("Bo wasn't replaced") }
+    cora.set_host(visits[0].id, bo)
+  })
 
   _ = cora.api.post_json<Row>("/follow-ups/{follow_ups[0].id}/close", `{}`)
   send_longest_warnings(cora, bo, visits[0].id)
