@@ -5,7 +5,7 @@ import server/http { Request, Response, SignedIn }
 import server/verbs { Verbs }
 import ./access
 import ./member { Member, Visit }
-import ./state { State, database }
+import ./state { State, VisitRecord, database }
 import ./visits
 
 pub fn add_routes(edit router: http.Router<Text>) { router.write("PUT /visits/:id/host", set_host) }
@@ -21,6 +21,23 @@ fn set_host(caller: SignedIn<Text>, request: Request, id: Str, new: NewHost) -> 
 
 // Keep the route's decisions in here, where the claims reach them.
 fn save_host(edit state: State, caller_id: Str, id: Str, host: Str) {
+  claim succeeds == may_name(old state, caller_id, id, host)
+
+  // A refusal changes nothing, and nor does naming the present host.
+  claim if fails or (old state).find_visit(id)?.host == host { identical(state, old state) }
+
+  // So there's no follow-up, no withdrawal, and no change to a visit that has ended.
+  claim identical(state, State { ..old state, members: state.members })
+
+  // No other member changes, and nothing of this one but who is on their visit.
+  claim if succeeds {
+    (old state).find_visit(id) is some(record)
+      and state.members.differs_only_at(old state.members, record.member_id)
+      and (old state).members.row(record.member_id) is some(was)
+      and state.members.row(record.member_id) is some(now)
+      and is_handed_over(was, now, id, host)
+  }
+
   access.require_coordinator(state, caller_id)
   record = error.found(state.find_visit(id))
   error.check(state.people.has(host), "host must be an id from /people", code: "unknown_person")
@@ -32,6 +49,34 @@ fn save_host(edit state: State, caller_id: Str, id: Str, host: Str) {
   check_can_host(state, member, visit, host)
   member.hand_over_visit(host)
   state.members.put(record.member_id, member)
+}
+
+spec fn may_name(state: State, caller_id: Str, id: Str, host: Str) -> Bool {
+  visit = state.find_visit(id) else return false
+  state.role_of(caller_id) == :coordinator
+    and state.people.row(host) is not none
+    and state.past_visits.row(id) is none
+    and (host == visit.host or could_stand_in(state, visit, host))
+}
+
+spec fn could_stand_in(state: State, visit: VisitRecord, person_id: Str) -> Bool {
+  member = state.members.row(visit.member_id) else return false
+  state.role_of(person_id) != :waiting
+    and member.circle.has(person_id)
+    and not member.profile.wishes.avoid.has(person_id)
+    and state.has_time_to_stand_in(person_id, visit.date, visit.newcomer)
+}
+
+spec fn is_handed_over(was: Member, now: Member, id: Str, host: Str) -> Bool {
+  before = was.next_visit else return false
+  after = now.next_visit else return false
+  (now.profile, now.circle, now.added_on) == (was.profile, was.circle, was.added_on)
+    and (now.last_visited, now.last_unanswered) == (was.last_visited, was.last_unanswered)
+    and (before.id, after.id, after.date, after.host) == (id, id, before.date, host)
+    and if host != before.host {
+      not after.is_invitation
+        and after.newcomer == (if before.newcomer == host { none } else { before.newcomer })
+    }
 }
 
 // Someone who is waiting or avoided is outside the circle too, but introducing them wouldn't help.

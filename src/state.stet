@@ -211,6 +211,15 @@ pub spec fn State.has_time(self, person_id: Str, date: Date) -> Bool {
   @is_free(person_id, date) and not @is_full(person_id, date)
 }
 
+pub spec fn State.has_time_to_stand_in(self, person_id: Str, date: Date, newcomer: Text?) -> Bool {
+  if not @is_free(person_id, date) { return false }
+  limit = @availability.row(person_id)?.visits_per_day else return true
+  open = @members.rows_with(it => it.visitor, (person_id, date))
+  ended = @past_visits.rows_with(it => it.uncanceled, (person_id, date))
+  other_visits = open.size() + ended.size() - (if newcomer == person_id { 1 } else { 0 })
+  other_visits < limit
+}
+
 pub spec fn State.has_withdrawn(self, person_id: Str, date: Date) -> Bool {
   any id: Text {
     @past_visits.row(id) is some(past)
@@ -249,6 +258,8 @@ pub fn State.can_be_invited(self, person_id: Str, date: Date) -> Bool {
 // Whether they have time to become this open visit's host. It's already among its newcomer's
 // visits, and mustn't count against them twice.
 pub fn State.can_take_over(self, person_id: Str, visit: Visit) -> Bool {
+  claim result == @has_time_to_stand_in(person_id, visit.date, visit.newcomer)
+
   if visit.newcomer != person_id { return @can_be_booked(person_id, visit.date) }
   theirs = @availability_of(person_id)
   if not theirs.is_free_on(visit.date) { return false }
