@@ -1,6 +1,6 @@
 # Familiar Faces Visiting Board
 
-An HTTP service that offers visits to a congregation's volunteers. A coordinator records each homebound member's wishes. A volunteer asks for a visit and gets the most overdue member whom they could see. Volunteers say when they're free or away, and are booked or invited only for dates that they can make. Where a member has fewer than two steady friends, other volunteers get a joint visit with someone from the circle, who introduces them. NOTES.md has the finer rules.
+An HTTP service that offers visits to a congregation's volunteers. A coordinator records each homebound member's wishes. A volunteer asks for a visit and gets the most overdue member whom they could see. Volunteers say when they're free or away, and are booked or invited only for dates that they can make. Where a member has fewer than two steady friends, other volunteers get a joint visit with someone from the circle, who introduces them. If a host can't go, a coordinator can send a stand-in. NOTES.md has the finer rules.
 
 ## Running it
 
@@ -57,6 +57,7 @@ Bodies are JSON, and `?` marks a field that may be left out. A refusal is `{"err
 | `POST /members`, `PATCH /members/:id` | `name`, `address`, `notes?` (for visitors) and `wishes`: `every_days`, `good_days` (`mon` to `sun`), `circle_limit`, `avoid?` (people's ids), `is_paused?` |
 | `GET /members/:id`, `GET /members/:id/visits` | One member, and their past visits |
 | `PUT` or `DELETE /members/:id/circle/:volunteer` | Records an introduction made in person, or takes someone out |
+| `PUT /visits/:id/host` | Makes `host` (a person's id) the host of an open visit, which becomes `planned`. If they were its newcomer, it no longer has one. Naming the present host changes nothing. After a malformed body's 400, the refusals are 403 `coordinators_only`, 404, 400 `unknown_person`, 409 `ended` and 409 `cannot_host`, whose message says whether they're `waiting`, avoided, not yet introduced, not free or full |
 | `GET /follow-ups`, `POST /follow-ups/:id/close` | The open ones, or `?closed=true`. A `reason` is `no_answer`, `concern`, `called_off` or `unreported`. `raised_by` (`id`, `name` and `phone`) and `note` are who sent the warning and their words, or `null` and `""`. Closing takes `note?` |
 
 ## Limits
@@ -72,7 +73,8 @@ These hold for every route and background job (src/member.stet, and `State.rules
 
 - A circle is never larger than the member's number, and never has someone whom they'd prefer not to see.
 - Every open visit has a host from the member's circle, is on one of their good days, and has nobody whom they avoid. A paused member has none.
-- Nobody is put on an open visit, as its host or newcomer, for a date on which they're full or aren't free.
+- Nobody is put on an open visit, as its host or newcomer, for a date on which they're full or aren't free. When its newcomer becomes its host, that visit isn't counted against them.
+- Only a coordinator changes a visit's host.
 - A circle changes only by a coordinator's hand, or by gaining the newcomer of a joint visit that its host reports as having taken place.
 - Nobody who is `waiting` is in a circle or on an open visit. It's true of an empty store and each change keeps it so, but data that was saved before this proof isn't checked.
 - A member's last visit, from which their due date is counted, only moves to the date of a visit that's saved as `visited`, and the day that they were added never moves. Saving a visit as `no_answer` opens a new follow-up in the same change, and only a coordinator can close it.
@@ -84,6 +86,7 @@ These are proved of the function that does a route's work. That the route calls 
 
 - **Asking** (`book_best` in src/visits.stet). A volunteer is booked on a date that they gave, on which they're free and not full, with a member whom they could visit, and as its host only if they're in the circle. Nobody whom they could visit is passed over for someone who is less overdue today. If there's such a member, they do get a visit, unless they're `waiting`, have an invitation to answer or gave a date out of range. That includes a joint visit wherever a member has fewer than two steady friends, room for the newcomer, and a visit to join or a friend to invite. An invitation goes to the first friend in the circle who is free, isn't full and has no withdrawal saved for that date. That a host's withdrawal, and nothing else, is saved as one is only tested, and so is which code a refusal has.
 - **Availability** (`view` and `save_availability` in src/plans.stet). It's shown to and set by that volunteer and coordinators, and nobody else, and it's saved as it was sent. Setting it changes no circle or due date, and leaves that person on no open visit, today or later, when they aren't free. Such a visit ends, unless they're the newcomer and its host has agreed to it, and no other open visit changes. Its status once it has ended, and whether it opens a follow-up, are only tested.
+- **Sending a stand-in** (`save_host` in src/stand_ins.stet). It works exactly when a coordinator names, for an open visit, its present host or someone who can stand in as NOTES.md says. A stand-in becomes the host of a `planned` visit, whose newcomer stays unless it was them. Nothing else changes: not the visit's id, member or date, nor any circle, due date, follow-up or other visit. A refusal, or naming the present host, changes nothing at all. A refusal's code and message are only tested, and so is that the visit moves from one host's list to the other's.
 - **Reporting** (`save_report` in src/reports.stet). A report is taken, passed on or refused exactly when NOTES.md says so. Which code a refusal has is only tested. One that's taken is saved with the outcome and the note that were sent. `no_answer` leaves the member's last visit and circle as they were. `visited` counts for its planned date, and adds the newcomer if it names them and nobody else.
 - **Warnings** (`save_report` too). A warning from a volunteer who is let in and on the visit is never refused, unless it's a host's `visited` that names someone who can't be introduced. Each one that isn't refused opens exactly one follow-up, with its sender and their words, and no other report opens any. One that's passed on changes no visit, member or person. Before a visit's day, no report but its host's changes the visit.
 - **Ending without a report** (`lapse` in src/reports.stet, and `State.save_member`). A visit that lapses, or that a coordinator's change drops, goes into the history and opens a follow-up. When a visit lapses, and that a change drops no visit needlessly, are only tested.
@@ -94,6 +97,6 @@ These are proved of the function that does a route's work. That the route calls 
 - **Steady friends and cover** (src/roster.stet). Both are worked out from the saved availability as NOTES.md says. That the board shows them on the right line is only tested.
 - **Looking up one visit** (src/privacy.stet). Neither the reply nor a refusal depends on a member's wishes, unless they call a visit off. For someone outside the circle, nor does it depend on the address or notes. This says nothing of timing, and for the other routes it's only tested, by comparing two servers that differ in those.
 
-**Only tested:** retries, that the other volunteer sees no sign of a warning that's passed on, that no other part of a reply gives a note or someone's availability away, accepting and withdrawing, who may list people, the order of lists, ties, that the earliest date is chosen, signing in, requests that race, and surviving crashes and disk faults. src/model.tests compares the server with a plain model of the rules over random weeks, and test/run.stet runs a full board, and 200 of the longest warnings, through the built server. slow/full_circles.py, which takes a few minutes and is run by hand, times a full board with 99 friends in every circle and 20 spans for each.
+**Only tested:** retries, that the other volunteer sees no sign of a warning that's passed on, that no other part of a reply gives a note or someone's availability away, accepting and withdrawing, who may list people, the order of lists, ties, that the earliest date is chosen, signing in, requests that race, and surviving crashes and disk faults. src/model.tests compares the server with a plain model of the rules over random weeks, and test/run.stet runs a full board, a full circle of stand-ins, and 200 of the longest warnings through the built server. slow/full_circles.py, which takes a few minutes and is run by hand, times a full board with 99 friends in every circle and 20 spans for each.
 
 **Checked as it runs:** sizes and ranges, such as the length of a note, and that no two open visits share an id.
