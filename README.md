@@ -82,20 +82,27 @@ These hold for every route and background job (src/member.stet, and `State.rules
 - When anyone but its host cancels a visit, the time is saved. That decides whether the host can still report it.
 - Only a coordinator changes a member's wishes or someone else's role. Only that volunteer or a coordinator changes someone's availability.
 
-These are proved of the function that does a route's work. That the route calls it with the real caller, request and time zone, and sends its answer, is only tested:
+These are proved of the function that does a route's work. That the route calls it with the real caller, request and time zone, and sends its answer, is only tested. So are each refusal's code and message.
 
-- **Asking** (`book_best` in src/visits.stet). A volunteer is booked on a date that they gave, on which they're free and not full, with a member whom they could visit, and as its host only if they're in the circle. Nobody whom they could visit is passed over for someone who is less overdue today. If there's such a member, they do get a visit, unless they're `waiting`, have an invitation to answer or gave a date out of range. That includes a joint visit wherever a member has fewer than two steady friends, room for the newcomer, and a visit to join or a friend to invite. An invitation goes to the first friend in the circle who is free, isn't full and has no withdrawal saved for that date. That a host's withdrawal, and nothing else, is saved as one is only tested, and so is which code a refusal has.
-- **Availability** (`view` and `save_availability` in src/plans.stet). It's shown to and set by that volunteer and coordinators, and nobody else, and it's saved as it was sent. Setting it changes no circle or due date, and leaves that person on no open visit, today or later, when they aren't free. Such a visit ends, unless they're the newcomer and its host has agreed to it, and no other open visit changes. Its status once it has ended, and whether it opens a follow-up, are only tested.
-- **Sending a stand-in** (`save_host` in src/stand_ins.stet). It works exactly when a coordinator names, for an open visit, its present host or someone who can stand in as NOTES.md says. A stand-in becomes the host of a `planned` visit, whose newcomer stays unless it was them. Nothing else changes: not the visit's id, member or date, nor any circle, due date, follow-up or other visit. A refusal, or naming the present host, changes nothing at all. A refusal's code and message are only tested, and so is that the visit moves from one host's list to the other's.
-- **Reporting** (`save_report` in src/reports.stet). A report is taken, passed on or refused exactly when NOTES.md says so. Which code a refusal has is only tested. One that's taken is saved with the outcome and the note that were sent. `no_answer` leaves the member's last visit and circle as they were. `visited` counts for its planned date, and adds the newcomer if it names them and nobody else.
-- **Warnings** (`save_report` too). A warning from a volunteer who is let in and on the visit is never refused, unless it's a host's `visited` that names someone who can't be introduced. Each one that isn't refused opens exactly one follow-up, with its sender and their words, and no other report opens any. One that's passed on changes no visit, member or person. Before a visit's day, no report but its host's changes the visit.
-- **Ending without a report** (`lapse` in src/reports.stet, and `State.save_member`). A visit that lapses, or that a coordinator's change drops, goes into the history and opens a follow-up. When a visit lapses, and that a change drops no visit needlessly, are only tested.
+- **Asking** (`book_best` in src/visits.stet).
+  - A volunteer is booked on a date that they asked for, on which they're free and not full. They're the host only if they're in the member's circle.
+  - They get the member who is most overdue today, of those whom they could visit by the rules on offers in NOTES.md. That includes a joint visit wherever a member has fewer than two steady friends, room for the newcomer, and a visit to join or a friend to invite.
+  - If there's such a member, they do get a visit, unless they're `waiting`, have an invitation to answer or gave a date out of range.
+  - An invitation goes to the first friend in the circle who is free, isn't full and has no withdrawal saved for that date. That the visit stays `invited` until that friend answers is only tested, and so is what counts as a withdrawal. In data from the earliest builds, a visit that was called off wrongly counts as one (REVIEWS.md).
+- **Availability** (`view` and `save_availability` in src/plans.stet). That volunteer and coordinators can ask for it or set it, and anyone else is refused. It's saved as it was sent. Setting it changes no circle or due date, and leaves that person on no open visit, today or later, when they aren't free. Such a visit ends, unless they're the newcomer and its host has agreed to it, and no other open visit changes. It's only tested that the reply shows that person's saved availability, what status such a visit ends with, and whether it opens a follow-up.
+- **Sending a stand-in** (`save_host` in src/stand_ins.stet). It works exactly when the caller is a coordinator, the visit is open, and the person named is its present host or can stand in. That means that they're let in, in the circle, not avoided, free on that date and not full of other visits. A stand-in becomes the host of a `planned` visit, whose newcomer stays unless it was them. Nothing else changes: not the visit's id, member or date, nor any circle, due date, follow-up or other visit. A refusal, or naming the present host, changes nothing at all. That the visit moves from one host's list to the other's is only tested.
+- **Reporting** (`save_report` in src/reports.stet).
+  - Until a visit has a report, it takes its host's `no_answer` at any time. From its day on, it also takes its host's `visited` or its newcomer's `no_answer`. Any other report from either of them is passed on if it's a warning, and otherwise refused.
+  - `visited` isn't taken if the host withdrew, or if the visit was canceled before its day. Nor is it taken with `introduced`, unless that's the newcomer and the visit is still open.
+  - A report that's taken is saved with the outcome and the note that were sent. `no_answer` leaves the member's last visit and circle as they were. `visited` counts for its planned date, and adds only the person in `introduced` to the circle.
+- **Warnings** (`save_report` too). A warning from a volunteer who is let in and still on the visit is never refused, unless it's a host's `visited` whose `introduced` can't be taken. A host who has been replaced, or a newcomer who has left a planned visit, is no longer on it, so their warning is refused. Each warning that isn't refused opens exactly one follow-up, with its sender and their words, and no other report opens any. One that's passed on changes no visit, member or person. Before a visit's day, no report but its host's changes the visit.
+- **Ending without a report** (`lapse` in src/reports.stet, and `State.save_member`). A visit goes into the history and opens a follow-up if it lapses, or if a coordinator's change to the member's wishes or circle cancels it. It's only tested that a visit lapses on time, and that such a change cancels no visit needlessly.
 - **Setting a role** (`save_role` in src/accounts.stet). Any role but `waiting` leaves every circle and open visit as it was.
 - **Showing a visit** (`view` in src/visits.stet, which makes every visit in a reply). It's shown only to a coordinator, or to a volunteer who is on it. It has the address and notes only for its host while it's open, and so never for someone who is outside the circle or avoided. A report's note goes to coordinators and to its writer, and anyone else gets `""`. Where an older report doesn't name its writer, the host gets it only if nobody else could have sent it.
 - **Showing a follow-up** (src/follow_ups.stet). It's made only for a coordinator. That it shows the saved sender and words is only tested.
-- **Showing a member** (src/board.stet). The board and a member's page are made only for a coordinator.
+- **Showing a member** (src/board.stet). The board and a member's page are made only for a coordinator. What they show is only tested.
 - **Steady friends and cover** (src/roster.stet). Both are worked out from the saved availability as NOTES.md says. That the board shows them on the right line is only tested.
-- **Looking up one visit** (src/privacy.stet). Neither the reply nor a refusal depends on a member's wishes, unless they call a visit off. For someone outside the circle, nor does it depend on the address or notes. This says nothing of timing, and for the other routes it's only tested, by comparing two servers that differ in those.
+- **Looking up one visit** (src/privacy.stet). Neither the reply nor a refusal depends on a member's wishes, unless they call a visit off. For someone outside the circle, nor does it depend on the address or notes. This says nothing of timing. The other routes are only tested, by comparing two servers that differ in those. Offers do give something away: a volunteer can work out some of a member's wishes from them, and some of a friend's availability.
 
 **Only tested:** retries, that the other volunteer sees no sign of a warning that's passed on, that no other part of a reply gives a note or someone's availability away, accepting and withdrawing, who may list people, the order of lists, ties, that the earliest date is chosen, signing in, requests that race, and surviving crashes and disk faults. src/model.tests compares the server with a plain model of the rules over random weeks, and test/run.stet runs a full board, a full circle of stand-ins, and 200 of the longest warnings through the built server. slow/full_circles.py, which takes a few minutes and is run by hand, times a full board with 99 friends in every circle and 20 spans for each.
 
