@@ -1,7 +1,7 @@
 // Scenes of warnings that can't be taken as a visit's report, and are passed on to a coordinator.
 import json
 import tasks
-import server/scenarios { Reply, day, wait }
+import server/scenarios { Reply, day, kill, start, wait }
 import ./helpers { JointVisit, refusal, with_server }
 
 with scenarios
@@ -171,5 +171,108 @@ test "a newcomer's knock ends the visit from its day, in the congregation's own 
     wait(1h)
     expect answer(bo.report_noting(visit, "no_answer", "Monday")) == "200 no_answer"
     expect cora.warnings() == ["no_answer by bo: Sunday", "no_answer by bo: Monday"]
+  })
+}
+
+const away_from_today = `{"away":[{"from":"2027-03-01"}]}`
+
+fn has_only_id(reply: Reply, visit_id: Str) -> Bool {
+  reply.status() == 202 and reply.body == json.object().put("id", visit_id).finish()
+}
+
+test "a host who has been replaced can warn, and do nothing else" {
+  with_server(() => {
+    (cora, ann, ruth) = helpers.ann_knows_ruth()
+    (bo, cy) = (cora.enlist("bo"), cora.enlist("cy"))
+    _ = cora.introduce(ruth, bo)
+    visit = ann.ask_for(["2027-03-01"]).text_at("id")
+    expect cora.set_host(visit, bo).status() == 200
+    for _ in 0..2 {
+      expect has_only_id(ann.with_key().report_noting(visit, "no_answer", "Mail piling up"), visit)
+    }
+
+    expect cora.warnings() == ["no_answer by ann: Mail piling up"]
+    expect bo.status_of(visit) == "planned"
+    refused = [ann.see(visit), ann.report(visit, "visited"), ann.accept(visit), ann.withdraw(visit)]
+    for reply in refused { expect refusal(reply) == "404 not_found" }
+    expect refusal(cy.report(visit, "no_answer")) == "404 not_found"
+
+    expect bo.report(visit, "visited").status() == 200
+    expect cora.look_up(ruth).text_at("last_visited") == "2027-03-01"
+    expect has_only_id(ann.report_concern(visit, "She was thin"), visit)
+    _ = cora.set_role(ann, "waiting")
+    expect refusal(ann.report_concern(visit, "And pale")) == "403 volunteers_only"
+    expect cora.warnings() == ["no_answer by ann: Mail piling up", "concern by ann: She was thin"]
+  })
+}
+
+test "each newcomer who has left a visit can warn, even after a restart" {
+  with_server(() => {
+    JointVisit { cora, ann, bo, visit, .. } = helpers.accepted_visit()
+    cy = cora.enlist("cy")
+    expect bo.withdraw(visit).status() == 204
+    expect cy.ask_for(["2027-03-01"]).text_at("id") == visit
+    expect cy.plan(away_from_today).status() == 200
+
+    kill()
+    start([])
+    expect has_only_id(bo.report_concern(visit, "She had fallen"), visit)
+    expect has_only_id(cy.report(visit, "no_answer"), visit)
+    expect ann.status_of(visit) == "planned" and ann.see(visit).json_at("newcomer") == "null"
+    expect cora.warnings() == ["concern by bo: She had fallen", "no_answer by cy: "]
+  })
+}
+
+test "someone who has left a visit can warn however it ended" {
+  with_server(() => {
+    JointVisit { cora, ann, bo, ruth, visit } = helpers.accepted_visit()
+    _ = bo.withdraw(visit)
+    match each(0..4) {
+      0 => expect ann.report(visit, "no_answer").status() == 200
+      1 => expect ann.withdraw(visit).status() == 204
+      2 => expect cora.avoid(ruth, ann).status() == 200
+      else => wait(3 * day)
+    }
+
+    (seen_by_ann, earlier) = (ann.see(visit).body, cora.warnings())
+    expect has_only_id(bo.report_noting(visit, "no_answer", "Curtains shut"), visit)
+    expect cora.warnings() == earlier + ["no_answer by bo: Curtains shut"]
+    expect ann.see(visit).body == seen_by_ann
+  })
+}
+
+test "a retry of a warning shows the visit only while its sender is on it" {
+  with_server(() => {
+    (cora, ann, ruth) = helpers.ann_knows_ruth()
+    bo = cora.enlist("bo")
+    _ = cora.introduce(ruth, bo)
+    visit = ann.ask_for(["2027-03-02"]).text_at("id")
+    expect answer(ann.with_key().report_concern(visit, "She sounded cross")) == "202 planned"
+    _ = cora.set_host(visit, bo)
+    expect has_only_id(ann.with_key().report_concern(visit, "She sounded cross"), visit)
+
+    _ = cora.set_host(visit, ann)
+    expect answer(ann.with_key().report_concern(visit, "She sounded cross")) == "202 planned"
+    expect answer(ann.report(visit, "no_answer")) == "200 no_answer"
+    expect cora.warnings() == ["concern by ann: She sounded cross", "no_answer by ann: "]
+  })
+}
+
+test "a knock gets through when it's sent just as its host is replaced" {
+  with_server(() => {
+    (cora, ann, ruth) = helpers.ann_knows_ruth()
+    bo = cora.enlist("bo")
+    _ = cora.introduce(ruth, bo)
+    visit = ann.ask_for(["2027-03-01"]).text_at("id")
+    statuses = simulate(only: [], () => tasks.map_index(2, i => {
+      if i == 0 {
+        cora.set_host(visit, bo).status()
+      } else {
+        ann.report(visit, "no_answer").status()
+      }
+    }))
+
+    expect statuses == [200, 202] or statuses == [409, 200]
+    expect cora.warnings() == ["no_answer by ann: "]
   })
 }
