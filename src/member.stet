@@ -38,6 +38,7 @@ pub data Visit {
   host: Text,
   newcomer: Text? = none,
   is_invitation: Bool = false,
+  left_by: List<Text> = [],  // everyone who has left it, even if they've since come back
 }
 
 pub type Member {

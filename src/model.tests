@@ -47,6 +47,7 @@ data Visit {
   note: Text = "",
   writer: Who? = none,
   could_be_made: Bool = false,  // It was open when its day came, and its host hasn't withdrawn.
+  ever_on: List<Who> = [],      // everyone who was on it at the start of any step
 }
 
 fn Visit.is_open(self) -> Bool { @status is :invited | :planned }
@@ -392,16 +393,20 @@ fn Model.report(edit self, who: Who, at: Int, report: Report) {
   ]
 
   is_warning = not was_answered or concern
+  reason = if was_answered { "concern" } else { "no_answer" }
+  follow_up = FollowUp { reason, visit_id: visit.id, raised_by: who.name, note }
+  if is_warning and visit.ever_on.has(who) and not visit.includes(who) and not @waiting.has(who) {
+    expect reply.status() == 202 and reply.body == json.object().put("id", visit.id).finish()
+    @follow_ups.push(follow_up)
+    return
+  }
+
   is_passed_on = is_warning and obstacles.any(obstacle => obstacle.1)
   is_expected = introduced is none or (visit.is_open() and introduced == visit.newcomer)
   refusals = obstacles + [("not_expected", was_answered and not is_expected)]
   if not @check(reply, who, visit, if is_passed_on { [] } else { refusals }) { return }
 
-  if is_warning {
-    reason = if was_answered { "concern" } else { "no_answer" }
-    @follow_ups.push(FollowUp { reason, visit_id: visit.id, raised_by: who.name, note })
-  }
-
+  if is_warning { @follow_ups.push(follow_up) }
   if not is_passed_on { @take_report(who, at, report) }
   expect reply.status() == if is_passed_on { 202 } else { 200 }
   expect json.try_decode<ShownVisit>(reply.body) == @show(@visits[at], who)
@@ -581,6 +586,7 @@ fn Model.send_stand_in(edit self, edit rng: Rng, anyone: Who, member: Int) {
 fn Model.take_step(edit self, edit rng: Rng) {
   for edit visit in @visits {
     if visit.is_open() and visit.on <= @today { visit.could_be_made = true }
+    visit.ever_on = Who.all.filter(who => visit.includes(who) or visit.ever_on.has(who))
   }
 
   (who, member) = (pick(edit rng, Who.all), rng.below(@members.size))
@@ -620,6 +626,23 @@ fn Model.report_what_was_made(edit self) {
   }
 }
 
+// Whatever has happened to a visit, everyone who was ever on it can still get a warning through.
+fn Model.warn_of_every_visit(edit self, edit rng: Rng) {
+  for at in 0..@visits.size {
+    for who in copy @visits[at].ever_on {
+      opened = @follow_ups.size
+      @report(who, at, Report {
+        was_answered: rng.chance(0.5),
+        concern: true,
+        introduced: none,
+        note: "Last",
+      })
+
+      expect @follow_ups.size == opened + 1
+    }
+  }
+}
+
 test "the server agrees with a plain model of the rules" (seed: u64) {
   set_time_limit(5m)
   with_server(() => {
@@ -637,6 +660,7 @@ test "the server agrees with a plain model of the rules" (seed: u64) {
     }
 
     model.report_what_was_made()
+    model.warn_of_every_visit(edit rng)
     model.compare_all()
   })
 }

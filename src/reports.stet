@@ -60,9 +60,9 @@ fn save_report(edit state: State, edit tx: Tx, id: Str, sent: Report, zone: Zone
       and (saved.host, saved.newcomer) == (visit.host, visit.newcomer)
   }
 
-  // Whatever has become of a visit, a warning from a volunteer on it is never turned away, unless
-  // it also says that someone was introduced.
-  claim if is_on_visit(old state, old tx.user_id, id)
+  // Whatever has become of a visit, a warning from a volunteer who has ever been on it is never
+  // turned away, unless it also says that someone was introduced.
+  claim if has_been_on_visit(old state, old tx.user_id, id)
       and (sent.outcome is :no_answer or (sent.concern and sent.introduced is none)) {
     succeeds
   }
@@ -122,9 +122,10 @@ fn save_report(edit state: State, edit tx: Tx, id: Str, sent: Report, zone: Zone
   :taken
 }
 
-spec fn is_on_visit(state: State, caller_id: Str, id: Str) -> Bool {
+spec fn has_been_on_visit(state: State, caller_id: Str, id: Str) -> Bool {
   visit = state.find_visit(id) else return false
-  state.role_of(caller_id) != :waiting and (visit.host == caller_id or visit.newcomer == caller_id)
+  state.role_of(caller_id) != :waiting
+    and (visit.host == caller_id or visit.newcomer == caller_id or visit.left_by.has(caller_id))
 }
 
 // It's none if the report should be refused.
@@ -137,7 +138,7 @@ spec fn right_handling(
   zone: Zone,
 ) -> Handling? {
   visit = state.find_visit(id) else return none
-  if not is_on_visit(state, caller_id, id) { return none }
+  if not has_been_on_visit(state, caller_id, id) { return none }
   if not may_report(visit, caller_id, sent.outcome, today, zone) {
     return if sent.outcome is :no_answer or sent.concern { :passed_on } else { none }
   }
@@ -155,6 +156,7 @@ spec fn may_report(
   today: Date,
   zone: Zone,
 ) -> Bool {
+  if visit.host != caller_id and visit.newcomer != caller_id { return false }
   if visit.status is :visited | :no_answer { return false }
   if outcome is :no_answer { return visit.host == caller_id or today >= visit.date }
   if visit.host != caller_id or today < visit.date { return false }

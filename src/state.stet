@@ -86,6 +86,22 @@ pub data VisitRecord {
   was_introduced: Bool = false,
   called_off_at: Moment? = none,  // when it was canceled, unless that was by its host's withdrawal
   was_withdrawn_first: Bool = false,  // Its host had withdrawn before it was reported.
+  left_by: List<Text> = [],
+}
+
+// Whether this person is on it, or ever was.
+pub fn VisitRecord.has_had(self, person_id: Str) -> Bool {
+  @host == person_id or @newcomer == person_id or @left_by.has(person_id)
+}
+
+fn VisitRecord.remembers(self, earlier: VisitRecord) -> Bool {
+  claim result == every id: Text {
+    if earlier.has_had(id) { @has_had(id) }
+  }
+
+  @has_had(earlier.host)
+    and @has_had(earlier.newcomer else earlier.host)
+    and earlier.left_by.all(id => @has_had(id))
 }
 
 pub fn VisitRecord.host_withdrew(self) -> Bool {
@@ -99,6 +115,7 @@ pub fn record_of(member_id: Str, visit: Visit) -> VisitRecord {
     host: visit.host,
     newcomer: visit.newcomer,
     status: if visit.is_invitation { :invited } else { :planned },
+    left_by: visit.left_by,
   }
 }
 
@@ -278,7 +295,7 @@ pub fn State.find_visit(self, id: Str) -> VisitRecord? {
   claim if @past_visits.row(id) is none and result is some(found) {
     @members.row(found.member_id)?.next_visit is some(visit)
       and (visit.id, visit.date) == (id, found.date)
-      and (visit.host, visit.newcomer) == (found.host, found.newcomer)
+      and (visit.host, visit.newcomer, visit.left_by) == (found.host, found.newcomer, found.left_by)
       and found.status == (if visit.is_invitation { Status.invited } else { Status.planned })
   }
 
@@ -574,6 +591,27 @@ pub State is saved_state.Stored {
     kept_follow_ups_stay =
       tx.keeps_rule("a follow-up stays until a coordinator closes it", follow_ups_stay)
     proved require kept_follow_ups_stay
+
+    // That's who may send a warning about it.
+    open_visits_remember = members.all_changes(before.members, (id, old_member, member) => {
+      was = old_member?.next_visit else return true
+      if member?.next_visit is some(visit) and visit.id == was.id {
+        return record_of(id, visit).remembers(record_of(id, was))
+      }
+
+      before.past_visits.has(was.id)
+        or (past_visits.get(was.id) is some(record) and record.remembers(record_of(id, was)))
+    })
+
+    past_visits_remember = past_visits.all_changes(before.past_visits, (_, old_record, record) => {
+      was = old_record else return true
+      record is some(now) and now.remembers(was)
+    })
+
+    visits_remember = open_visits_remember and past_visits_remember
+    kept_visits_remember =
+      tx.keeps_rule("a visit remembers everyone who has been on it", visits_remember)
+    proved require kept_visits_remember
 
     if not tx.skips_proof {
       proved require if before.circles_are_volunteers() { after.circles_are_volunteers() }

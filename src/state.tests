@@ -146,7 +146,7 @@ test "a visit that someone else cancels says when" {
 }
 
 fn end_joint_visit(edit state: State, status: Status, introduced: Str) {
-  state.past_visits.put("v1", record(status))
+  state.past_visits.put("v1", VisitRecord { ..record(status), newcomer: "bo" })
   edit_ruth(edit state, ruth => {
     ruth.end_visit("v1")
     ruth.introduce(introduced)
@@ -282,4 +282,26 @@ test "only a coordinator changes a visit's host" {
   expect broken_rule(start, caller, lapse_under_bo) == rule
   start.withdraw("ruth", "ann", Moment.epoch())
   expect broken_rule(start, caller, lapse_under_bo) == rule
+}
+
+fn end_under_ann(edit state: State, left_by: List<Text>) {
+  edit_ruth(edit state, ruth => ruth.end_visit("v2"))
+  state.past_visits.put("v2", VisitRecord { ..record(:unreported), left_by })
+}
+
+test "a visit remembers everyone who has been on it" {
+  rule = "a visit remembers everyone who has been on it"
+  var start = congregation()
+  edit_ruth(edit start, ruth => ruth.introduce("ann"))
+  book_ruth(edit start, "bo")
+  expect broken_rule(start, "cora", state => end_under_ann(edit state, ["bo"])) is none
+  expect broken_rule(start, "cora", state => end_under_ann(edit state, [])) == rule
+  expect broken_rule(start, "cora", state => {
+    edit_ruth(edit state, ruth => ruth.end_visit("v2"))
+    book_ruth(edit state, "ann")
+  }) == rule
+
+  end_under_ann(edit start, ["bo"])
+  expect broken_rule(start, "cora", state => end_under_ann(edit state, [])) == rule
+  expect broken_rule(start, "cora", state => state.past_visits.remove("v2")) == rule
 }
