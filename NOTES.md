@@ -12,7 +12,7 @@
 5. A volunteer who asks gets the most overdue member whom they could visit.
 6. Only coordinators see or change a member's wishes, and only coordinators and the member's own circle see an address.
 7. Only coordinators and its writer ever see a volunteer's note.
-8. A warning from a volunteer who is let in and on the visit always opens a follow-up with their name and words, unless the request is malformed or refused as `not_expected`.
+8. A well-formed warning from a volunteer who is let in, and has ever been on the visit, always opens a follow-up with their name and words, unless it's refused as `not_expected`.
 9. A warning that's passed on changes no visit, circle or due date.
 10. Nobody is booked or invited for a date on which they're full or aren't free.
 11. Setting availability never changes a circle or a due date, and never leaves someone on an open visit, today or later, when they aren't free.
@@ -58,13 +58,14 @@
 - Any open visit can have one, even after its day. An invitation becomes `planned`. The newcomer stays, unless they're the stand-in.
 - Naming the present host of an open visit changes nothing and is never `cannot_host`, so an invitation stays one.
 - The old host hasn't withdrawn, and may be invited for that date again. No follow-up opens, so the coordinator has to tell them and any newcomer.
-- The old host is no longer on the visit, and gets 404 for it. If they went anyway, they have to phone the coordinator with any warning.
+- The old host has left the visit. If they went anyway, they can send a warning, but can't report it.
 
 ### Reports
 - Only the host's `visited` is taken, on its day or later. It isn't if they withdrew, or if the visit was canceled before its day, even if they went anyway.
 - A visit that a coordinator's change, a change of availability or a newcomer cancels on its day, or later, may already have been made. So its host can still report it, but a coordinator has to record any introduction.
 - A host's `no_answer` is taken at any time, and a newcomer's on the visit's day or later, even if it was canceled. The first report that's taken is final.
 - A warning that can't be taken is passed on instead of being refused as `already_reported`, `hosts_only`, `canceled` or `too_early`. So is a newcomer's early `no_answer`. Its `introduced` is ignored, and the other volunteer sees no sign of it. Each one opens its own follow-up.
+- A replaced host has *left* the visit, and so has a newcomer who came off a planned one. Their warning is passed on whatever its date or status, and anything else that they send about it gets 404. If they're put back on it, they're on it like anyone else.
 - A host's warning that could be taken, but whose `introduced` isn't the visit's newcomer, is refused as `not_expected` and opens nothing. They can send it again without `introduced`.
 - Anyone who may not read a report's note gets `""`. Older reports don't name their writer. It's taken to be the host, unless it's a joint visit's `no_answer`, whose note only coordinators see.
 - A visit that's still open at 00:00 UTC three days after its date lapses as `unreported`, which opens a follow-up and frees the member. It can still be reported, but a coordinator then has to record any introduction.
@@ -78,7 +79,7 @@
 - Members and accounts are never deleted. Pause a member who has moved or died. There's no password reset: someone who is locked out joins again, and needs their circles and any `avoid` entries recorded again.
 
 ### Retries
-- A retry of `POST /visits`, an acceptance or a report, with the same `idempotency-key`, changes nothing and shows the visit as it is now. So its `status` may be `canceled`, and a newcomer who has since left it, or a host who has been replaced, gets 404.
+- A retry of `POST /visits`, an acceptance or a report, with the same `idempotency-key`, changes nothing and shows the visit as it is now. So its `status` may be `canceled`. Someone who has left it gets 404, or for a warning, 202 with only its `id`.
 - A retry of sending a stand-in changes nothing and gets the first reply, like a coordinator's other changes.
 - A key lasts a day. After that, the same request is done again.
 - Once someone's role has been set, a retry of any earlier write of theirs gets 409 `already_done`.

@@ -271,17 +271,19 @@ pub fn Member.accept_invitation(edit self) {
 pub fn Member.hand_over_visit(edit self, stand_in: Str) {
   proved require @circle.has(stand_in)
 
-  @next_visit = @next_visit.map(visit => Visit {
-    ..visit,
-    host: stand_in,
-    newcomer: if visit.newcomer == stand_in { none } else { visit.newcomer },
-    is_invitation: false,
-  })
+  var visit = @next_visit else return
+  visit.left_by.push_unique(visit.host)
+  visit.host = stand_in
+  if visit.newcomer == stand_in { visit.newcomer = none }
+  visit.is_invitation = false
+  @next_visit = visit
 }
 
 // The host goes alone after all.
 pub fn Member.drop_newcomer(edit self) {
-  @next_visit = @next_visit.map(visit => Visit { ..visit, newcomer: none })
+  var visit = @next_visit else return
+  if visit.newcomer.take() is some(newcomer) { visit.left_by.push_unique(newcomer) }
+  @next_visit = visit
 }
 
 // Frees the member for another visit, if this is the one that they're waiting for.

@@ -108,7 +108,8 @@ spec fn is_replanned(was: Member, now: Member, id: Str, sent: Availability, toda
       if visit.host == id or visit.is_invitation {
         now.next_visit is none
       } else {
-        now.next_visit == Visit { ..visit, newcomer: none }
+        now.next_visit is some(kept)
+          and kept == Visit { ..visit, newcomer: none, left_by: kept.left_by }
       }
     } else {
       now.next_visit == was.next_visit

@@ -36,10 +36,22 @@ type Handling = taken | passed_on
 fn report(caller: SignedIn<Text>, request: Request, id: Str, sent: Report) -> Response {
   response = database.write(request, caller, (state, tx) => {
     handling = save_report(edit state, edit tx, id, sent, calendar.local_zone())
-    http.json_of(if handling is :taken { 200 } else { 202 }, visits.view(state, tx.user_id, id))
+    reply(state, tx.user_id, id, status: if handling is :taken { 200 } else { 202 })
   })
 
-  visits.refresh_repeat(caller, request, response)
+  // This does the job of `visits.refresh_repeat`, which would refuse someone who has left the
+  // visit.
+  if not response.is_repeat { return response }
+  database.read(request, state => reply(state, caller.id, id, response.status)).as_repeat()
+}
+
+// All that's shown to someone who has left the visit.
+data Receipt is Json { id: Text }
+
+fn reply(state: State, caller_id: Str, id: Str, status: http.Success) -> Response {
+  record = access.visit_to_warn_of(state, caller_id, id)
+  if not access.is_on_visit(record, caller_id) { return http.json_of(status, Receipt { id }) }
+  http.json_of(status, visits.view(state, caller_id, id))
 }
 
 // Keep the route's decisions in here, where the claims reach them.
@@ -105,7 +117,7 @@ fn save_report(edit state: State, edit tx: Tx, id: Str, sent: Report, zone: Zone
       }
   }
 
-  record = access.own_visit(state, tx.user_id, id)
+  record = access.visit_to_warn_of(state, tx.user_id, id)
   today = zone.to_local(tx.now).date
   check_can_be_taken(record, tx.user_id, sent.outcome, today, zone) catch refusal {
     if not sent.is_warning() { fail refusal }
@@ -196,6 +208,7 @@ spec fn is_still_waiting(was: Member, now: Member, knocked_on: Date) -> Bool {
 }
 
 fn check_can_be_taken(record: VisitRecord, sender: Str, outcome: Outcome, today: Date, zone: Zone) {
+  access.require_on_visit(record, sender)
   if record.status.is_reported() {
     fail error.conflict("that visit has been reported", code: "already_reported")
   }
