@@ -2,7 +2,7 @@
 import json
 import tasks
 import server/scenarios { Reply, day, kill, start, wait }
-import ./helpers { JointVisit, refusal, with_server }
+import ./helpers { JointVisit, User, refusal, with_server }
 
 with scenarios
 
@@ -90,15 +90,44 @@ test "a concern gets through before the visit's day, but only from someone who i
   })
 }
 
-test "a host's warning that names the wrong newcomer is refused, and can be sent again" {
+const away_from_today = `{"away":[{"from":"2027-03-01"}]}`
+
+fn introduce_with_concern(host: User, visit_id: Str, newcomer: User) -> Reply {
+  worried = json.object()
+    .put("outcome", "visited")
+    .put("concern", true)
+    .put("note", "She had fallen")
+    .put("introduced", newcomer.id)
+  host.client.post("/visits/{visit_id}/report", worried.finish())
+}
+
+test "a concern that names the wrong newcomer gets through, and the host can report again" {
   with_server(() => {
-    JointVisit { cora, ann, visit, .. } = helpers.accepted_visit()
-    worried =
-      json.object().put("outcome", "visited").put("concern", true).put("introduced", cora.id)
-    expect answer(ann.client.post("/visits/{visit}/report", worried.finish())) == "409 not_expected"
+    JointVisit { cora, ann, bo, ruth, visit } = helpers.accepted_visit()
+    has_bo_left = each(true, false)
+    if has_bo_left { expect bo.plan(away_from_today).status() == 200 }
+    named = if has_bo_left { bo } else { cora }
+    expect answer(ann.report_introducing(visit, named)) == "409 not_expected"
     expect cora.warnings().is_empty()
-    expect answer(ann.report_concern(visit, "She had fallen")) == "200 visited"
+
+    expect answer(introduce_with_concern(ann, visit, named)) == "202 planned"
+    expect cora.look_up(ruth).json_at("last_visited") == "null"
+    expect answer(ann.report(visit, "visited")) == "200 visited"
+    expect cora.look_up(ruth).text_at("last_visited") == "2027-03-01"
+    expect cora.circle_of(ruth) == ["ann"]
     expect cora.warnings() == ["concern by ann: She had fallen"]
+  })
+}
+
+test "a concern that comes with too late an introduction gets through" {
+  with_server(() => {
+    JointVisit { cora, ann, bo, ruth, visit } = helpers.accepted_visit()
+    status = each("unreported", "canceled")
+    if status == "unreported" { wait(3 * day) } else { _ = cora.avoid(ruth, bo) }
+    earlier = cora.warnings()
+    expect answer(introduce_with_concern(ann, visit, bo)) == "202 {status}"
+    expect cora.warnings() == earlier + ["concern by ann: She had fallen"]
+    expect cora.circle_of(ruth) == ["ann"]
   })
 }
 
@@ -173,8 +202,6 @@ test "a newcomer's knock ends the visit from its day, in the congregation's own 
     expect cora.warnings() == ["no_answer by bo: Sunday", "no_answer by bo: Monday"]
   })
 }
-
-const away_from_today = `{"away":[{"from":"2027-03-01"}]}`
 
 fn has_only_id(reply: Reply, visit_id: Str) -> Bool {
   reply.status() == 202 and reply.body == json.object().put("id", visit_id).finish()
