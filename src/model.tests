@@ -385,11 +385,13 @@ fn Model.report(edit self, who: Who, at: Int, report: Report) {
     .put("introduced", introduced.map(newcomer => @user(newcomer).id))
     .put("note", note)
   reply = @user(who).client.post("/visits/{visit.id}/report", body.finish())
+  is_expected = introduced is none or (visit.is_open() and introduced == visit.newcomer)
   obstacles: List<(Text, Bool)> = [
     ("already_reported", visit.status is :visited | :no_answer),
     ("hosts_only", was_answered and visit.host != who),
     ("canceled", was_answered and visit.status is :canceled and not visit.could_be_made),
     ("too_early", (was_answered or visit.newcomer == who) and @today < visit.on),
+    ("not_expected", was_answered and not is_expected),
   ]
 
   is_warning = not was_answered or concern
@@ -402,9 +404,7 @@ fn Model.report(edit self, who: Who, at: Int, report: Report) {
   }
 
   is_passed_on = is_warning and obstacles.any(obstacle => obstacle.1)
-  is_expected = introduced is none or (visit.is_open() and introduced == visit.newcomer)
-  refusals = obstacles + [("not_expected", was_answered and not is_expected)]
-  if not @check(reply, who, visit, if is_passed_on { [] } else { refusals }) { return }
+  if not @check(reply, who, visit, if is_passed_on { [] } else { obstacles }) { return }
 
   if is_warning { @follow_ups.push(follow_up) }
   if not is_passed_on { @take_report(who, at, report) }
@@ -634,7 +634,7 @@ fn Model.warn_of_every_visit(edit self, edit rng: Rng) {
       @report(who, at, Report {
         was_answered: rng.chance(0.5),
         concern: true,
-        introduced: none,
+        introduced: pick(edit rng, [none, some(pick(edit rng, Who.all))]),
         note: "Last",
       })
 

@@ -73,9 +73,9 @@ fn save_report(edit state: State, edit tx: Tx, id: Str, sent: Report, zone: Zone
   }
 
   // Whatever has become of a visit, a warning from a volunteer who has ever been on it is never
-  // turned away, unless it also says that someone was introduced.
+  // turned away, whatever else it says.
   claim if has_been_on_visit(old state, old tx.user_id, id)
-      and (sent.outcome is :no_answer or (sent.concern and sent.introduced is none)) {
+      and (sent.outcome is :no_answer or sent.concern) {
     succeeds
   }
 
@@ -151,14 +151,18 @@ spec fn right_handling(
 ) -> Handling? {
   visit = state.find_visit(id) else return none
   if not has_been_on_visit(state, caller_id, id) { return none }
-  if not may_report(visit, caller_id, sent.outcome, today, zone) {
-    return if sent.outcome is :no_answer or sent.concern { :passed_on } else { none }
+  if may_report(visit, caller_id, sent.outcome, today, zone) and may_introduce(state, visit, id, sent) {
+    return :taken
   }
 
-  if sent.outcome is :no_answer { return :taken }
-  newcomer = sent.introduced else return :taken
-  next = state.members.row(visit.member_id)?.next_visit else return none
-  if next.id == id and next.host == caller_id and next.newcomer == newcomer { :taken } else { none }
+  if sent.outcome is :no_answer or sent.concern { :passed_on } else { none }
+}
+
+spec fn may_introduce(state: State, visit: VisitRecord, id: Str, sent: Report) -> Bool {
+  if sent.outcome is :no_answer { return true }
+  newcomer = sent.introduced else return true
+  next = state.members.row(visit.member_id)?.next_visit else return false
+  next.id == id and next.host == visit.host and next.newcomer == newcomer
 }
 
 spec fn may_report(
