@@ -12,7 +12,7 @@
 5. A volunteer who asks gets the most overdue member whom they could visit.
 6. Only coordinators see or change a member's wishes, and only coordinators and the member's own circle see an address.
 7. Only coordinators and its writer ever see a volunteer's note.
-8. A well-formed warning from a volunteer who is let in, and has ever been on the visit, always opens a follow-up with their name and words, unless it's refused as `not_expected`.
+8. A well-formed warning from a volunteer who is let in, and has ever been on the visit, always opens a follow-up with their name and words.
 9. A warning that's passed on changes no visit, circle or due date.
 10. Nobody is booked or invited for a date on which they're full or aren't free.
 11. Setting availability never changes a circle or a due date, and never leaves someone on an open visit, today or later, when they aren't free.
@@ -64,9 +64,9 @@
 - Only the host's `visited` is taken, on its day or later. It isn't if they withdrew, or if the visit was canceled before its day, even if they went anyway.
 - A visit that a coordinator's change, a change of availability or a newcomer cancels on its day, or later, may already have been made. So its host can still report it, but a coordinator has to record any introduction.
 - A host's `no_answer` is taken at any time, and a newcomer's on the visit's day or later, even if it was canceled. The first report that's taken is final.
-- A warning that can't be taken is passed on instead of being refused as `already_reported`, `hosts_only`, `canceled` or `too_early`. So is a newcomer's early `no_answer`. Its `introduced` is ignored, and the other volunteer sees no sign of it. Each one opens its own follow-up.
+- A warning that can't be taken is passed on instead of being refused as `already_reported`, `hosts_only`, `canceled`, `too_early` or `not_expected`. So is a newcomer's early `no_answer`. Its `introduced` is ignored, and the other volunteer sees no sign of it. Each one opens its own follow-up.
 - A replaced host has *left* the visit, and so has a newcomer who came off a planned one. Their warning is passed on whatever its date or status, and anything else that they send about it gets 404. If they're put back on it, they're on it like anyone else.
-- A host's warning that could be taken, but whose `introduced` isn't the visit's newcomer, is refused as `not_expected` and opens nothing. They can send it again without `introduced`.
+- A host's `visited` can't be taken if its `introduced` isn't the open visit's newcomer. That's `not_expected`, unless it has a concern and so is passed on. Either way, they can report again without `introduced`. A `no_answer`'s `introduced` is ignored.
 - Anyone who may not read a report's note gets `""`. Older reports don't name their writer. It's taken to be the host, unless it's a joint visit's `no_answer`, whose note only coordinators see.
 - A visit that's still open at 00:00 UTC three days after its date lapses as `unreported`, which opens a follow-up and frees the member. It can still be reported, but a coordinator then has to record any introduction.
 

@@ -119,7 +119,10 @@ fn save_report(edit state: State, edit tx: Tx, id: Str, sent: Report, zone: Zone
 
   record = access.visit_to_warn_of(state, tx.user_id, id)
   today = zone.to_local(tx.now).date
-  check_can_be_taken(record, tx.user_id, sent.outcome, today, zone) catch refusal {
+  {
+    check_can_be_taken(record, tx.user_id, sent.outcome, today, zone)
+    if sent.outcome is :visited { check_introduction(state, id, record, sent.introduced) }
+  } catch refusal {
     if not sent.is_warning() { fail refusal }
     raise_warning(edit state, edit tx, id, record, sent)
     return :passed_on
@@ -151,7 +154,8 @@ spec fn right_handling(
 ) -> Handling? {
   visit = state.find_visit(id) else return none
   if not has_been_on_visit(state, caller_id, id) { return none }
-  if may_report(visit, caller_id, sent.outcome, today, zone) and may_introduce(state, visit, id, sent) {
+  if may_report(visit, caller_id, sent.outcome, today, zone)
+      and may_introduce(state, visit, id, sent) {
     return :taken
   }
 
@@ -235,6 +239,14 @@ fn check_can_be_taken(record: VisitRecord, sender: Str, outcome: Outcome, today:
   }
 }
 
+// This refuses a visit that has ended too, since that no longer keeps a place in the circle.
+fn check_introduction(state: State, id: Str, record: VisitRecord, introduced: Text?) {
+  newcomer = introduced else return
+  if not state.member(record.member_id).expects_to_meet(newcomer, id, record.host) {
+    fail error.conflict("a coordinator has to record that introduction", code: "not_expected")
+  }
+}
+
 fn raise_warning(edit state: State, edit tx: Tx, id: Str, record: VisitRecord, sent: Report) {
   reason = if sent.outcome is :no_answer { Reason.no_answer } else { Reason.concern }
   sender = copy tx.user_id
@@ -243,15 +255,7 @@ fn raise_warning(edit state: State, edit tx: Tx, id: Str, record: VisitRecord, s
 
 fn save_visited(edit state: State, sender: Str, id: Str, record: VisitRecord, sent: Report) {
   var member = state.member(record.member_id)
-  if sent.introduced is some(newcomer) {
-    // This refuses a visit that has ended too, since that no longer keeps a place in the circle.
-    if not member.expects_to_meet(newcomer, id, sender) {
-      fail error.conflict("a coordinator has to record that introduction", code: "not_expected")
-    }
-
-    member.introduce(newcomer)
-  }
-
+  if sent.introduced is some(newcomer) { member.introduce(newcomer) }
   member.end_visit(id)
   member.count_visit(record.date)
   state.members.put(record.member_id, member)
