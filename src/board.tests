@@ -1,6 +1,7 @@
+import json
 import tasks
 import server/scenarios { day, kill, start, wait }
-import ./helpers { log_in, refusal, with_server }
+import ./helpers { User, log_in, refusal, with_server }
 
 with scenarios
 
@@ -130,5 +131,64 @@ test "the board shows who is most overdue, and who has too few friends" {
     expect board.text_at("items.0.next_visit_on") == "2027-03-04"
     expect board.text_at("items.2.due_on") == "2027-03-08"
     expect refusal(ann.client.get("/members")) == "403 coordinators_only"
+  })
+}
+
+fn avoiding(people: List<User>) -> json.Writer {
+  json.object().put("avoid", people.map(person => copy person.id))
+}
+
+test "a patch can add to those whom a member avoids, but can't drop anyone" {
+  with_server(() => {
+    (cora, ann, ruth) = helpers.ann_knows_ruth()
+    (bo, cy) = (cora.enlist("bo"), cora.enlist("cy"))
+    expect cora.revise(ruth, avoiding([bo, bo]).finish()).status() == 200
+    before = cora.look_up(ruth).body
+    for wishes in [avoiding([cy]).put("every_days", 3).finish(), avoiding([]).finish()] {
+      reply = cora.revise(ruth, wishes)
+      expect refusal(reply) == "409 still_avoided" and cora.look_up(ruth).body == before
+      expect reply.text_at("message").contains("DELETE /members/:id/avoid/:person")
+    }
+
+    expect cora.revise(ruth, `{"avoid":null}`).status() == 400
+    expect cora.revise(ruth, `{"every_days":3}`).status() == 200
+    for people in [List.filled(1, bo), [cy, bo, bo]] {
+      expect cora.revise(ruth, avoiding(people).finish()).status() == 200
+    }
+
+    expect refusal(bo.ask()) == "409 nobody_due"
+
+    expect refusal(ann.stop_avoiding(ruth, bo)) == "403 coordinators_only"
+    reply = cora.stop_avoiding(ruth, bo)
+    expect reply.status() == 200 and reply.json_at("wishes.avoid") == json.encode([cy.id])
+    expect refusal(cora.stop_avoiding(ruth, bo)) == "404 not_found"
+    offer = bo.ask()
+    expect offer.status() == 201 and offer.text_at("status") == "invited"
+    expect offer.text_at("host.id") == ann.id and offer.text_at("date") == "2027-03-02"
+  })
+}
+
+test "dropping someone from avoid is refused after an unknown id, and before too large a circle" {
+  with_server(() => {
+    (cora, _, ruth) = helpers.ann_knows_ruth()
+    bo = cora.enlist("bo")
+    _ = [cora.introduce(ruth, cora), cora.avoid(ruth, bo)]
+    expect refusal(cora.revise(ruth, `{"avoid":["nobody"]}`)) == "400 unknown_person"
+    expect refusal(cora.revise(ruth, `{"avoid":[],"circle_limit":1}`)) == "409 still_avoided"
+  })
+}
+
+test "of two coordinators who each add someone to avoid at once, one is told of the other" {
+  with_server(() => {
+    (cora, dan, ruth) = helpers.ann_knows_ruth()
+    _ = cora.set_role(dan, "coordinator")
+    (senders, people) = ([cora, dan], [cora.enlist("bo"), cora.enlist("cy")])
+    statuses = simulate(only: [], () => {
+      tasks.map_index(2, i => senders[i].avoid(ruth, people[i]).status())
+    })
+
+    expect statuses.sorted() == [200, 409]
+    kept = people[if statuses[0] == 200 { 0 } else { 1 }]
+    expect cora.look_up(ruth).json_at("wishes.avoid") == json.encode([kept.id])
   })
 }

@@ -90,6 +90,10 @@ pub fn User.avoid(self, member_id: Str, person: User) -> Reply {
   @revise(member_id, json.object().put("avoid", [person.id]).finish())
 }
 
+pub fn User.stop_avoiding(self, member_id: Str, person: User) -> Reply {
+  @client.delete("/members/{member_id}/avoid/{person.id}")
+}
+
 pub fn User.ask(self) -> Reply { @client.post("/visits", `{}`) }
 
 pub fn User.ask_for(self, dates: List<Text>) -> Reply {
