@@ -61,6 +61,10 @@ pub type Member {
     not @profile.wishes.avoid.has(newcomer)
       and (@circle.has(newcomer) or @circle.size < @profile.wishes.circle_limit)
   }
+  // Nobody comes off `avoid` as a side effect of another change.
+  claim every method {
+    every person in old @profile.wishes.avoid { @profile.wishes.avoid.has(person) }
+  }
 
 pub Member is store.Row
 
