@@ -22,6 +22,7 @@ pub fn add_routes(edit router: http.Router<Text>) {
   router.write("POST /members", add)
   router.read("GET /members/:id", show)
   router.write("PATCH /members/:id", revise)
+  router.write("DELETE /members/:id/avoid/:person", stop_avoiding)
   router.read("GET /members/:id/visits", list_past_visits)
   router.write("PUT /members/:id/circle/:volunteer", introduce)
   router.write("DELETE /members/:id/circle/:volunteer", remove_friend)
@@ -155,6 +156,17 @@ fn revise(
     profile = patch.applied_to(member.profile)
     check_avoided(state, profile.wishes)
     member.revise(profile)
+    state.save_member(edit tx, id, member)
+    http.json_of(200, view(state, tx.user_id, id, member))
+  })
+}
+
+fn stop_avoiding(caller: SignedIn<Text>, request: Request, id: Str, person: Str) -> Response {
+  database.write(request, caller, (state, tx) => {
+    access.require_coordinator(state, tx.user_id)
+    var member = error.found(state.members.get(id))
+    if not member.profile.wishes.avoid.has(person) { fail error.not_found("they aren't avoided") }
+    member.stop_avoiding(person)
     state.save_member(edit tx, id, member)
     http.json_of(200, view(state, tx.user_id, id, member))
   })

@@ -192,3 +192,19 @@ test "of two coordinators who each add someone to avoid at once, one is told of 
     expect cora.look_up(ruth).json_at("wishes.avoid") == json.encode([kept.id])
   })
 }
+
+test "taking someone off avoid changes nothing else" {
+  with_server(() => {
+    (cora, ann, ruth) = helpers.ann_knows_ruth()
+    (bo, sam) = (cora.enlist("bo"), cora.add_member("Sam"))
+    _ = [cora.introduce(ruth, bo), cora.avoid(ruth, bo), cora.avoid(sam, bo), ann.ask()]
+    before = cora.look_up(ruth).body
+    expect refusal(cora.stop_avoiding("nobody", bo)) == "404 not_found"
+    expect refusal(cora.stop_avoiding(ruth, ann)) == "404 not_found"
+
+    reply = cora.stop_avoiding(ruth, bo)
+    expect reply.body == before.replace(json.encode([bo.id]), "[]")
+    expect cora.look_up(ruth).body == reply.body and cora.open_follow_ups().is_empty()
+    expect cora.look_up(sam).text_at("wishes.avoid.0") == bo.id
+  })
+}

@@ -62,7 +62,7 @@ pub type Member {
       and (@circle.has(newcomer) or @circle.size < @profile.wishes.circle_limit)
   }
   // Nobody comes off `avoid` as a side effect of another change.
-  claim every method {
+  claim every method except [stop_avoiding] {
     every person in old @profile.wishes.avoid { @profile.wishes.avoid.has(person) }
   }
 
@@ -87,6 +87,7 @@ fn Wishes.allow(self, visit: Visit, circle: [Text]) -> Bool {
   @suit(visit.date) and circle.has(visit.host)
 }
 
+// The new wishes have to keep everyone on `avoid`, since their sender may not have seen the latest.
 // Anyone whom they'd now prefer not to see leaves the circle. If it's still too large, this fails,
 // since who else leaves is for the member to say. A visit that no longer suits them is dropped.
 pub fn Member.revise(edit self, take profile: Profile) {
@@ -94,6 +95,13 @@ pub fn Member.revise(edit self, take profile: Profile) {
   claim if succeeds { @profile == old profile }
   claim if succeeds {
     @circle == (old @circle).filter(friend => not @profile.wishes.avoid.has(friend))
+  }
+
+  if not @profile.wishes.avoid.all(person => profile.wishes.avoid.has(person)) {
+    fail error.conflict(
+      "avoid leaves out someone who is on it. To take them off, DELETE /members/:id/avoid/:person",
+      code: "still_avoided",
+    )
   }
 
   circle = @circle.filter(friend => not profile.wishes.avoid.has(friend))
@@ -104,6 +112,19 @@ pub fn Member.revise(edit self, take profile: Profile) {
   if @next_visit is some(visit) and not profile.wishes.allow(visit, circle) { @next_visit = none }
   @profile = profile
   @circle = circle
+}
+
+pub fn Member.stop_avoiding(edit self, person_id: Str) {
+  claim every id: Text {
+    @profile.wishes.avoid.has(id) == (id != person_id and (old @profile).wishes.avoid.has(id))
+  }
+
+  // Nothing else changes.
+  claim Member { ..self, profile: old @profile } == old self
+  claim Profile { ..@profile, wishes: (old @profile).wishes } == old @profile
+  claim Wishes { ..@profile.wishes, avoid: (old @profile).wishes.avoid } == (old @profile).wishes
+
+  @profile.wishes.avoid.retain(id => id != person_id)
 }
 
 pub fn Member.introduce(edit self, volunteer: Str) {

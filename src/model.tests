@@ -155,6 +155,11 @@ fn Model.revise(edit self, member: Int, wishes: Wishes) {
     .put("avoid", wishes.avoid.map(who => @user(who).id))
     .put("is_paused", wishes.is_paused)
   got = outcome(@user(:cora).revise(@members[member].id, body.finish()))
+  if @members[member].wishes.avoid.any(who => not wishes.avoid.has(who)) {
+    expect got == "still_avoided"
+    return
+  }
+
   fits = @members[member].circle.count(who => not wishes.avoid.has(who)) <= wishes.limit
   expect got == if fits { "ok" } else { "circle_too_large" }
   if not fits { return }
@@ -166,6 +171,12 @@ fn Model.revise(edit self, member: Int, wishes: Wishes) {
   if Who.all.any(who => visit.includes(who) and not @members[member].welcomes(who, visit.on)) {
     @end(at, :canceled, "called_off")
   }
+}
+
+fn Model.stop_avoiding(edit self, member: Int, who: Who) {
+  got = outcome(@user(:cora).stop_avoiding(@members[member].id, @user(who)))
+  expect got == if @members[member].wishes.avoid.has(who) { "ok" } else { "not_found" }
+  @members[member].wishes.avoid.retain(other => other != who)
 }
 
 fn Model.introduce(edit self, member: Int, who: Who) {
@@ -452,7 +463,8 @@ data ShownVisit is Json {
   note: Text,
 }
 
-data ShownMember is Json { circle: List<Named>, next_visit: ShownVisit? }
+data ShownWishes { avoid: List<Text> }
+data ShownMember is Json { wishes: ShownWishes, circle: List<Named>, next_visit: ShownVisit? }
 data ShownVisits is Json { items: List<ShownVisit> }
 data ShownFollowUp { reason: Text, raised_by: Named?, note: Text, visit: ShownVisit }
 data ShownFollowUps is Json { items: List<ShownFollowUp> }
@@ -483,6 +495,7 @@ fn Model.show(self, visit: Visit, to: Who) -> ShownVisit {
 
 fn Model.compare_member(self, member: Int) {
   shown = @fetch<ShownMember>(:cora, "/members/{@members[member].id}")
+  expect shown.wishes.avoid == @members[member].wishes.avoid.map(who => @user(who).id)
   expect shown.circle == @members[member].circle.map(who => Named { name: who.name })
   expect shown.next_visit == @open_visit(member).map(at => @show(@visits[at], :cora))
 }
@@ -527,12 +540,12 @@ fn pick<T: Copy>(edit rng: Rng, items: [T]) -> T { items[rng.below(items.size)] 
 
 const gaps = [1, 2, 3, 7]
 
-fn random_wishes(edit rng: Rng) -> Wishes {
+fn random_wishes(edit rng: Rng, avoided: List<Who>) -> Wishes {
   Wishes {
     every_days: pick(edit rng, gaps),
     good_days: rng.sample(day_names, pick(edit rng, [2, 5, 7])),
     limit: pick(edit rng, [1, 2, 2, 3]),
-    avoid: rng.sample(Who.all, pick(edit rng, [0, 0, 1])),
+    avoid: rng.sample(Who.all, pick(edit rng, [0, 0, 1])) + avoided.filter(_ => rng.chance(0.7)),
     is_paused: rng.chance(0.1),
   }
 }
@@ -590,12 +603,12 @@ fn Model.take_step(edit self, edit rng: Rng) {
   }
 
   (who, member) = (pick(edit rng, Who.all), rng.below(@members.size))
-  match rng.below(130) {
+  match rng.below(135) {
     0..=34 =>
       @ask(who, List.filled_by(rng.below(4), _ => @today + pick(edit rng, [0, 0, 0, 1, 2, 7])))
     35..=66 => @act_on_visit(edit rng, who)
     67..=76 => @pass_days(pick(edit rng, [1, 1, 2, 3]))
-    77..=83 => @revise(member, random_wishes(edit rng))
+    77..=83 => @revise(member, random_wishes(edit rng, @members[member].wishes.avoid))
     84..=90 => @introduce(member, who)
     91..=93 => @remove_friend(member, who)
     94..=96 => @set_role(who, pick(edit rng, ["waiting", "volunteer", "coordinator"]))
@@ -605,6 +618,7 @@ fn Model.take_step(edit self, edit rng: Rng) {
       @plan(sender, who, random_plans(edit rng, @today))
     }
     114..=128 => @send_stand_in(edit rng, who, member)
+    129..=133 => @stop_avoiding(member, copy @members[member].wishes.avoid.last() else who)
     else => {
       kill()
       start([])
