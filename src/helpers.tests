@@ -80,6 +80,10 @@ pub fn User.introduce(self, member_id: Str, to: User) -> Reply {
   @client.put("/members/{member_id}/circle/{to.id}", "")
 }
 
+pub fn User.take_out(self, member_id: Str, friend: User) -> Reply {
+  @client.delete("/members/{member_id}/circle/{friend.id}")
+}
+
 // The names in a member's circle.
 pub fn User.circle_of(self, member_id: Str) -> List<Text> {
   shown = @look_up(member_id)

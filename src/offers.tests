@@ -1,7 +1,7 @@
 // Scenes of joint visits.
 import tasks
-import server/scenarios { anonymous, day, wait }
-import ./helpers { JointVisit, refusal, with_server }
+import server/scenarios { Reply, anonymous, day, kill, start, wait }
+import ./helpers { JointVisit, User, refusal, with_server }
 
 with scenarios
 
@@ -216,5 +216,80 @@ test "the host is told how to get in, and the newcomer how to reach the host" {
     offer = bo.ask()
     expect offer.text_at("host.phone") == "555-0100" and not offer.contains("Key in pot")
     expect ann.accept(offer.text_at("id")).text_at("member.notes") == "Key in pot"
+  })
+}
+
+const tuesday = "2027-03-02"
+
+// What a request got, as in "201 invited: ann to Ruth on 2027-03-02", or else its refusal.
+fn offered(reply: Reply) -> Text {
+  if reply.status() >= 400 { return refusal(reply) }
+  who = "{reply.text_at("host.name")} to {reply.text_at("member.name")}"
+  "{reply.status()} {reply.text_at("status")}: {who} on {reply.text_at("date")}"
+}
+
+fn retire_and_let_in(cora: User, volunteer: User) {
+  for role in ["waiting", "volunteer"] { expect cora.set_role(volunteer, role).status() == 200 }
+}
+
+test "someone who was taken out of a circle isn't offered that member" {
+  with_server(() => {
+    (cora, ann, ruth) = helpers.ann_knows_ruth()
+    (bo, cy) = (cora.enlist("bo"), cora.enlist("cy"))
+    _ = [cora.introduce(ruth, bo), cora.take_out(ruth, bo)]
+    expect refusal(bo.ask_for([tuesday])) == "409 nobody_due"
+
+    visit = ann.ask_for([tuesday]).text_at("id")
+    retire_and_let_in(cora, bo)
+    expect refusal(bo.ask_for([tuesday])) == "409 nobody_due"
+
+    _ = cora.introduce(cora.add_member("Sam"), ann)
+    expect offered(bo.ask_for([tuesday])) == "201 invited: ann to Sam on 2027-03-02"
+    joined = cy.ask_for([tuesday])
+    expect joined.status() == 201 and joined.text_at("id") == visit
+    expect joined.text_at("newcomer.id") == cy.id
+  })
+}
+
+test "being taken out lasts through a change of avoid, a refused introduction and a restart" {
+  with_server(() => {
+    (cora, _, ruth) = helpers.ann_knows_ruth()
+    bo = cora.enlist("bo")
+    _ = [cora.introduce(ruth, bo), cora.take_out(ruth, bo), cora.avoid(ruth, bo)]
+    expect refusal(cora.introduce(ruth, bo)) == "409 avoided"
+    expect cora.stop_avoiding(ruth, bo).status() == 200
+
+    kill()
+    start([])
+    expect refusal(bo.ask()) == "409 nobody_due"
+  })
+}
+
+test "a newcomer who is let into the circle and taken out again isn't brought back by their host" {
+  with_server(() => {
+    JointVisit { cora, ann, bo, ruth, visit } = joint_visit()
+    _ = [cora.introduce(ruth, bo), cora.take_out(ruth, bo)]
+    expect refusal(ann.report_introducing(visit, bo)) == "409 not_expected"
+    expect cora.circle_of(ruth) == ["ann"] and refusal(bo.ask()) == "409 nobody_due"
+  })
+}
+
+test "a new introduction ends it, and leaving a circle in another way doesn't start it" {
+  with_server(() => {
+    (cora, _, ruth) = helpers.ann_knows_ruth()
+    bo = cora.enlist("bo")
+    _ = [cora.introduce(ruth, bo), cora.take_out(ruth, bo), cora.introduce(ruth, bo)]
+    alone = bo.ask_for([tuesday])
+    expect offered(alone) == "201 planned: bo to Ruth on 2027-03-02"
+    expect bo.withdraw(alone.text_at("id")).status() == 204
+
+    if each(true, false) {
+      retire_and_let_in(cora, bo)
+    } else {
+      _ = [cora.avoid(ruth, bo), cora.stop_avoiding(ruth, bo)]
+    }
+
+    expect refusal(cora.take_out(ruth, bo)) == "404 not_found"
+    expect offered(bo.ask_for([tuesday])) == "201 invited: ann to Ruth on 2027-03-02"
   })
 }
