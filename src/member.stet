@@ -48,6 +48,7 @@ pub type Member {
   pub readonly last_visited: Date? = none,
   pub readonly last_unanswered: Date? = none,
   pub readonly next_visit: Visit? = none,
+  pub readonly taken_out: List<Text> = [],  // by a coordinator, and not introduced since
 }
   claim @circle.size <= @profile.wishes.circle_limit
   claim every friend in @circle { not @profile.wishes.avoid.has(friend) }
@@ -61,6 +62,10 @@ pub type Member {
     not @profile.wishes.avoid.has(newcomer)
       and (@circle.has(newcomer) or @circle.size < @profile.wishes.circle_limit)
   }
+  // Someone who was taken out isn't in the circle, or on their way back into it.
+  // allow(slow-guard): a circle has at most 100 people.
+  claim every friend in @circle { not @taken_out.has(friend) }
+  claim if @next_visit?.newcomer is some(newcomer) { not @taken_out.has(newcomer) }
   // Nobody comes off `avoid` as a side effect of another change.
   claim every method except [stop_avoiding] {
     every person in old @profile.wishes.avoid { @profile.wishes.avoid.has(person) }

@@ -33,6 +33,7 @@ data Homebound {
   wishes: Wishes,
   circle: List<Who> = [],
   knocks: List<Int> = [],  // the days on which they didn't answer
+  taken_out: List<Who> = [],
 }
 
 type Status = invited | planned | visited | no_answer | canceled | unreported
@@ -194,14 +195,18 @@ fn Model.introduce(edit self, member: Int, who: Who) {
   }
 
   expect outcome(@user(:cora).introduce(id, @user(who))) == expected
-  if expected == "ok" { @members[member].circle.push_unique(who) }
+  if expected != "ok" { return }
+  @members[member].circle.push_unique(who)
+  @members[member].taken_out.retain(other => other != who)
 }
 
 fn Model.remove_friend(edit self, member: Int, who: Who) {
-  reply = @user(:cora).client.delete("/members/{@members[member].id}/circle/{@user(who).id}")
+  reply = @user(:cora).take_out(@members[member].id, @user(who))
   is_friend = @members[member].circle.has(who)
   expect reply.status() == if is_friend { 200 } else { 404 }
-  if is_friend { @part(member, who) }
+  if not is_friend { return }
+  @part(member, who)
+  @members[member].taken_out.push(who)
 }
 
 fn Model.set_role(edit self, who: Who, role: Str) {
@@ -289,7 +294,7 @@ fn Model.hosts(self, member: Int, on: Int) -> List<Who> {
 fn Model.could_visit(self, who: Who, member: Int, on: Int) -> Bool {
   homebound = @members[member]
   is_friend = homebound.circle.has(who)
-  if not homebound.welcomes(who, on) { return false }
+  if not homebound.welcomes(who, on) or homebound.taken_out.has(who) { return false }
   if not is_friend and (homebound.circle.is_empty() or @steady(member) > 1) { return false }
   has_host = is_friend or not @hosts(member, on).is_empty()
   at = @open_visit(member)
@@ -610,7 +615,8 @@ fn Model.take_step(edit self, edit rng: Rng) {
     67..=76 => @pass_days(pick(edit rng, [1, 1, 2, 3]))
     77..=83 => @revise(member, random_wishes(edit rng, @members[member].wishes.avoid))
     84..=90 => @introduce(member, who)
-    91..=93 => @remove_friend(member, who)
+    91..=93 =>
+      @remove_friend(member, pick(edit rng, [who, @members[member].circle.last() else who]))
     94..=96 => @set_role(who, pick(edit rng, ["waiting", "volunteer", "coordinator"]))
     97..=98 => @add_member(pick(edit rng, gaps))
     99..=113 => {

@@ -613,6 +613,29 @@ pub State is saved_state.Stored {
       tx.keeps_rule("a visit remembers everyone who has been on it", visits_remember)
     proved require kept_visits_remember
 
+    // Someone who is avoided or waiting leaves a circle without being taken out of it.
+    removals_last = members.all_changes(before.members, (_, old_member, member) => {
+      was = old_member else return true
+      now = member else return true
+      are_noted = was.circle.all(id => {
+        now.circle.has(id)
+          or now.taken_out.has(id)
+          or now.profile.wishes.avoid.has(id)
+          or after.role_of(id) == :waiting
+      })
+
+      are_noted
+        and was.taken_out.all(
+          id => now.taken_out.has(id) or (by_coordinator and now.circle.has(id))
+        )
+    })
+
+    kept_removals_last = tx.keeps_rule(
+      "whoever is taken out stays out until a coordinator puts them back",
+      removals_last,
+    )
+    proved require kept_removals_last
+
     if not tx.skips_proof {
       proved require if before.circles_are_volunteers() { after.circles_are_volunteers() }
     }
