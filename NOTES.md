@@ -20,6 +20,7 @@
 13. Only a coordinator changes a visit's host.
 14. Sending a stand-in never changes the visit's member or date, a due date, or any other visit.
 15. Nobody comes off `avoid` unless a coordinator takes that very person off.
+16. Someone whom a coordinator took out of a circle gets back in only by a coordinator's hand.
 
 ## Other rules
 
@@ -74,6 +75,7 @@
 ### Changes by a coordinator
 - Someone who is avoided leaves that circle, and someone who is set back to `waiting` leaves every circle. A member's number can't be lowered until their circle fits it.
 - Someone who is `waiting` can't see or report even their old visits, and has to phone the coordinator with any warning. If they're let in again, they get that history back, but not their circles.
+- Someone whom a coordinator takes out of a circle isn't offered that member, by invitation or by joining a visit, until a coordinator records a new introduction. That lasts through changes of role and of `avoid`. Someone who left a circle only by being avoided or `waiting` can come back as a newcomer.
 - A change that rules out an open visit, or its newcomer, cancels the visit and opens a `called_off` follow-up. The service sends no messages, so the coordinator has to tell the volunteers.
 - A patch's `avoid` is saved as it was sent, with any repeats, so long as it keeps everyone who is on the list. Otherwise it's `still_avoided`, which is checked after `unknown_person` and before `circle_too_large`. Taking someone off doesn't put them back in the circle.
 - `avoid` only names accounts, and anyone can make one. Only the coordinator's care in letting people in keeps out someone who is avoided and joins under a new name.

@@ -57,7 +57,7 @@ Bodies are JSON, and `?` marks a field that may be left out. A refusal is `{"err
 | `POST /members`, `PATCH /members/:id` | `name`, `address`, `notes?` (for visitors) and `wishes`: `every_days`, `good_days` (`mon` to `sun`), `circle_limit`, `avoid?` (people's ids), `is_paused?`. A patch whose `avoid` leaves out someone on the list gets 409 `still_avoided`, and changes nothing |
 | `DELETE /members/:id/avoid/:person` | Takes that person off `avoid`, with any repeats, and answers with the member. 404 if they aren't on it |
 | `GET /members/:id`, `GET /members/:id/visits` | One member, and their past visits |
-| `PUT` or `DELETE /members/:id/circle/:volunteer` | Records an introduction made in person, or takes someone out |
+| `PUT` or `DELETE /members/:id/circle/:volunteer` | Records an introduction made in person, or takes someone out. They then aren't offered that member until a new introduction is recorded |
 | `PUT /visits/:id/host` | Makes `host` (a person's id) the host of an open visit, which becomes `planned`. If they were its newcomer, it no longer has one. Naming the present host changes nothing. After a malformed body's 400, the refusals are 403 `coordinators_only`, 404, 400 `unknown_person`, 409 `ended` and 409 `cannot_host`, whose message says whether they're `waiting`, avoided, not yet introduced, not free or full |
 | `GET /follow-ups`, `POST /follow-ups/:id/close` | The open ones, or `?closed=true`. A `reason` is `no_answer`, `concern`, `called_off` or `unreported`. `raised_by` (`id`, `name` and `phone`) and `note` are who sent the warning and their words, or `null` and `""`. Closing takes `note?` |
 

@@ -13,8 +13,9 @@ import ./roster { Roster }
 import ./state { State, database }
 import ./visits { VisitView }
 
-// Retiring a volunteer may rewrite every member, at up to 18 KB each, and the store lets one change
-// write 64 MiB.
+// Retiring a volunteer may rewrite every member, and the store lets one change write 64 MiB. A
+// member takes up to 18 KB, and some 35 bytes for each person who was taken out or left their
+// visit.
 const max_members = 2_000
 
 pub fn add_routes(edit router: http.Router<Text>) {
@@ -210,7 +211,7 @@ fn remove_friend(caller: SignedIn<Text>, request: Request, id: Str, volunteer: S
     access.require_coordinator(state, tx.user_id)
     var member = error.found(state.members.get(id))
     if not member.circle.has(volunteer) { fail error.not_found("they aren't in the circle") }
-    member.part_with(volunteer)
+    member.take_out(volunteer)
     state.save_member(edit tx, id, member)
     http.json_of(200, view(state, tx.user_id, id, member))
   })

@@ -17,8 +17,8 @@ fn set_up_circle(name: Str) -> Customer {
   handed_over = newcomer.ask_for(["2027-03-04"]).text_at("id")
   _ = cora.set_host(handed_over, host)
   _ = host.withdraw(handed_over)
-  _ = cora.client.delete("/members/{member}/circle/{newcomer.id}")
-  _ = [cora.avoid(member, cora), cora.stop_avoiding(member, cora), cora.avoid(member, cora)]
+  _ = [cora.avoid(member, newcomer), cora.stop_avoiding(member, newcomer)]
+  _ = [cora.introduce(member, cora), cora.take_out(member, cora), cora.avoid(member, cora)]
   _ = host.plan(`{"away":[{"from":"2027-03-06","to":"2027-03-07"}],"visits_per_day":3}`)
   _ = host.withdraw(host.ask_for(["2027-03-03"]).text_at("id"))
   knock = `{"outcome":"no_answer","concern":false,"note":"Curtains shut"}`

@@ -147,6 +147,7 @@ pub fn Member.introduce(edit self, volunteer: Str) {
     )
   }
 
+  @taken_out.retain(id => id != volunteer)
   @circle.push(volunteer)
 }
 
@@ -162,13 +163,19 @@ pub spec fn Member.has_only_lost(self, volunteer: Str, was: Member) -> Bool {
     and (@next_visit is none or @next_visit == was.next_visit)
 }
 
-// Takes a volunteer out of the circle, and drops any visit of theirs.
+// A volunteer leaves the circle, and any visit of theirs is dropped.
 pub fn Member.part_with(edit self, volunteer: Str) {
   if @next_visit is some(visit) and (visit.host == volunteer or visit.newcomer == volunteer) {
     @next_visit = none
   }
 
   @circle.retain(friend => friend != volunteer)
+}
+
+// They also aren't offered this member again, until they've been introduced afresh.
+pub fn Member.take_out(edit self, volunteer: Str) {
+  @part_with(volunteer)
+  @taken_out.push_unique(volunteer)
 }
 
 // ## Being due
@@ -236,6 +243,7 @@ proof fn millionths_keep_order(late_a: Int, gap_a: Gap, late_b: Int, gap_b: Gap)
 fn Member.would_meet(self, volunteer: Str) -> Bool {
   not @circle.is_empty()
     and not @circle.has(volunteer)
+    and not @taken_out.has(volunteer)
     and @profile.wishes.have_room_for(volunteer, @circle)
 }
 
@@ -246,6 +254,7 @@ pub spec fn Member.could_have(self, volunteer: Str, date: Date) -> Bool {
   is_welcome = not wishes.is_paused
     and wishes.good_days.has(calendar.weekday_of(date))
     and not wishes.avoid.has(volunteer)
+    and not @taken_out.has(volunteer)
   is_friend = @circle.has(volunteer)
   is_newcomer = not is_friend and 1 <= @circle.size < wishes.circle_limit
   is_welcome and match @next_visit {

@@ -111,6 +111,7 @@ fn save_report(edit state: State, edit tx: Tx, id: Str, sent: Report, zone: Zone
       and (old state).members.row(visit.member_id) is some(was)
       and state.members.row(visit.member_id) is some(now)
       and now.next_visit == (if was.next_visit?.id == id { none } else { was.next_visit })
+      and now.taken_out == was.taken_out
       and match sent.outcome {
         :visited => is_counted(was, now, visit.date, sent.introduced)
         :no_answer => is_still_waiting(was, now, knocked_on: min(visit.date, local_today))

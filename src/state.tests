@@ -305,3 +305,21 @@ test "a visit remembers everyone who has been on it" {
   expect broken_rule(start, "cora", state => end_under_ann(edit state, [])) == rule
   expect broken_rule(start, "cora", state => state.past_visits.remove("v2")) == rule
 }
+
+test "whoever is taken out stays out until a coordinator puts them back" {
+  rule = "whoever is taken out stays out until a coordinator puts them back"
+  var start = congregation()
+  edit_ruth(edit start, ruth => ruth.introduce("bo"))
+  expect broken_rule(start, "cora", state => edit_ruth(edit state, ruth => ruth.take_out("bo")))
+    is none
+  expect broken_rule(start, "cora", state => edit_ruth(edit state, ruth => ruth.part_with("bo")))
+    == rule
+
+  edit_ruth(edit start, ruth => ruth.take_out("bo"))
+  expect broken_rule(start, "cora", state => edit_ruth(edit state, ruth => ruth.introduce("bo")))
+    is none
+  forgetful = Member(profile(7), monday())
+  for caller in ["cora", "bo"] {
+    expect broken_rule(start, caller, state => state.members.put("ruth", forgetful)) == rule
+  }
+}
