@@ -293,3 +293,71 @@ test "a new introduction ends it, and leaving a circle in another way doesn't st
     expect offered(bo.ask_for([tuesday])) == "201 invited: ann to Ruth on 2027-03-02"
   })
 }
+
+test "once a friend has ignored an invitation, the next friend is invited" {
+  with_server(() => {
+    (cora, ann, ruth) = helpers.ann_knows_ruth()
+    (bo, cy) = (cora.enlist("bo"), cora.enlist("cy"))
+    _ = [cora.introduce(ruth, bo), bo.plan(`{"away":[{"from":"2027-03-15"}]}`)]
+    invitation = cy.ask()
+    expect offered(invitation) == "201 invited: ann to Ruth on 2027-03-02"
+    (visit, has_accepted) = (invitation.text_at("id"), each(false, true))
+    if has_accepted { expect ann.accept(visit).status() == 200 }
+
+    wait(4 * day)
+    expect cy.status_of(visit) == "unreported" and cora.top_line() == "several, 1 steady"
+    host = if has_accepted { "ann" } else { "bo" }
+    expect offered(cy.ask()) == "201 invited: {host} to Ruth on 2027-03-06"
+  })
+}
+
+test "a friend who ignored an invitation isn't invited for 14 dates, but can book and be joined" {
+  with_server(() => {
+    (cora, ann, _) = helpers.ann_knows_ruth()
+    (bo, cy) = (cora.enlist("bo"), cora.enlist("cy"))
+    _ = cora.introduce(cora.add_member("Sam"), ann)
+    expect offered(cy.ask_for([tuesday])) == "201 invited: ann to Ruth on 2027-03-02"
+
+    wait(9 * day)
+    expect refusal(cy.ask_for(["2027-03-16"])) == "409 nobody_due"
+    expect cora.top_line() == "one_person, 1 steady"
+    invitation = cy.ask_for(["2027-03-16", "2027-03-17"])
+    expect offered(invitation) == "201 invited: ann to Ruth on 2027-03-17"
+    expect ann.accept(invitation.text_at("id")).status() == 200
+
+    expect offered(ann.ask_for(["2027-03-16"])) == "201 planned: ann to Sam on 2027-03-16"
+    joined = bo.ask_for(["2027-03-16"])
+    expect offered(joined) == "201 planned: ann to Sam on 2027-03-16"
+    expect joined.text_at("newcomer.id") == bo.id
+  })
+}
+
+test "an ignored invitation still counts after a late report and a restart" {
+  with_server(() => {
+    (cora, ann, _) = helpers.ann_knows_ruth()
+    cy = cora.enlist("cy")
+    _ = cora.introduce(cora.add_member("Sam"), ann)
+    visit = cy.ask_for([tuesday]).text_at("id")
+    wait(4 * day)
+    expect ann.report(visit, each("visited", "no_answer")).status() == 200
+
+    kill()
+    start([])
+    expect refusal(cy.ask()) == "409 nobody_due"
+  })
+}
+
+test "a friend who ignored an invitation keeps their others, and can stand in" {
+  with_server(() => {
+    (cora, ann, ruth) = helpers.ann_knows_ruth()
+    (bo, cy) = (cora.enlist("bo"), cora.enlist("cy"))
+    _ = cora.introduce(cora.add_member("Sam"), ann)
+    _ = cy.ask_for([tuesday])
+    later = cy.ask_for(["2027-03-08"]).text_at("id")
+    wait(4 * day)
+    expect ann.status_of(later) == "invited" and ann.accept(later).status() == 200
+
+    _ = cora.introduce(ruth, bo)
+    expect cora.set_host(bo.ask().text_at("id"), ann).text_at("host.id") == ann.id
+  })
+}
