@@ -74,6 +74,7 @@ type Model {
   visits: List<Visit> = [],
   follow_ups: List<FollowUp> = [],
   withdrawals: List<(Who, Int)> = [],  // hosts, and the days that they withdrew from
+  passed_over: List<(Who, Int)> = [],  // hosts, and the days after an invitation that they ignored
   today: Int = 0,
 }
 
@@ -288,7 +289,9 @@ fn Model.has_time(self, who: Who, on: Int) -> Bool {
 }
 
 fn Model.hosts(self, member: Int, on: Int) -> List<Who> {
-  @members[member].circle.filter(who => @has_time(who, on) and not @withdrawals.has((who, on)))
+  @members[member].circle.filter(who => {
+    @has_time(who, on) and not @withdrawals.has((who, on)) and not @passed_over.has((who, on))
+  })
 }
 
 fn Model.could_visit(self, who: Who, member: Int, on: Int) -> Bool {
@@ -447,9 +450,13 @@ fn Model.pass_days(edit self, days: Int) {
   @today += days
   @users = Who.all.map(who => helpers.log_in(who.name))  // A long run outlasts a session.
   for at in 0..@visits.size {
-    if @visits[at].is_open() and @today >= @visits[at].on + 3 {
-      @end(at, :unreported, "unreported")
+    visit = @visits[at]
+    if not visit.is_open() or @today < visit.on + 3 { continue }
+    if visit.status is :invited {
+      for later in 1..=14 { @passed_over.push((visit.host, visit.on + later)) }
     }
+
+    @end(at, :unreported, "unreported")
   }
 }
 

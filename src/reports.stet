@@ -70,6 +70,7 @@ fn save_report(edit state: State, edit tx: Tx, id: Str, sent: Report, zone: Zone
       and saved.reported_by == old tx.user_id
       and (saved.member_id, saved.date) == (visit.member_id, visit.date)
       and (saved.host, saved.newcomer) == (visit.host, visit.newcomer)
+      and saved.was_ignored == visit.was_ignored
   }
 
   // Whatever has become of a visit, a warning from a volunteer who has ever been on it is never
@@ -304,7 +305,9 @@ fn withdraw(caller: SignedIn<Text>, request: Request, id: Str) -> Response {
 fn lapse(edit state: State, edit tx: Tx, member_id: Str) {
   claim (old state).members.row(member_id)?.next_visit is some(visit)
     and state.members.row(member_id)?.next_visit is none
-    and state.past_visits.row(visit.id)?.status == :unreported
+    and state.past_visits.row(visit.id) is some(past)
+    and (past.status, past.host, past.date) == (Status.unreported, visit.host, visit.date)
+    and past.was_ignored == visit.is_invitation
     and state.has_open_follow_up(visit.id, :unreported)
 
   var member = state.member(member_id)

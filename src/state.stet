@@ -87,6 +87,7 @@ pub data VisitRecord {
   called_off_at: Moment? = none,  // when it was canceled, unless that was by its host's withdrawal
   was_withdrawn_first: Bool = false,  // Its host had withdrawn before it was reported.
   left_by: List<Text> = [],
+  was_ignored: Bool = false,  // It lapsed while it was still an invitation.
 }
 
 // Whether this person is on it, or ever was.
@@ -246,8 +247,18 @@ pub spec fn State.has_withdrawn(self, person_id: Str, date: Date) -> Bool {
   }
 }
 
+// Whether this is one of the 14 dates after that of an invitation that they let lapse.
+pub spec fn State.has_just_ignored(self, person_id: Str, date: Date) -> Bool {
+  any id: Text {
+    @past_visits.row(id) is some(past)
+      and past.host == person_id
+      and past.was_ignored
+      and 1 <= time.days_between(past.date, date) <= 14
+  }
+}
+
 pub spec fn State.could_host(self, person_id: Str, date: Date) -> Bool {
-  @has_time(person_id, date) and not @has_withdrawn(person_id, date)
+  @has_time(person_id, date) and not @has_withdrawn(person_id, date) and not @has_just_ignored(person_id, date)
 }
 
 // How many of that date's visits they're host or newcomer on, leaving out any that were canceled.
