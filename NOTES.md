@@ -29,7 +29,7 @@
 - The coordinator introduces the first visitor in person, and records it. Until then the member is offered to nobody, and the board says so.
 - The service arranges joint visits wherever a member has someone in their circle, fewer than two steady friends, and room for the newcomer. The coordinator records any other introductions, up to the member's number.
 - A friend is *steady* if their `days` include one of the member's good days, and their `away` spans cover fewer than 14 of the 28 days starting today. Friends who are away keep their places.
-- A member `needs_cover` if they aren't paused, and no friend is free on any of their good days in the 14 days starting today or on their due date, whichever is later. That includes a member who knows nobody. Being full or having withdrawn affects neither this nor who is steady.
+- A member `needs_cover` if they aren't paused, and no friend is free on any of their good days in the 14 days starting today or on their due date, whichever is later. That includes a member who knows nobody. Being full, having withdrawn or being passed over affects neither this nor who is steady.
 
 ### Availability
 - Someone is *free* on a date that's one of their `days` and in none of their `away` spans. They're *full* once they're host or newcomer on `visits_per_day` or more of its visits, counting every status but `canceled`.
@@ -49,14 +49,15 @@
 
 ### Joint visits
 - If the member has a visit planned, one newcomer can join it, even if its host is full. Otherwise the newcomer's request invites a friend, who can't ask for more visits until they've answered.
-- The invitation goes to whoever has been in the circle longest, of those who are free on that date, aren't full, and haven't withdrawn as host from any member's visit on that date. They needn't be steady. With no such friend, that date isn't offered. Someone who left the circle and came back counts from their return.
+- The invitation goes to whoever has been in the circle longest, of those who are free on that date, aren't full, haven't withdrawn as host from any member's visit on that date, and aren't passed over for ignoring an invitation. They needn't be steady. With no such friend, that date isn't offered. Someone who left the circle and came back counts from their return.
 - A host who withdrew may still book that date themselves. Their withdrawal still counts if the visit is later reported as `no_answer`.
+- Once an invitation lapses unanswered, its host is *passed over*: they aren't invited, to any member, for the 14 dates after that visit's date, even if they report it later. They may still book, be joined by a newcomer or stand in, and their other invitations stand. A `planned` visit that lapses doesn't count.
 - A joint visit that's been arranged stands even if a friend becomes steady again.
 - A newcomer gets the host's phone number, and not the member's address. A place in the circle is kept for them.
 - A newcomer who withdraws cancels an invitation, but leaves a planned visit to its host. A host who withdraws cancels the visit. That opens no follow-up, so they have to tell the newcomer.
 
 ### Stand-ins
-- A stand-in has to be let in, not avoided, in the member's circle, free on the visit's date, and not full without counting this visit. Otherwise it's `cannot_host`, and the message gives the first of those that fails. A withdrawal on that date, or an invitation to answer, doesn't matter.
+- A stand-in has to be let in, not avoided, in the member's circle, free on the visit's date, and not full without counting this visit. Otherwise it's `cannot_host`, and the message gives the first of those that fails. A withdrawal on that date, or an invitation to answer or that they ignored, doesn't matter.
 - Any open visit can have one, even after its day. An invitation becomes `planned`. The newcomer stays, unless they're the stand-in.
 - Naming the present host of an open visit changes nothing and is never `cannot_host`, so an invitation stays one.
 - The old host hasn't withdrawn, and may be invited for that date again. No follow-up opens, so the coordinator has to tell them and any newcomer.

@@ -317,6 +317,7 @@ fn lapse(edit state: State, edit tx: Tx, member_id: Str) {
   state.past_visits.insert(visit.id, VisitRecord {
     ..record_of(member_id, visit),
     status: :unreported,
+    was_ignored: visit.is_invitation,
   })
 
   state.open_follow_up(edit tx, member_id, visit.id, :unreported)

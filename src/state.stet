@@ -4,6 +4,7 @@ import time { Date }
 import server/saved_state { Tx }
 import server/store
 import ./availability { Availability }
+import ./calendar
 import ./member { Member, Note, Visit }
 
 pub type Phone = Text where it.char_count() <= 40, "must have at most 40 characters"
@@ -17,6 +18,9 @@ pub data Person { name: Text, phone: Phone, role: Role }
 
 // This is counted from 00:00 UTC on a visit's date, so it ends about two days after that day does.
 const time_to_report = 72h
+
+// A friend who ignores an invitation gets no other for this many dates after its own.
+const days_passed_over = 14
 
 pub data MemberIndexes {
   friend: store.Index<Text>,  // those in the circle, and a newcomer on their way into it
@@ -109,6 +113,18 @@ pub fn VisitRecord.host_withdrew(self) -> Bool {
   @was_withdrawn_first or (@status is :canceled and @called_off_at is none)
 }
 
+// Whether this is one of the 14 dates after an invitation that this person let lapse.
+spec fn VisitRecord.passes_over(self, person_id: Str, date: Date) -> Bool {
+  @was_ignored and @host == person_id and 1 <= time.days_between(@date, date) <= 14
+}
+
+fn VisitRecord.dates_passed_over(self) -> List<Date> {
+  claim every date: Date { result.has(date) == @passes_over(@host, date) }
+
+  if not @was_ignored { return [] }
+  calendar.days_after(@date, 1).through(calendar.days_after(@date, days_passed_over))
+}
+
 pub fn record_of(member_id: Str, visit: Visit) -> VisitRecord {
   VisitRecord {
     member_id,
@@ -123,9 +139,10 @@ pub fn record_of(member_id: Str, visit: Visit) -> VisitRecord {
 pub data PastVisitIndexes {
   member: store.Index<(Text, Date)>,
   visitor: store.Index<(Text, Date)>,
-  visited: store.Index<(Text, Date)>,     // by member, with only the visits that took place
-  uncanceled: store.Index<(Text, Date)>,  // by visitor
-  withdrawn: store.Index<(Text, Date)>,   // by the host who withdrew
+  visited: store.Index<(Text, Date)>,      // by member, with only the visits that took place
+  uncanceled: store.Index<(Text, Date)>,   // by visitor
+  withdrawn: store.Index<(Text, Date)>,    // by the host who withdrew
+  passed_over: store.Index<(Text, Date)>,  // by a host who ignored it, and each date after it
 }
 
 pub PastVisitIndexes is store.Indexes<Text, VisitRecord> {
@@ -150,11 +167,25 @@ pub PastVisitIndexes is store.Indexes<Text, VisitRecord> {
           or (record.host_withdrew() and key == (record.host, record.date)))
     }
 
+    claim every key: (Text, Date) {
+      @passed_over.has(key) == ((old @passed_over).has(key) or record.passes_over(key.0, key.1))
+    }
+
     @member.add((record.member_id, record.date))
     @visitor.add((record.host, record.date))
     if record.newcomer is some(newcomer) { @visitor.add((newcomer, record.date)) }
     if record.status is :visited { @visited.add((record.member_id, record.date)) }
     if record.host_withdrew() { @withdrawn.add((record.host, record.date)) }
+    dates = record.dates_passed_over()
+    for done, date in dates {
+      invariant every key: (Text, Date) {
+        @passed_over.has(key)
+          == ((old @passed_over).has(key) or (key.0 == record.host and dates[..done].has(key.1)))
+      }
+
+      @passed_over.add((record.host, date))
+    }
+
     if record.status is :canceled { return }
     @uncanceled.add((record.host, record.date))
     if record.newcomer is some(newcomer) { @uncanceled.add((newcomer, record.date)) }
@@ -247,18 +278,16 @@ pub spec fn State.has_withdrawn(self, person_id: Str, date: Date) -> Bool {
   }
 }
 
-// Whether this is one of the 14 dates after that of an invitation that they let lapse.
 pub spec fn State.has_just_ignored(self, person_id: Str, date: Date) -> Bool {
   any id: Text {
-    @past_visits.row(id) is some(past)
-      and past.host == person_id
-      and past.was_ignored
-      and 1 <= time.days_between(past.date, date) <= 14
+    @past_visits.row(id) is some(past) and past.passes_over(person_id, date)
   }
 }
 
 pub spec fn State.could_host(self, person_id: Str, date: Date) -> Bool {
-  @has_time(person_id, date) and not @has_withdrawn(person_id, date) and not @has_just_ignored(person_id, date)
+  @has_time(person_id, date)
+    and not @has_withdrawn(person_id, date)
+    and not @has_just_ignored(person_id, date)
 }
 
 // How many of that date's visits they're host or newcomer on, leaving out any that were canceled.
@@ -281,6 +310,7 @@ pub fn State.can_be_invited(self, person_id: Str, date: Date) -> Bool {
 
   @can_be_booked(person_id, date)
     and @past_visits.count_by(it => it.withdrawn, (person_id, date)) == 0
+    and @past_visits.count_by(it => it.passed_over, (person_id, date)) == 0
 }
 
 // Whether they have time to become this open visit's host. It's already among its newcomer's
