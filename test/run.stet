@@ -58,6 +58,12 @@ fn User.set_host(self, visit_id: Str, host: User) {
   _ = @api.request("/visits/{visit_id}/host", web.Request { method: "PUT", body: :json(body) })
 }
 
+fn User.delete(self, path: Url) { _ = @api.request(path, web.Request { method: "DELETE" }) }
+
+fn User.send_status(self, method: Str, path: Url, body: Str) -> Int? {
+  @api.send(path, web.Request { method, body: :json(body) }).status()
+}
+
 fn largest_profile(avoid: List<Text>) -> Text {
   days: List<Text> = ["mon", "tue", "wed", "thu", "fri", "sat", "sun"]
   wishes = json.object()
@@ -103,6 +109,36 @@ fn send_longest_warnings(cora: User, host: User, visit_id: Str) {
     is_whole = listed.all(item => item.raised_by?.id == host.id and item.note == note)
     if listed.size != max_page or not is_whole { panic("a warning is lost") }
   })
+}
+
+fn warn_after_leaving(old_hosts: [User], visit_id: Str) {
+  knock = json.object().put("outcome", "no_answer").put("note", "🚪".repeat(2_000)).finish()
+  timed("a warning from each host who was replaced", () => {
+    for host in old_hosts {
+      status = host.send_status("POST", "/visits/{visit_id}/report", knock)
+      if status != some(202) { panic("a warning was turned away") }
+    }
+  })
+}
+
+// This leaves the member with one friend, so anyone else would be offered them as a newcomer.
+fn empty_lists(cora: User, member_id: Str, friends: [User], avoided: [User]) {
+  timed("taking out a full circle", () => {
+    for friend in friends { cora.delete("/members/{member_id}/circle/{friend.id}") }
+  })
+
+  if friends[0].send_status("POST", "/visits", `{}`) != some(409) { panic("a friend came back") }
+  shorter = largest_profile(avoided[1..].map(person => copy person.id))
+  if cora.send_status("PATCH", "/members/{member_id}", shorter) != some(409) {
+    panic("a patch took someone off avoid")
+  }
+
+  timed("taking everyone off avoid", () => {
+    for person in avoided { cora.delete("/members/{member_id}/avoid/{person.id}") }
+  })
+
+  cora.set_role(avoided[0], "volunteer")
+  if avoided[0].send_status("POST", "/visits", `{}`) != some(201) { panic("they're still avoided") }
 }
 
 fn main() {
@@ -153,5 +189,7 @@ fn main() {
 
   _ = cora.api.post_json<Row>("/follow-ups/{follow_ups[0].id}/close", `{}`)
   send_longest_warnings(cora, bo, visits[0].id)
+  warn_after_leaving(friends[2..], visits[0].id)
+  empty_lists(cora, first, friends[2..], avoided)
   if exec.stop(server, :term, 10s) is not :exited(0) { panic("the server didn't stop cleanly") }
 }
