@@ -1,8 +1,7 @@
 # Notes
 
 ## Open questions
-- Should naming a visit's newcomer as its stand-in count as introducing them? It's taken not to, since they'd go alone (rule 1). They get `cannot_host` until a coordinator has recorded the introduction.
-- May a newcomer stand in if that very visit is what makes them full? It's taken that they may, since they're already booked on it and their day gets no fuller (rule 10).
+None.
 
 ## Rules that must always hold
 1. Nobody is sent to a member alone before being introduced to them.
@@ -58,6 +57,7 @@
 
 ### Stand-ins
 - A stand-in has to be let in, not avoided, in the member's circle, free on the visit's date, and not full without counting this visit. Otherwise it's `cannot_host`, and the message gives the first of those that fails. A withdrawal on that date, or an invitation to answer or that they ignored, doesn't matter.
+- Naming a visit's newcomer doesn't introduce them, so they get `cannot_host` until a coordinator has recorded the introduction. They may then stand in even if that very visit is what makes them full.
 - Any open visit can have one, even after its day. An invitation becomes `planned`. The newcomer stays, unless they're the stand-in.
 - Naming the present host of an open visit changes nothing and is never `cannot_host`, so an invitation stays one.
 - The old host hasn't withdrawn, and may be invited for that date again. No follow-up opens, so the coordinator has to tell them and any newcomer.
@@ -92,4 +92,4 @@
 ### Sizes
 - The board holds 2,000 members, including paused ones. `every_days` is 1 to 366, `circle_limit` is 1 to 100, and `avoid` has up to 100 ids.
 - A member's name has up to 100 characters, an address 500, a note 2,000 and a phone number 40. An account's name has up to 64 bytes.
-- There's no limit on a volunteer's bookings or warnings.
+- There's no limit on a volunteer's bookings or warnings, or on how many people have left a visit or been taken out of a circle.
