@@ -156,11 +156,13 @@ pub spec fn Member.involves(self, person_id: Str) -> Bool {
   @circle.has(person_id) or @next_visit?.newcomer == person_id
 }
 
-// Whether everyone but this volunteer is in the circle as before, and there's no new newcomer.
+// Whether everyone but this volunteer is in the circle as before, there's no new newcomer, and the
+// same people are taken out.
 pub spec fn Member.has_only_lost(self, volunteer: Str, was: Member) -> Bool {
   (every friend in @circle { was.circle.has(friend) })
     and (every friend in was.circle { friend == volunteer or @circle.has(friend) })
     and (@next_visit is none or @next_visit == was.next_visit)
+    and @taken_out == was.taken_out
 }
 
 // A volunteer leaves the circle, and any visit of theirs is dropped.
