@@ -27,9 +27,10 @@ pub fn hidden_profile_changes_no_visit(
   if other.name != was.profile.name { return proof_only(true) }
   if was.circle.has(viewer) and not has_same_door { return proof_only(true) }
 
-  // The other wishes may leave out someone whom these avoid, which `revise` would refuse.
   var member = copy was
   for person in was.profile.wishes.avoid { member.stop_avoiding(person) }
+
+  // So `revise` can't refuse the other wishes as `still_avoided`, and leave them out of this proof.
   prove every id: Text { not member.profile.wishes.avoid.has(id) }
 
   // Those who were going have to learn of it if the new wishes call their visit off.
