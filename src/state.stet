@@ -658,6 +658,7 @@ pub State is saved_state.Stored {
     removals_last = members.all_changes(before.members, (_, old_member, member) => {
       was = old_member else return true
       now = member else return true
+      if was.circle == now.circle and was.taken_out == now.taken_out { return true }
       are_noted = was.circle.all(id => {
         now.circle.has(id)
           or now.taken_out.has(id)
