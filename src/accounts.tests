@@ -1,6 +1,7 @@
+import json
 import tasks
 import server/scenarios { anonymous, day, kill, start, wait }
-import ./helpers { refusal, with_server }
+import ./helpers { User, refusal, with_server }
 
 with scenarios
 
@@ -131,5 +132,48 @@ test "a token stops working once its owner logs out" {
     cora = helpers.log_in("cora")
     expect cora.client.post("/logout", "").status() == 204
     expect cora.client.get("/members").status() == 401
+  })
+}
+
+test "a 21st token ends the one that was least recently used" {
+  with_server(() => {
+    var sessions: List<User> = [helpers.log_in("cora").enlist("ann")]
+    for _ in 0..19 { sessions.push(helpers.log_in("ann")) }
+    expect sessions[0].client.get("/visits").status() == 200
+    sessions.push(helpers.log_in("ann"))
+    for at, ann in sessions {
+      expect ann.client.get("/visits").status() == if at == 1 { 401 } else { 200 }
+    }
+  })
+}
+
+test "the settings can add another coordinator, but can't promote someone who has an account" {
+  with_server(() => {
+    (cora, ann, _) = helpers.ann_knows_ruth()
+    start(["COORDINATOR_NAME=dan", "COORDINATOR_PASSWORD=dan password"])
+    for user in [cora, helpers.log_in("dan")] { expect user.client.get("/people").status() == 200 }
+
+    start(["COORDINATOR_NAME=ann", "COORDINATOR_PASSWORD=ann password"])
+    expect ann.client.get("/visits").status() == 200
+    expect refusal(helpers.log_in("ann").client.get("/people")) == "403 coordinators_only"
+  })
+}
+
+test "a phone number has at most 40 characters" {
+  with_server(() => {
+    for (size, status) in [(41, 400), (40, 201)] {
+      dee = json.object().put("name", "dee").put("password", "dee password")
+      expect anonymous().post("/join", dee.put("phone", "5".repeat(size)).finish()).status()
+        == status
+    }
+  })
+}
+
+test "a page's limit is from 1 to 200" {
+  with_server(() => {
+    cora = helpers.log_in("cora")
+    for (limit, status) in [(0, 400), (1, 200), (200, 200), (201, 400)] {
+      expect cora.client.get("/people?limit={limit}").status() == status
+    }
   })
 }

@@ -208,3 +208,52 @@ test "taking someone off avoid changes nothing else" {
     expect cora.look_up(sam).text_at("wishes.avoid.0") == bo.id
   })
 }
+
+test "a patch that's refused calls off no visit, and one that doesn't name avoid keeps it" {
+  with_server(() => {
+    (cora, ann, ruth) = helpers.ann_knows_ruth()
+    bo = cora.enlist("bo")
+    _ = cora.avoid(ruth, bo)
+    visit = ann.ask_for(["2027-03-02"]).text_at("id")
+    expect refusal(cora.revise(ruth, `{"is_paused":true,"avoid":[]}`)) == "409 still_avoided"
+    expect ann.status_of(visit) == "planned" and cora.open_follow_ups().is_empty()
+
+    reply = cora.revise(ruth, `{"is_paused":true}`)
+    expect reply.status() == 200 and reply.json_at("wishes.avoid") == json.encode([bo.id])
+    expect ann.status_of(visit) == "canceled" and cora.open_follow_ups() == ["called_off Ruth"]
+  })
+}
+
+test "only a coordinator is told that an id is unknown" {
+  with_server(() => {
+    (cora, ann, ruth) = helpers.ann_knows_ruth()
+    for (caller, expected) in [(cora, "404 not_found"), (ann, "403 coordinators_only")] {
+      replies = [
+        caller.look_up("nobody"),
+        caller.client.patch("/members/nobody", `{}`),
+        caller.introduce("nobody", ann),
+        caller.take_out("nobody", ann),
+        caller.introduce(ruth, User { ..ann, id: "nobody" }),
+        caller.client.post("/follow-ups/nobody/close", `{}`),
+      ]
+
+      for reply in replies { expect refusal(reply) == expected }
+    }
+  })
+}
+
+fn set_field(cora: User, member_id: Str, field: Str, text: Str) -> scenarios.Reply {
+  cora.client.patch("/members/{member_id}", json.object().put(field, text).finish())
+}
+
+test "a profile's texts are limited in characters, and its name and address can't be blank" {
+  with_server(() => {
+    (cora, _, ruth) = helpers.ann_knows_ruth()
+    for (field, most) in [("name", 100), ("address", 500), ("notes", 2_000)] {
+      expect set_field(cora, ruth, field, "é".repeat(most)).status() == 200
+      expect set_field(cora, ruth, field, "é".repeat(most + 1)).status() == 400
+    }
+
+    for field in ["name", "address"] { expect set_field(cora, ruth, field, " ").status() == 400 }
+  })
+}

@@ -237,3 +237,12 @@ test "a member's history has the latest visit first, and follow-ups have the old
     expect cora.client.get("/members/nobody/visits").status() == 404
   })
 }
+
+test "a report whose note is too long is refused, even if it's a warning" {
+  with_server(() => {
+    (cora, ann, _) = helpers.ann_knows_ruth()
+    visit = ann.ask_for(["2027-03-01"]).text_at("id")
+    expect ann.report_noting(visit, "no_answer", "é".repeat(2_001)).status() == 400
+    expect ann.status_of(visit) == "planned" and cora.open_follow_ups().is_empty()
+  })
+}

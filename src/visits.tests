@@ -184,3 +184,23 @@ test "a visit is booked and reported by the congregation's own date" {
     expect ann.report(visit.text_at("id"), "visited").status() == 200
   })
 }
+
+test "a retry is done afresh once its key is over a day old" {
+  with_server(() => {
+    (cora, ann, ruth) = helpers.ann_knows_ruth()
+    sam = cora.add_member("Sam")
+    _ = cora.introduce(sam, ann)
+    first = ann.with_key().ask()
+    expect first.status() == 201 and first.text_at("member.id") == ruth
+    expect first.text_at("date") == "2027-03-02"
+
+    wait(23h)
+    again = ann.with_key().ask()
+    expect again.status() == 201 and again.body == first.body
+
+    wait(2h)
+    afresh = ann.with_key().ask()
+    expect afresh.status() == 201 and afresh.text_at("member.id") == sam
+    expect afresh.text_at("date") == "2027-03-03"
+  })
+}

@@ -303,3 +303,47 @@ test "a knock gets through when it's sent just as its host is replaced" {
     expect cora.warnings() == ["no_answer by ann: "]
   })
 }
+
+test "a newcomer who took back their invitation is still on it, and is shown it when they warn" {
+  with_server(() => {
+    (cora, ann, _) = helpers.ann_knows_ruth()
+    bo = cora.enlist("bo")
+    expect ann.withdraw(bo.ask_for(["2027-03-02"]).text_at("id")).status() == 204
+    taken_back = bo.ask()
+    visit = taken_back.text_at("id")
+    expect bo.withdraw(visit).status() == 204
+
+    // Ann's withdrawal rules out Tuesday, but Bo's doesn't rule out Wednesday.
+    for offer in [taken_back, bo.ask()] {
+      expect answer(offer) == "201 invited" and offer.text_at("host.id") == ann.id
+      expect offer.text_at("date") == "2027-03-03"
+    }
+
+    expect cora.open_follow_ups().is_empty()
+
+    reply = bo.report(visit, "no_answer")
+    expect answer(reply) == "202 canceled" and reply.body == bo.see(visit).body
+    expect reply.text_at("newcomer.id") == bo.id and cora.warnings() == ["no_answer by bo: "]
+  })
+}
+
+test "a coordinator who has left a visit is shown no more of it than a volunteer would be" {
+  with_server(() => {
+    (cora, ann, ruth) = helpers.ann_knows_ruth()
+    _ = cora.introduce(ruth, cora)
+    visit = cora.ask_for(["2027-03-01"]).text_at("id")
+    expect cora.set_host(visit, ann).status() == 200
+    for reply in [cora.see(visit), cora.report(visit, "visited")] {
+      expect refusal(reply) == "404 not_found"
+    }
+
+    for _ in 0..2 {
+      expect has_only_id(cora.with_key().report(visit, "no_answer"), visit)
+    }
+
+    shown = cora.look_up(ruth)
+    expect shown.text_at("next_visit.status") == "planned"
+    expect shown.text_at("next_visit.host.id") == ann.id
+    expect cora.warnings() == ["no_answer by cora: "]
+  })
+}
