@@ -2,7 +2,8 @@
 // has just been taken away can't be used.
 import error
 import ./member { Member }
-import ./state { State, VisitRecord }
+import ./state { State }
+import ./visit_record { VisitRecord }
 
 pub fn require_coordinator(state: State, caller_id: Str) {
   claim succeeds == (state.role_of(caller_id) == :coordinator)

@@ -1,5 +1,6 @@
 import time
-import ./state { Person, Status }
+import ./state { Person }
+import ./visit_record { Status }
 
 // Who may read the note of a report that was saved without its writer, on a visit that Ann hosted.
 fn readers(status: Status, newcomer: Text?) -> List<Text> {

@@ -10,7 +10,8 @@ import server/verbs { Verbs }
 import ./access
 import ./calendar
 import ./member { Member, Note }
-import ./state { Reason, State, Status, VisitRecord, database, record_of }
+import ./state { Reason, State, database }
+import ./visit_record { Status, VisitRecord, record_of }
 import ./visits
 
 pub fn add_routes(edit router: http.Router<Text>) {

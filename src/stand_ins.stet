@@ -5,7 +5,8 @@ import server/http { Request, Response, SignedIn }
 import server/verbs { Verbs }
 import ./access
 import ./member { Member, Visit }
-import ./state { State, VisitRecord, database }
+import ./state { State, database }
+import ./visit_record { VisitRecord }
 import ./visits
 
 pub fn add_routes(edit router: http.Router<Text>) { router.write("PUT /visits/:id/host", set_host) }

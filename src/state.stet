@@ -4,8 +4,9 @@ import time { Date }
 import server/saved_state { Tx }
 import server/store
 import ./availability { Availability }
-import ./calendar
+import ./indexes { FollowUpIndexes, MemberIndexes, PastVisitIndexes }
 import ./member { Member, Note, Visit }
+import ./visit_record { Status, VisitRecord, record_of }
 
 pub type Phone = Text where it.char_count() <= 40, "must have at most 40 characters"
 
@@ -15,182 +16,6 @@ pub type Role = waiting | volunteer | coordinator
 
 // Someone who has an account. Homebound members don't have one. server/members checks the name.
 pub data Person { name: Text, phone: Phone, role: Role }
-
-// This is counted from 00:00 UTC on a visit's date, so it ends about two days after that day does.
-const time_to_report = 72h
-
-// A friend who ignores an invitation gets no other for this many dates after its own.
-const days_passed_over = 14
-
-pub data MemberIndexes {
-  friend: store.Index<Text>,  // those in the circle, and a newcomer on their way into it
-  visit: store.Index<Text>,
-  visitor: store.Index<(Text, Date)>,
-  invited: store.Index<Text>,  // by the host who has yet to answer
-  lapses: store.Due,
-}
-
-pub MemberIndexes is store.Indexes<Text, Member> {
-  fn add_keys(edit self, _id: Text, member: Member) {
-    claim every key: Text {
-      @visit.has(key) == ((old @visit).has(key) or member.next_visit?.id == key)
-    }
-
-    claim every key: Text {
-      @invited.has(key)
-        == ((old @invited).has(key)
-          or (member.next_visit is some(next) and next.is_invitation and next.host == key))
-    }
-
-    claim every key: Text {
-      @friend.has(key) == ((old @friend).has(key) or member.involves(key))
-    }
-
-    claim every key: (Text, Date) {
-      @visitor.has(key)
-        == ((old @visitor).has(key)
-          or (member.next_visit is some(next)
-            and next.date == key.1
-            and (next.host == key.0 or next.newcomer == key.0)))
-    }
-
-    for done, friend in member.circle {
-      invariant every key: Text {
-        @friend.has(key) == ((old @friend).has(key) or member.circle[..done].has(key))
-      }
-
-      @friend.add(friend)
-    }
-
-    visit = member.next_visit else return
-    @visit.add_unique(visit.id)
-    @lapses.add(visit.date.start_of_day() + time_to_report)
-    @visitor.add((visit.host, visit.date))
-    if visit.is_invitation { @invited.add(visit.host) }
-    newcomer = visit.newcomer else return
-    @friend.add(newcomer)
-    @visitor.add((newcomer, visit.date))
-  }
-}
-
-pub type Status = invited | planned | visited | no_answer | canceled | unreported
-
-pub fn Status.is_open(self) -> Bool { self is :invited | :planned }
-pub fn Status.is_reported(self) -> Bool { self is :visited | :no_answer }
-
-// A visit at any stage. It's kept in its Member until it ends, and from then on in `past_visits`.
-pub data VisitRecord {
-  member_id: Text,
-  date: Date,
-  host: Text,
-  newcomer: Text? = none,
-  status: Status,
-  note: Note = "",
-  reported_by: Text? = none,  // Older reports don't say.
-  was_introduced: Bool = false,
-  called_off_at: Moment? = none,  // when it was canceled, unless that was by its host's withdrawal
-  was_withdrawn_first: Bool = false,  // Its host had withdrawn before it was reported.
-  left_by: List<Text> = [],
-  was_ignored: Bool = false,  // It lapsed while it was still an invitation.
-}
-
-// Whether this person is on it, or ever was.
-pub fn VisitRecord.has_had(self, person_id: Str) -> Bool {
-  @host == person_id or @newcomer == person_id or @left_by.has(person_id)
-}
-
-fn VisitRecord.remembers(self, earlier: VisitRecord) -> Bool {
-  claim result == every id: Text {
-    if earlier.has_had(id) { @has_had(id) }
-  }
-
-  @has_had(earlier.host)
-    and @has_had(earlier.newcomer else earlier.host)
-    and earlier.left_by.all(id => @has_had(id))
-}
-
-pub fn VisitRecord.host_withdrew(self) -> Bool {
-  @was_withdrawn_first or (@status is :canceled and @called_off_at is none)
-}
-
-// Whether this is one of the 14 dates after an invitation that this person let lapse.
-spec fn VisitRecord.passes_over(self, person_id: Str, date: Date) -> Bool {
-  @was_ignored and @host == person_id and 1 <= time.days_between(@date, date) <= 14
-}
-
-fn VisitRecord.dates_passed_over(self) -> List<Date> {
-  claim every date: Date { result.has(date) == @passes_over(@host, date) }
-
-  if not @was_ignored { return [] }
-  calendar.days_after(@date, 1).through(calendar.days_after(@date, days_passed_over))
-}
-
-pub fn record_of(member_id: Str, visit: Visit) -> VisitRecord {
-  VisitRecord {
-    member_id,
-    date: visit.date,
-    host: visit.host,
-    newcomer: visit.newcomer,
-    status: if visit.is_invitation { :invited } else { :planned },
-    left_by: visit.left_by,
-  }
-}
-
-pub data PastVisitIndexes {
-  member: store.Index<(Text, Date)>,
-  visitor: store.Index<(Text, Date)>,
-  visited: store.Index<(Text, Date)>,      // by member, with only the visits that took place
-  uncanceled: store.Index<(Text, Date)>,   // by visitor
-  withdrawn: store.Index<(Text, Date)>,    // by the host who withdrew
-  passed_over: store.Index<(Text, Date)>,  // by a host who ignored it, and each date after it
-}
-
-pub PastVisitIndexes is store.Indexes<Text, VisitRecord> {
-  fn add_keys(edit self, _id: Text, record: VisitRecord) {
-    claim every key: (Text, Date) {
-      @visited.has(key)
-        == ((old @visited).has(key)
-          or (record.status is :visited and key == (record.member_id, record.date)))
-    }
-
-    claim every key: (Text, Date) {
-      @uncanceled.has(key)
-        == ((old @uncanceled).has(key)
-          or (record.status != :canceled
-            and record.date == key.1
-            and (record.host == key.0 or record.newcomer == key.0)))
-    }
-
-    claim every key: (Text, Date) {
-      @withdrawn.has(key)
-        == ((old @withdrawn).has(key)
-          or (record.host_withdrew() and key == (record.host, record.date)))
-    }
-
-    claim every key: (Text, Date) {
-      @passed_over.has(key) == ((old @passed_over).has(key) or record.passes_over(key.0, key.1))
-    }
-
-    @member.add((record.member_id, record.date))
-    @visitor.add((record.host, record.date))
-    if record.newcomer is some(newcomer) { @visitor.add((newcomer, record.date)) }
-    if record.status is :visited { @visited.add((record.member_id, record.date)) }
-    if record.host_withdrew() { @withdrawn.add((record.host, record.date)) }
-    dates = record.dates_passed_over()
-    for done, date in dates {
-      invariant every key: (Text, Date) {
-        @passed_over.has(key)
-          == ((old @passed_over).has(key) or (key.0 == record.host and dates[..done].has(key.1)))
-      }
-
-      @passed_over.add((record.host, date))
-    }
-
-    if record.status is :canceled { return }
-    @uncanceled.add((record.host, record.date))
-    if record.newcomer is some(newcomer) { @uncanceled.add((newcomer, record.date)) }
-  }
-}
 
 // After a visit is `called_off`, someone has to tell those who were going.
 pub type Reason = no_answer | concern | called_off | unreported
@@ -206,14 +31,6 @@ pub data FollowUp {
   raised_by: Text? = none,  // who sent the warning, if one opened it
   note: Note = "",          // their words
   closed: Closing? = none,
-}
-
-pub data FollowUpIndexes { stage: store.Index<Text> }
-
-pub FollowUpIndexes is store.Indexes<Text, FollowUp> {
-  fn add_keys(edit self, _id: Text, follow_up: FollowUp) {
-    @stage.add(if follow_up.closed is none { "open" } else { "closed" })
-  }
 }
 
 pub type State {

@@ -2,6 +2,7 @@
 // would notice if a rule were weakened or removed.
 
 import time
+import ./visit_record { Status }
 
 fn person(role: Role) -> Person { Person { name: "Someone", phone: "", role } }
 

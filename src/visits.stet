@@ -12,7 +12,8 @@ import ./calendar
 import ./member { Member, Profile }
 import ./offers
 import ./paging
-import ./state { State, Status, VisitRecord, database }
+import ./state { State, database }
+import ./visit_record { Status, VisitRecord }
 
 // A booked member is offered to nobody else, so a booking mustn't keep them waiting for long.
 const max_days_ahead = 7
