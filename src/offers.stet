@@ -2,6 +2,7 @@
 import time { Date }
 import ./member { Member }
 import ./roster { Roster }
+import ./schedule
 import ./state { State }
 
 // A member who has this many steady friends is offered no newcomer.
@@ -14,7 +15,7 @@ spec fn has_opening(state: State, member: Member, volunteer: Str, date: Date) ->
   member.could_have(volunteer, date)
     and (member.circle.has(volunteer)
       or member.next_visit is not none
-      or any id in member.circle { state.could_host(id, date) })
+      or any id in member.circle { schedule.could_host(state, id, date) })
 }
 
 pub spec fn could_visit(

@@ -9,6 +9,7 @@ import ./access
 import ./availability { Availability }
 import ./calendar { Weekday }
 import ./member { Member, Visit }
+import ./schedule
 import ./state { State, database }
 
 pub fn add_routes(edit router: http.Router<Text>) {
@@ -67,7 +68,7 @@ fn save_availability(edit state: State, edit tx: Tx, id: Str, sent: Availability
         and state.members.row(member_id)?.next_visit is some(visit)
         and (visit.host == id or visit.newcomer == id)
         and visit.date >= local_today {
-      state.is_free(id, visit.date)
+      schedule.is_free(state, id, visit.date)
     }
   }
 

@@ -4,6 +4,7 @@ import time { Date }
 import ./availability { Availability }
 import ./calendar
 import ./member { Member }
+import ./schedule
 import ./state { State }
 
 // A member needs cover if no friend can come within this many days of when they're next wanted.
@@ -14,7 +15,9 @@ data Friend { availability: Availability, is_long_away: Bool, can_host_on: List<
 spec fn Friend.is_true_to(self, state: State, id: Str, today: Date, dates: [Date]) -> Bool {
   @availability == (state.availability.row(id) else Availability {})
     and @is_long_away == (@availability.days_away(today) >= 14)
-    and every date in dates { @can_host_on.has(date) == state.could_host(id, date) }
+    and every date in dates {
+      @can_host_on.has(date) == schedule.could_host(state, id, date)
+    }
 }
 
 pub type Roster {
@@ -48,7 +51,7 @@ fn look_up(state: State, id: Str, today: Date, dates: [Date]) -> Friend {
   Friend {
     availability,
     is_long_away,
-    can_host_on: dates.filter(date => state.can_be_invited(id, date)),
+    can_host_on: dates.filter(date => schedule.can_be_invited(state, id, date)),
   }
 }
 
@@ -60,8 +63,8 @@ fn Roster.friend(self, id: Str) -> read Friend {
 pub spec fn is_first_host(state: State, member: Member, date: Date, host: Str) -> Bool {
   any at in 0..member.circle.size {
     member.circle[at] == host
-      and state.could_host(host, date)
-      and every earlier in 0..at { not state.could_host(member.circle[earlier], date) }
+      and schedule.could_host(state, host, date)
+      and every earlier in 0..at { not schedule.could_host(state, member.circle[earlier], date) }
   }
 }
 
@@ -69,10 +72,10 @@ pub fn Roster.first_host(self, member: Member, date: Date) -> Text? {
   proved require @dates.has(date)
   claim if result is some(host) {
     member.circle.has(host)
-      and @state.could_host(host, date)
+      and schedule.could_host(@state, host, date)
       and is_first_host(@state, member, date, host)
   } else {
-    every id in member.circle { not @state.could_host(id, date) }
+    every id in member.circle { not schedule.could_host(@state, id, date) }
   }
 
   member.circle.first_where(id => @friend(id).can_host_on.has(date))
@@ -102,7 +105,7 @@ pub fn Roster.count_steady(self, member: Member) -> Int {
 spec fn is_covered_on(state: State, member: Member, date: Date, today: Date) -> Bool {
   0 <= min(time.days_between(today, date), member.days_late(date)) < 14
     and member.profile.wishes.good_days.has(calendar.weekday_of(date))
-    and any id in member.circle { state.is_free(id, date) }
+    and any id in member.circle { schedule.is_free(state, id, date) }
 }
 
 pub fn Roster.needs_cover(self, member: Member) -> Bool {

@@ -5,6 +5,7 @@ import server/http { Request, Response, SignedIn }
 import server/verbs { Verbs }
 import ./access
 import ./member { Member, Visit }
+import ./schedule
 import ./state { State, database }
 import ./visit_record { VisitRecord }
 import ./visits
@@ -65,7 +66,7 @@ spec fn could_stand_in(state: State, visit: VisitRecord, person_id: Str) -> Bool
   state.role_of(person_id) != :waiting
     and member.circle.has(person_id)
     and not member.profile.wishes.avoid.has(person_id)
-    and state.has_time_to_stand_in(person_id, visit.date, visit.newcomer)
+    and schedule.has_time_to_stand_in(state, person_id, visit.date, visit.newcomer)
 }
 
 spec fn is_handed_over(was: Member, now: Member, id: Str, host: Str) -> Bool {
@@ -90,7 +91,7 @@ fn check_can_host(state: State, member: Member, visit: Visit, stand_in: Str) {
     "they haven't been introduced to the member"
   } else if not state.availability_of(stand_in).is_free_on(visit.date) {
     "they aren't free on that date"
-  } else if not state.can_take_over(stand_in, visit) {
+  } else if not schedule.can_take_over(state, stand_in, visit) {
     "they're full on that date"
   } else {
     return

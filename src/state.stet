@@ -1,11 +1,11 @@
 // The stored data, and the rules that every change to it follows.
 import json { Json }
-import time { Date }
 import server/saved_state { Tx }
 import server/store
 import ./availability { Availability }
 import ./indexes { FollowUpIndexes, MemberIndexes, PastVisitIndexes }
-import ./member { Member, Note, Visit }
+import ./member { Member, Note }
+import ./schedule
 import ./visit_record { Status, VisitRecord, record_of }
 
 pub type Phone = Text where it.char_count() <= 40, "must have at most 40 characters"
@@ -58,88 +58,6 @@ pub fn State.role_of(self, person_id: Str) -> Role {
 
 pub fn State.availability_of(self, person_id: Str) -> Availability {
   @availability.get(person_id) else Availability {}
-}
-
-pub spec fn State.is_free(self, person_id: Str, date: Date) -> Bool {
-  theirs = @availability.row(person_id) else return true
-  theirs.leaves_free(date)
-}
-
-// The claims in each `add_keys` say which visits these indexes hold.
-pub spec fn State.is_full(self, person_id: Str, date: Date) -> Bool {
-  limit = @availability.row(person_id)?.visits_per_day else return false
-  open = @members.rows_with(it => it.visitor, (person_id, date))
-  ended = @past_visits.rows_with(it => it.uncanceled, (person_id, date))
-  open.size() + ended.size() >= limit
-}
-
-pub spec fn State.has_time(self, person_id: Str, date: Date) -> Bool {
-  @is_free(person_id, date) and not @is_full(person_id, date)
-}
-
-pub spec fn State.has_time_to_stand_in(self, person_id: Str, date: Date, newcomer: Text?) -> Bool {
-  if not @is_free(person_id, date) { return false }
-  limit = @availability.row(person_id)?.visits_per_day else return true
-  open = @members.rows_with(it => it.visitor, (person_id, date))
-  ended = @past_visits.rows_with(it => it.uncanceled, (person_id, date))
-  other_visits = open.size() + ended.size() - (if newcomer == person_id { 1 } else { 0 })
-  other_visits < limit
-}
-
-pub spec fn State.has_withdrawn(self, person_id: Str, date: Date) -> Bool {
-  any id: Text {
-    @past_visits.row(id) is some(past)
-      and past.host == person_id
-      and past.date == date
-      and past.host_withdrew()
-  }
-}
-
-pub spec fn State.has_just_ignored(self, person_id: Str, date: Date) -> Bool {
-  any id: Text {
-    @past_visits.row(id) is some(past) and past.passes_over(person_id, date)
-  }
-}
-
-pub spec fn State.could_host(self, person_id: Str, date: Date) -> Bool {
-  @has_time(person_id, date)
-    and not @has_withdrawn(person_id, date)
-    and not @has_just_ignored(person_id, date)
-}
-
-// How many of that date's visits they're host or newcomer on, leaving out any that were canceled.
-fn State.count_visits(self, person_id: Str, date: Date) -> Int {
-  @members.count_by(it => it.visitor, (person_id, date))
-    + @past_visits.count_by(it => it.uncanceled, (person_id, date))
-}
-
-pub fn State.can_be_booked(self, person_id: Str, date: Date) -> Bool {
-  claim result == @has_time(person_id, date)
-
-  theirs = @availability_of(person_id)
-  if not theirs.is_free_on(date) { return false }
-  limit = theirs.visits_per_day else return true
-  @count_visits(person_id, date) < limit
-}
-
-pub fn State.can_be_invited(self, person_id: Str, date: Date) -> Bool {
-  claim result == @could_host(person_id, date)
-
-  @can_be_booked(person_id, date)
-    and @past_visits.count_by(it => it.withdrawn, (person_id, date)) == 0
-    and @past_visits.count_by(it => it.passed_over, (person_id, date)) == 0
-}
-
-// Whether they have time to become this open visit's host. It's already among its newcomer's
-// visits, and mustn't count against them twice.
-pub fn State.can_take_over(self, person_id: Str, visit: Visit) -> Bool {
-  claim result == @has_time_to_stand_in(person_id, visit.date, visit.newcomer)
-
-  if visit.newcomer != person_id { return @can_be_booked(person_id, visit.date) }
-  theirs = @availability_of(person_id)
-  if not theirs.is_free_on(visit.date) { return false }
-  limit = theirs.visits_per_day else return true
-  @count_visits(person_id, visit.date) <= limit
 }
 
 // This is for an id that's stored in another row.
@@ -371,14 +289,15 @@ pub State is saved_state.Stored {
       was = old_member?.next_visit
       is_same = was?.id == visit.id and was?.date == visit.date
       host_fits = if is_same and was is some(open) {
-        open.host == visit.host or before.can_take_over(visit.host, open)
+        open.host == visit.host or schedule.can_take_over(before, visit.host, open)
       } else {
-        before.can_be_booked(visit.host, visit.date)
+        schedule.can_be_booked(before, visit.host, visit.date)
       }
 
       if not host_fits { return false }
       newcomer = visit.newcomer else return true
-      (is_same and was?.newcomer == newcomer) or before.can_be_booked(newcomer, visit.date)
+      (is_same and was?.newcomer == newcomer)
+        or schedule.can_be_booked(before, newcomer, visit.date)
     })
 
     kept_bookings_fit =

@@ -12,6 +12,7 @@ import ./calendar
 import ./member { Member, Profile }
 import ./offers
 import ./paging
+import ./schedule
 import ./state { State, database }
 import ./visit_record { Status, VisitRecord }
 
@@ -190,7 +191,7 @@ fn book_best(edit state: State, edit tx: Tx, wanted: Ask, zone: Zone) -> Booking
       and state.members.row(result.member_id)?.next_visit is some(visit)
       and visit.id == result.visit_id
       and wanted.includes(visit.date, local_today)
-      and (old state).has_time(asker, visit.date)
+      and schedule.has_time(old state, asker, visit.date)
       and offers.could_visit(old state, chosen, asker, visit.date, local_today)
       and offers.is_right_host(old state, chosen, asker, visit.date, visit.host)
       and if chosen.circle.has(asker) { visit.host == asker } else { visit.newcomer == asker }
@@ -203,7 +204,7 @@ fn book_best(edit state: State, edit tx: Tx, wanted: Ask, zone: Zone) -> Booking
       if may_ask(old state, asker, wanted, local_today)
           and (old state).members.row(id) is some(other)
           and wanted.includes(date, local_today)
-          and (old state).has_time(asker, date)
+          and schedule.has_time(old state, asker, date)
           and offers.could_visit(old state, other, asker, date, local_today) {
         succeeds
           and (old state).members.row(result.member_id) is some(chosen)
@@ -220,7 +221,7 @@ fn book_best(edit state: State, edit tx: Tx, wanted: Ask, zone: Zone) -> Booking
   }
 
   today = zone.to_local(tx.now).date
-  dates = wanted.all_dates(today).filter(date => state.can_be_booked(tx.user_id, date))
+  dates = wanted.all_dates(today).filter(date => schedule.can_be_booked(state, tx.user_id, date))
   if dates.is_empty() {
     fail error.conflict("you're full or aren't free on each of those dates", code: "not_free")
   }
