@@ -59,7 +59,7 @@ test "volunteers can't use a coordinator's routes, or reach each other's visits"
   ])
 }
 
-// This sends thousands of generated requests, and fails if one breaks a rule in state.stet, causes
+// This sends thousands of generated requests, and fails if one breaks a rule in rules.stet, causes
 // a panic or gets a 500.
 test "no sequence of requests breaks a rule" (seed: request_search.Seed) {
   request_search.run(with_server, seed, set_up_circle)

@@ -32,14 +32,14 @@ pub fn VisitRecord.has_had(self, person_id: Str) -> Bool {
   @host == person_id or @newcomer == person_id or @left_by.has(person_id)
 }
 
+// Whether it has had everyone whom an earlier record of the same visit had.
 pub fn VisitRecord.remembers(self, earlier: VisitRecord) -> Bool {
   claim result == every id: Text {
     if earlier.has_had(id) { @has_had(id) }
   }
 
-  @has_had(earlier.host)
-    and @has_had(earlier.newcomer else earlier.host)
-    and earlier.left_by.all(id => @has_had(id))
+  if earlier.newcomer is some(newcomer) and not @has_had(newcomer) { return false }
+  @has_had(earlier.host) and earlier.left_by.all(id => @has_had(id))
 }
 
 pub fn VisitRecord.host_withdrew(self) -> Bool {
