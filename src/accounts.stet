@@ -7,6 +7,7 @@ import server/members
 import server/saved_state { Draft, Tx }
 import server/verbs { Verbs }
 import ./access
+import ./endings
 import ./paging
 import ./state { Person, Phone, Role, State, database }
 
@@ -110,7 +111,34 @@ fn save_role(edit state: State, edit tx: Tx, id: Str, role: Role) -> Person {
 
   person = Person { ..error.found(state.people.get(id)), role }
   state.people.put(id, person)
-  if role == :waiting { state.retire(edit tx, id) }
+  if role == :waiting { retire(edit state, edit tx, id) }
   tx.withhold_stored_responses(id)
   person
+}
+
+// Takes someone who no longer volunteers out of every circle, so that each of their members has
+// room for a new friend.
+fn retire(edit state: State, edit tx: Tx, volunteer: Str) {
+  claim every id: Text {
+    if state.members.row(id) is some(member) {
+      not member.involves(volunteer)
+        and (old state).members.row(id) is some(was)
+        and member.has_only_lost(volunteer, was)
+    }
+  }
+
+  ids = state.members.all_with_key(it => it.friend, volunteer).keys()
+  for done, id in ids {
+    invariant every other: Text {
+      if state.members.row(other) is some(member) {
+        (ids[done..].has(other) or not member.involves(volunteer))
+          and (old state).members.row(other) is some(was)
+          and member.has_only_lost(volunteer, was)
+      }
+    }
+
+    var member = state.member(id)
+    member.part_with(volunteer)
+    endings.save_and_call_off_dropped(edit state, edit tx, id, member)
+  }
 }

@@ -7,6 +7,7 @@ import server/verbs { Verbs }
 import ./access
 import ./accounts { Contact }
 import ./calendar
+import ./endings
 import ./member { Member, Profile, Wishes }
 import ./paging
 import ./roster { Roster }
@@ -157,7 +158,7 @@ fn revise(
     profile = patch.applied_to(member.profile)
     check_avoided(state, profile.wishes)
     member.revise(profile)
-    state.save_member(edit tx, id, member)
+    endings.save_and_call_off_dropped(edit state, edit tx, id, member)
     http.json_of(200, view(state, tx.user_id, id, member))
   })
 }
@@ -168,7 +169,7 @@ fn stop_avoiding(caller: SignedIn<Text>, request: Request, id: Str, person: Str)
     var member = error.found(state.members.get(id))
     if not member.profile.wishes.avoid.has(person) { fail error.not_found("they aren't avoided") }
     member.stop_avoiding(person)
-    state.save_member(edit tx, id, member)
+    state.members.put(id, member)
     http.json_of(200, view(state, tx.user_id, id, member))
   })
 }
@@ -201,7 +202,7 @@ fn introduce(caller: SignedIn<Text>, request: Request, id: Str, volunteer: Str) 
     }
 
     member.introduce(volunteer)
-    state.save_member(edit tx, id, member)
+    state.members.put(id, member)
     http.json_of(200, view(state, tx.user_id, id, member))
   })
 }
@@ -212,7 +213,7 @@ fn remove_friend(caller: SignedIn<Text>, request: Request, id: Str, volunteer: S
     var member = error.found(state.members.get(id))
     if not member.circle.has(volunteer) { fail error.not_found("they aren't in the circle") }
     member.take_out(volunteer)
-    state.save_member(edit tx, id, member)
+    endings.save_and_call_off_dropped(edit state, edit tx, id, member)
     http.json_of(200, view(state, tx.user_id, id, member))
   })
 }

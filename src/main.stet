@@ -12,6 +12,7 @@ import server/saved_state
 import ./accounts
 import ./board
 import ./calendar
+import ./endings
 import ./follow_ups
 import ./plans
 import ./privacy
@@ -28,6 +29,7 @@ fn add_routes(edit router: http.Router<Text>) {
   stand_ins.add_routes(edit router)
   reports.add_routes(edit router)
   follow_ups.add_routes(edit router)
+  endings.add_jobs(edit router)
   router.health("/healthz", () => true)
 }
 

@@ -8,9 +8,11 @@ import server/verbs { Verbs }
 import ./access
 import ./availability { Availability }
 import ./calendar { Weekday }
+import ./endings
 import ./member { Member, Visit }
 import ./schedule
 import ./state { State, database }
+import ./visit_record { record_of }
 
 pub fn add_routes(edit router: http.Router<Text>) {
   router.read("GET /people/:id/availability", show)
@@ -131,13 +133,11 @@ fn replan(
     and state.members.row(member_id) is some(now)
     and is_replanned(was, now, id, sent, today)
 
-  var member = state.member(member_id)
-  visit = member.next_visit else return
+  visit = state.member(member_id).next_visit else return
   if visit.date < today or sent.is_free_on(visit.date) { return }
   if visit.host == id {
-    member.end_visit(visit.id)
-    state.save_member(edit tx, member_id, member)
+    endings.end_visit(edit state, edit tx, member_id, :called_off)
   } else if visit.newcomer == id {
-    state.withdraw(member_id, id, tx.now)
+    endings.withdraw(edit state, edit tx, record_of(member_id, visit), id)
   }
 }

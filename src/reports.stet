@@ -1,23 +1,20 @@
-// How a visit ends.
+// The route by which volunteers report a visit, or send a warning about it.
 import error
 import json { Json }
 import time { Date }
 import zone { Zone }
 import server/http { Request, Response, SignedIn }
-import server/jobs
 import server/saved_state { Tx }
 import server/verbs { Verbs }
 import ./access
 import ./calendar
 import ./member { Member, Note }
 import ./state { Reason, State, database }
-import ./visit_record { Status, VisitRecord, record_of }
+import ./visit_record { Status, VisitRecord }
 import ./visits
 
 pub fn add_routes(edit router: http.Router<Text>) {
   router.write("POST /visits/:id/report", report)
-  router.write("POST /visits/:id/withdraw", withdraw)
-  router.background(() => jobs.when_due(database, s => s.members.times(it => it.lapses), lapse))
 }
 
 type Outcome = visited | no_answer
@@ -291,35 +288,4 @@ fn save_unanswered(
     reported_by: sender,
     was_withdrawn_first: record.host_withdrew(),
   })
-}
-
-fn withdraw(caller: SignedIn<Text>, request: Request, id: Str) -> Response {
-  database.write(request, caller, (state, tx) => {
-    record = access.own_visit(state, tx.user_id, id)
-    if not record.status.is_open() { fail error.conflict("that visit has ended", code: "ended") }
-    state.withdraw(record.member_id, tx.user_id, tx.now)
-    http.empty(204)
-  })
-}
-
-// Ends a visit that nobody has reported. Otherwise its member would never be offered again.
-fn lapse(edit state: State, edit tx: Tx, member_id: Str) {
-  claim (old state).members.row(member_id)?.next_visit is some(visit)
-    and state.members.row(member_id)?.next_visit is none
-    and state.past_visits.row(visit.id) is some(past)
-    and (past.status, past.host, past.date) == (Status.unreported, visit.host, visit.date)
-    and past.was_ignored == visit.is_invitation
-    and state.has_open_follow_up(visit.id, :unreported)
-
-  var member = state.member(member_id)
-  visit = member.next_visit else panic("only a member with a visit has a time to lapse")
-  member.end_visit(visit.id)
-  state.members.put(member_id, member)
-  state.past_visits.insert(visit.id, VisitRecord {
-    ..record_of(member_id, visit),
-    status: :unreported,
-    was_ignored: visit.is_invitation,
-  })
-
-  state.open_follow_up(edit tx, member_id, visit.id, :unreported)
 }

@@ -2,6 +2,7 @@
 // would notice if a rule were weakened or removed.
 
 import time
+import ./endings
 import ./visit_record { Status }
 
 fn person(role: Role) -> Person { Person { name: "Someone", phone: "", role } }
@@ -281,7 +282,8 @@ test "only a coordinator changes a visit's host" {
   caller = each("ann", "bo", "")
   expect broken_rule(start, caller, send_bo_instead) == rule
   expect broken_rule(start, caller, lapse_under_bo) == rule
-  start.withdraw("ruth", "ann", Moment.epoch())
+  var tx = saved_state.fake_tx("ann", Moment.epoch())
+  endings.end_visit(edit start, edit tx, "ruth", :host_withdrew)
   expect broken_rule(start, caller, lapse_under_bo) == rule
 }
 

@@ -4,6 +4,7 @@ import json { Json }
 import server/http { Request, Response, SignedIn }
 import server/verbs { Verbs }
 import ./access
+import ./endings
 import ./member { Member, Visit }
 import ./schedule
 import ./state { State, database }
@@ -43,7 +44,7 @@ fn save_host(edit state: State, caller_id: Str, id: Str, host: Str) {
   access.require_coordinator(state, caller_id)
   record = error.found(state.find_visit(id))
   error.check(state.people.has(host), "host must be an id from /people", code: "unknown_person")
-  if state.past_visits.has(id) { fail error.conflict("that visit has ended", code: "ended") }
+  endings.check_still_open(state, id)
 
   var member = state.member(record.member_id)
   visit = member.next_visit else panic("a visit is kept in its member until it ends")

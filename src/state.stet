@@ -107,71 +107,3 @@ pub fn State.open_follow_up(
   follow_up = FollowUp { member_id, visit_id, reason, opened_at: tx.now, raised_by, note }
   @follow_ups.insert(tx.new_id(), follow_up)
 }
-
-// Saves a change to a member. If that dropped their visit, it's called off.
-pub fn State.save_member(edit self, edit tx: Tx, id: Str, take member: Member) {
-  claim @members.differs_only_at(old @members, id) and @members.row(id) == old member
-  claim if (old @members).row(id)?.next_visit is some(visit) and (old member).next_visit is none {
-    @past_visits.row(visit.id)?.status == :canceled
-      and @past_visits.row(visit.id)?.called_off_at == (old tx).now
-      and @has_open_follow_up(visit.id, :called_off)
-  }
-
-  if @member(id).next_visit is some(visit) and member.next_visit is none {
-    @past_visits.insert(visit.id, VisitRecord {
-      ..record_of(id, visit),
-      status: :canceled,
-      called_off_at: tx.now,
-    })
-
-    @open_follow_up(edit tx, id, visit.id, :called_off)
-  }
-
-  @members.put(id, member)
-}
-
-// Takes a volunteer off this member's open visit. That cancels it, unless a newcomer is leaving one
-// that its host has agreed to.
-pub fn State.withdraw(edit self, member_id: Str, volunteer: Str, now: Moment) {
-  var member = @member(member_id)
-  visit = member.next_visit else panic("only an open visit is withdrawn from")
-  if visit.host == volunteer or visit.is_invitation {
-    member.end_visit(visit.id)
-    @past_visits.insert(visit.id, VisitRecord {
-      ..record_of(member_id, visit),
-      status: :canceled,
-      called_off_at: if visit.host == volunteer { none } else { some(now) },
-    })
-  } else {
-    member.drop_newcomer()
-  }
-
-  @members.put(member_id, member)
-}
-
-// Takes someone who no longer volunteers out of every circle, so that each of their members has
-// room for a new friend.
-pub fn State.retire(edit self, edit tx: Tx, volunteer: Str) {
-  claim every id: Text {
-    if @members.row(id) is some(member) {
-      not member.involves(volunteer)
-        and (old @members).row(id) is some(was)
-        and member.has_only_lost(volunteer, was)
-    }
-  }
-
-  ids = @members.all_with_key(it => it.friend, volunteer).keys()
-  for done, id in ids {
-    invariant every other: Text {
-      if @members.row(other) is some(member) {
-        (ids[done..].has(other) or not member.involves(volunteer))
-          and (old @members).row(other) is some(was)
-          and member.has_only_lost(volunteer, was)
-      }
-    }
-
-    var member = @member(id)
-    member.part_with(volunteer)
-    @save_member(edit tx, id, member)
-  }
-}

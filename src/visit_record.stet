@@ -8,7 +8,6 @@ const days_passed_over = 14
 
 pub type Status = invited | planned | visited | no_answer | canceled | unreported
 
-pub fn Status.is_open(self) -> Bool { self is :invited | :planned }
 pub fn Status.is_reported(self) -> Bool { self is :visited | :no_answer }
 
 // A visit at any stage. It's kept in its Member until it ends, and from then on in `past_visits`.

@@ -1,4 +1,4 @@
-// The routes by which volunteers ask for visits, and see their own.
+// The routes by which volunteers ask for visits, accept them or withdraw, and see their own.
 import error
 import json { Json }
 import time { Date }
@@ -9,6 +9,7 @@ import server/verbs { Verbs }
 import ./access
 import ./accounts { Contact }
 import ./calendar
+import ./endings
 import ./member { Member, Profile }
 import ./offers
 import ./paging
@@ -24,6 +25,7 @@ pub fn add_routes(edit router: http.Router<Text>) {
   router.read("GET /visits", list_open)
   router.read("GET /visits/:id", show)
   router.write("POST /visits/:id/accept", accept)
+  router.write("POST /visits/:id/withdraw", withdraw)
   router.read("GET /past-visits", list_past)
 }
 
@@ -239,7 +241,7 @@ fn accept(caller: SignedIn<Text>, request: Request, id: Str) -> Response {
   response = database.write(request, caller, (state, tx) => {
     record = access.own_visit(state, tx.user_id, id)
     access.require_host(record, tx.user_id)
-    if not record.status.is_open() { fail error.conflict("that visit has ended", code: "ended") }
+    endings.check_still_open(state, id)
     var member = state.member(record.member_id)
     member.accept_invitation()
     state.members.put(record.member_id, member)
@@ -247,6 +249,15 @@ fn accept(caller: SignedIn<Text>, request: Request, id: Str) -> Response {
   })
 
   refresh_repeat(caller, request, response)
+}
+
+fn withdraw(caller: SignedIn<Text>, request: Request, id: Str) -> Response {
+  database.write(request, caller, (state, tx) => {
+    record = access.own_visit(state, tx.user_id, id)
+    endings.check_still_open(state, id)
+    endings.withdraw(edit state, edit tx, record, tx.user_id)
+    http.empty(204)
+  })
 }
 
 fn list_open(caller: SignedIn<Text>, request: Request, wanted: paging.Wanted) -> Response {
