@@ -128,11 +128,7 @@ fn save_report(edit state: State, edit tx: Tx, id: Str, sent: Report, zone: Zone
     return :passed_on
   }
 
-  match sent.outcome {
-    :visited => save_visited(edit state, tx.user_id, id, record, sent)
-    :no_answer => save_unanswered(edit state, tx.user_id, id, record, sent.note, today)
-  }
-
+  take_report(edit state, tx.user_id, id, record, sent, today)
   if sent.is_warning() { raise_warning(edit state, edit tx, id, record, sent) }
   :taken
 }
@@ -253,39 +249,31 @@ fn raise_warning(edit state: State, edit tx: Tx, id: Str, record: VisitRecord, s
   state.open_follow_up(edit tx, record.member_id, id, reason, raised_by: sender, note: sent.note)
 }
 
-fn save_visited(edit state: State, sender: Str, id: Str, record: VisitRecord, sent: Report) {
-  var member = state.member(record.member_id)
-  if sent.introduced is some(newcomer) { member.introduce(newcomer) }
-  member.end_visit(id)
-  member.count_visit(record.date)
-  state.members.put(record.member_id, member)
-  was_introduced = sent.introduced is not none
-  state.past_visits.put(id, VisitRecord {
-    ..record,
-    status: :visited,
-    note: sent.note,
-    reported_by: sender,
-    was_introduced,
-  })
-}
-
-fn save_unanswered(
+fn take_report(
   edit state: State,
   sender: Str,
   id: Str,
   record: VisitRecord,
-  note: Note,
+  sent: Report,
   today: Date,
 ) {
   var member = state.member(record.member_id)
+  var reported = VisitRecord { ..record, note: sent.note, reported_by: sender }
+  match sent.outcome {
+    :visited => {
+      if sent.introduced is some(newcomer) { member.introduce(newcomer) }
+      member.count_visit(record.date)
+      reported.status = :visited
+      reported.was_introduced = sent.introduced is not none
+    }
+    :no_answer => {
+      member.note_unanswered(min(record.date, today))
+      reported.status = :no_answer
+      reported.was_withdrawn_first = record.host_withdrew()
+    }
+  }
+
   member.end_visit(id)
-  member.note_unanswered(min(record.date, today))
   state.members.put(record.member_id, member)
-  state.past_visits.put(id, VisitRecord {
-    ..record,
-    status: :no_answer,
-    note,
-    reported_by: sender,
-    was_withdrawn_first: record.host_withdrew(),
-  })
+  state.past_visits.put(id, reported)
 }
