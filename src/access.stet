@@ -33,30 +33,23 @@ pub fn own_visit(state: State, caller_id: Str, id: Str) -> VisitRecord {
   claim if succeeds { result.host == caller_id or result.newcomer == caller_id }
   claim if succeeds { state.role_of(caller_id) != :waiting }
 
-  record = visit_to_warn_of(state, caller_id, id)
-  require_on_visit(record, caller_id)
+  require_volunteer(state, caller_id)
+  record = error.found(state.find_visit(id))
+  if not record.has(caller_id) { fail error.not_found() }
   record
 }
 
-// A visit that the caller is on, or has left. If they've left it, they may do nothing but warn.
-pub fn visit_to_warn_of(state: State, caller_id: Str, id: Str) -> VisitRecord {
+// The same, but the caller may have left it. All that they may do then is send a warning.
+pub fn own_or_former_visit(state: State, caller_id: Str, id: Str) -> VisitRecord {
   require_volunteer(state, caller_id)
   record = error.found(state.find_visit(id))
   if not record.has_had(caller_id) { fail error.not_found() }
   record
 }
 
-pub fn is_on_visit(record: VisitRecord, caller_id: Str) -> Bool {
-  record.host == caller_id or record.newcomer == caller_id
-}
-
-pub fn require_on_visit(record: VisitRecord, caller_id: Str) {
-  if not is_on_visit(record, caller_id) { fail error.not_found() }
-}
-
 // Routes refuse sooner. This is for one that forgets to, or lists a visit under the wrong person.
 pub fn require_viewer(state: State, caller_id: Str, record: VisitRecord) {
-  is_on_it = is_on_visit(record, caller_id)
+  is_on_it = record.has(caller_id)
   if is_on_it { require_volunteer(state, caller_id) } else { require_coordinator(state, caller_id) }
 }
 

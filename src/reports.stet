@@ -37,18 +37,19 @@ fn report(caller: SignedIn<Text>, request: Request, id: Str, sent: Report) -> Re
     reply(state, tx.user_id, id, status: if handling is :taken { 200 } else { 202 })
   })
 
-  // This does the job of `visits.refresh_repeat`, which would refuse someone who has left the
-  // visit.
-  if not response.is_repeat { return response }
-  database.read(request, state => reply(state, caller.id, id, response.status)).as_repeat()
+  visits.refresh_repeat(
+    request,
+    response,
+    (state, first) => reply(state, caller.id, id, first.status),
+  )
 }
 
 // All that's shown to someone who has left the visit.
 data Receipt is Json { id: Text }
 
 fn reply(state: State, caller_id: Str, id: Str, status: http.Success) -> Response {
-  record = access.visit_to_warn_of(state, caller_id, id)
-  if not access.is_on_visit(record, caller_id) { return http.json_of(status, Receipt { id }) }
+  record = access.own_or_former_visit(state, caller_id, id)
+  if not record.has(caller_id) { return http.json_of(status, Receipt { id }) }
   http.json_of(status, visits.view(state, caller_id, id))
 }
 
@@ -117,19 +118,26 @@ fn save_report(edit state: State, edit tx: Tx, id: Str, sent: Report, zone: Zone
       }
   }
 
-  record = access.visit_to_warn_of(state, tx.user_id, id)
-  today = zone.to_local(tx.now).date
-  {
-    check_can_be_taken(record, tx.user_id, sent.outcome, today, zone)
-    if sent.outcome is :visited { check_introduction(state, id, record, sent.introduced) }
-  } catch refusal {
-    if not sent.is_warning() { fail refusal }
+  record = if sent.is_warning() {
+    access.own_or_former_visit(state, tx.user_id, id)
+  } else {
+    access.own_visit(state, tx.user_id, id)
+  }
+
+  // The member may need help, so from here on a warning is passed on instead of being refused.
+  if sent.is_warning() {
     raise_warning(edit state, edit tx, id, record, sent)
-    return :passed_on
+    has_left = not record.has(tx.user_id)
+    if has_left { return :passed_on }
+  }
+
+  today = zone.to_local(tx.now).date
+  check_can_be_taken(state, tx.user_id, id, record, sent, today, zone) catch refusal {
+    if sent.is_warning() { return :passed_on }
+    fail refusal
   }
 
   take_report(edit state, tx.user_id, id, record, sent, today)
-  if sent.is_warning() { raise_warning(edit state, edit tx, id, record, sent) }
   :taken
 }
 
@@ -211,14 +219,22 @@ spec fn is_still_waiting(was: Member, now: Member, knocked_on: Date) -> Bool {
     and now.last_unanswered == max(knocked_on, was.last_unanswered else knocked_on)
 }
 
-fn check_can_be_taken(record: VisitRecord, sender: Str, outcome: Outcome, today: Date, zone: Zone) {
-  access.require_on_visit(record, sender)
+// Fails with the reason why a report from someone on the visit can't be taken.
+fn check_can_be_taken(
+  state: State,
+  sender: Str,
+  id: Str,
+  record: VisitRecord,
+  sent: Report,
+  today: Date,
+  zone: Zone,
+) {
   if record.status.is_reported() {
     fail error.conflict("that visit has been reported", code: "already_reported")
   }
 
   // Someone may have knocked even if the visit was canceled.
-  if outcome is :visited {
+  if sent.outcome is :visited {
     access.require_host(record, sender)
 
     // A visit that was called off on its day, or later, may have been made by then.
@@ -229,16 +245,15 @@ fn check_can_be_taken(record: VisitRecord, sender: Str, outcome: Outcome, today:
   }
 
   // A host may knock early, but a newcomer can't end a visit that its host has yet to make.
-  is_hosts_knock = outcome is :no_answer and sender == record.host
+  is_hosts_knock = sent.outcome is :no_answer and sender == record.host
   if today < record.date and not is_hosts_knock {
     fail error.conflict("its day hasn't come yet", code: "too_early")
   }
-}
 
-// This refuses a visit that has ended too, since that no longer keeps a place in the circle.
-fn check_introduction(state: State, id: Str, record: VisitRecord, introduced: Text?) {
-  newcomer = introduced else return
-  if not state.member(record.member_id).expects_to_meet(newcomer, id, record.host) {
+  // A visit that has ended introduces nobody, since it no longer keeps a place in the circle.
+  if sent.outcome is :visited
+      and sent.introduced is some(newcomer)
+      and not state.member(record.member_id).expects_to_meet(newcomer, id, record.host) {
     fail error.conflict("a coordinator has to record that introduction", code: "not_expected")
   }
 }

@@ -26,9 +26,14 @@ pub data VisitRecord {
   was_ignored: Bool = false,  // It lapsed while it was still an invitation.
 }
 
+// Whether this person is on it.
+pub fn VisitRecord.has(self, person_id: Str) -> Bool {
+  @host == person_id or @newcomer == person_id
+}
+
 // Whether this person is on it, or ever was.
 pub fn VisitRecord.has_had(self, person_id: Str) -> Bool {
-  @host == person_id or @newcomer == person_id or @left_by.has(person_id)
+  @has(person_id) or @left_by.has(person_id)
 }
 
 // Whether it has had everyone whom an earlier record of the same visit had.

@@ -122,20 +122,16 @@ pub fn view_next(state: State, caller_id: Str, member: Member) -> VisitView? {
   member.next_visit.map(visit => view(state, caller_id, visit.id))
 }
 
-data FirstReply is Json { id: Text }
-
 // The store answers a retry with the first reply, but that visit may since have been called off,
-// and its host taken out of the circle. So a write that replies with an open visit goes through
-// here, which shows it as it is now.
+// and its host taken out of the circle. So a write that may show a volunteer an open visit ends
+// here, and a retry gets what `reply_now` makes from the present state and the first reply.
 pub fn refresh_repeat(
-  caller: SignedIn<Text>,
   request: Request,
   take response: Response,
+  reply_now: pure fn(State, Response) -> Response fails error.Error,
 ) -> Response {
   if not response.is_repeat { return response }
-  body = response.bytes() else panic("a stored reply has a body")
-  first = json.decode<FirstReply>(body) catch _ { panic("the stored reply is a visit") }
-  http.json_of(response.status, show(caller, request, first.id)).as_repeat()
+  database.read(request, state => reply_now(state, response)).as_repeat()
 }
 
 type Dates = List<Date> where 1 <= it.size <= max_days_ahead + 1, "must have 1 to 8 dates"
@@ -175,7 +171,17 @@ fn ask(caller: SignedIn<Text>, request: Request, wanted: Ask) -> Response {
     Created(view(state, tx.user_id, booking.visit_id)).respond()
   })
 
-  refresh_repeat(caller, request, response)
+  refresh_repeat(request, response, (state, first) => {
+    http.json_of(first.status, view_own(state, caller.id, visit_id_in(first)))
+  })
+}
+
+data FirstReply is Json { id: Text }
+
+fn visit_id_in(reply: Response) -> Text {
+  body = reply.bytes() else panic("a stored reply has a body")
+  first = json.decode<FirstReply>(body) catch _ { panic("the stored reply is a visit") }
+  first.id
 }
 
 data Booking { member_id: Text, visit_id: Text }
@@ -248,7 +254,7 @@ fn accept(caller: SignedIn<Text>, request: Request, id: Str) -> Response {
     http.json_of(200, view(state, tx.user_id, id))
   })
 
-  refresh_repeat(caller, request, response)
+  refresh_repeat(request, response, (state, _) => http.json_of(200, view_own(state, caller.id, id)))
 }
 
 fn withdraw(caller: SignedIn<Text>, request: Request, id: Str) -> Response {
