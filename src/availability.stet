@@ -24,24 +24,24 @@ pub data Availability {
 
 pub Availability is Json
 
-pub spec fn Availability.has_span_on(self, date: Date) -> Bool {
+pub spec fn Availability.is_away_on_spec(self, date: Date) -> Bool {
   any span in @away {
     span.from <= date and if span.to is some(last) { date <= last } else { true }
   }
 }
 
-pub spec fn Availability.leaves_free(self, date: Date) -> Bool {
-  @days.has(calendar.weekday_of(date)) and not @has_span_on(date)
+pub spec fn Availability.is_free_on_spec(self, date: Date) -> Bool {
+  @days.has(calendar.weekday_of(date)) and not @is_away_on_spec(date)
 }
 
 fn Availability.is_away_on(self, date: Date) -> Bool {
-  claim result == @has_span_on(date)
+  claim result == @is_away_on_spec(date)
 
   @away.any(span => span.from <= date <= (span.to else date))
 }
 
 pub fn Availability.is_free_on(self, date: Date) -> Bool {
-  claim result == @leaves_free(date)
+  claim result == @is_free_on_spec(date)
 
   @days.has(calendar.weekday_of(date)) and not @is_away_on(date)
 }
@@ -49,7 +49,7 @@ pub fn Availability.is_free_on(self, date: Date) -> Bool {
 // On how many of the 28 days from today they're away.
 pub spec fn Availability.days_away(self, today: Date) -> Int {
   last = today.plus_days(27) else return 0
-  today.through(last).count(date => @has_span_on(date))
+  today.through(last).count(date => @is_away_on_spec(date))
 }
 
 pub fn Availability.is_long_away(self, today: Date) -> Bool {

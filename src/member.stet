@@ -183,7 +183,7 @@ pub fn Member.take_out(edit self, volunteer: Str) {
 // ## Being due
 
 // For how many days past their own wish they have waited by this date.
-pub spec fn Member.days_late(self, date: Date) -> Int {
+pub spec fn Member.days_overdue_spec(self, date: Date) -> Int {
   match @last_visited {
     some(last) => time.days_between(last, date) - @profile.wishes.every_days
     none => time.days_between(@added_on, date)
@@ -192,8 +192,8 @@ pub spec fn Member.days_late(self, date: Date) -> Int {
 
 // Compares their days late, each as a share of the gap that the member asked for.
 pub spec fn Member.is_more_overdue(self, than: Member, today: Date) -> Bool {
-  @days_late(today) * than.profile.wishes.every_days
-    > than.days_late(today) * @profile.wishes.every_days
+  @days_overdue_spec(today) * than.profile.wishes.every_days
+    > than.days_overdue_spec(today) * @profile.wishes.every_days
 }
 
 // A member who has had no visit yet is due from the day that they were added.
@@ -204,7 +204,7 @@ pub fn Member.due_on(self) -> Date {
 
 // This is negative until they're due.
 pub fn Member.days_overdue(self, today: Date) -> Int {
-  claim result == @days_late(today)
+  claim result == @days_overdue_spec(today)
 
   time.days_between(@due_on(), today)
 }
@@ -212,20 +212,20 @@ pub fn Member.days_overdue(self, today: Date) -> Int {
 // How late their visit is, in millionths of the gap that they asked for. That's fine enough that
 // rounding never makes two members tie.
 pub fn Member.urgency(self, today: Date) -> Int {
-  claim result == @exact_urgency(today)
+  claim result == @urgency_spec(today)
 
   (@days_overdue(today) * 1_000_000).floor_div(@profile.wishes.every_days)
 }
 
-pub spec fn Member.exact_urgency(self, today: Date) -> Int {
-  (@days_late(today) * 1_000_000).floor_div(@profile.wishes.every_days)
+pub spec fn Member.urgency_spec(self, today: Date) -> Int {
+  (@days_overdue_spec(today) * 1_000_000).floor_div(@profile.wishes.every_days)
 }
 
 pub proof fn urgency_keeps_order(a: Member, b: Member, today: Date) {
-  claim if a.is_more_overdue(b, today) { a.exact_urgency(today) > b.exact_urgency(today) }
+  claim if a.is_more_overdue(b, today) { a.urgency_spec(today) > b.urgency_spec(today) }
 
   (gap_a, gap_b) = (a.profile.wishes.every_days, b.profile.wishes.every_days)
-  millionths_keep_order(a.days_late(today), gap_a, b.days_late(today), gap_b)
+  millionths_keep_order(a.days_overdue_spec(today), gap_a, b.days_overdue_spec(today), gap_b)
 }
 
 // Two shares that differ do so by at least 1 / (gap_a * gap_b), which is more than a millionth.
@@ -251,7 +251,7 @@ fn Member.would_meet(self, volunteer: Str) -> Bool {
 
 // Whether they could have this volunteer on this date, alone or as a newcomer. offers.stet adds
 // what depends on anyone's availability.
-pub spec fn Member.could_have(self, volunteer: Str, date: Date) -> Bool {
+pub spec fn Member.is_open_to_spec(self, volunteer: Str, date: Date) -> Bool {
   wishes = @profile.wishes
   is_welcome = not wishes.is_paused
     and wishes.good_days.has(calendar.weekday_of(date))
@@ -261,12 +261,13 @@ pub spec fn Member.could_have(self, volunteer: Str, date: Date) -> Bool {
   is_newcomer = not is_friend and 1 <= @circle.size < wishes.circle_limit
   is_welcome and match @next_visit {
     some(visit) => is_newcomer and visit.date == date and visit.newcomer is none
-    none => (is_friend or is_newcomer) and @days_late(date) >= 0 and @last_unanswered != date
+    none =>
+      (is_friend or is_newcomer) and @days_overdue_spec(date) >= 0 and @last_unanswered != date
   }
 }
 
 pub fn Member.is_open_to(self, volunteer: Str, date: Date) -> Bool {
-  claim result == @could_have(volunteer, date)
+  claim result == @is_open_to_spec(volunteer, date)
 
   if @next_visit is some(visit) {
     return visit.date == date and visit.newcomer is none and @would_meet(volunteer)
@@ -281,7 +282,7 @@ pub fn Member.is_open_to(self, volunteer: Str, date: Date) -> Bool {
 // Puts the volunteer on a visit, and returns its id, which is `new_id` unless they've joined one.
 // If a newcomer has no visit to join, `host` is invited to bring them.
 pub fn Member.book(edit self, new_id: Str, volunteer: Str, date: Date, host: Str) -> Text {
-  proved require @could_have(volunteer, date) and @circle.has(host)
+  proved require @is_open_to_spec(volunteer, date) and @circle.has(host)
   claim @circle == old @circle
   claim @next_visit is some(booked)
     and booked.id == result

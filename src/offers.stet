@@ -12,10 +12,10 @@ pub data Offer { member_id: Text, date: Date, host: Text }
 
 // A newcomer needs a visit to join, or a friend to invite.
 spec fn has_opening(state: State, member: Member, volunteer: Str, date: Date) -> Bool {
-  member.could_have(volunteer, date)
+  member.is_open_to_spec(volunteer, date)
     and (member.circle.has(volunteer)
       or member.next_visit is not none
-      or any id in member.circle { schedule.could_host(state, id, date) })
+      or any id in member.circle { schedule.can_be_invited_spec(state, id, date) })
 }
 
 pub spec fn could_visit(
@@ -26,7 +26,7 @@ pub spec fn could_visit(
   today: Date,
 ) -> Bool {
   has_opening(state, member, volunteer, date)
-    and (member.circle.has(volunteer) or roster.steady_friends(state, member, today) < 2)
+    and (member.circle.has(volunteer) or roster.count_steady_spec(state, member, today) < 2)
 }
 
 spec fn could_visit_once(
@@ -98,7 +98,7 @@ pub fn best_offer(state: State, volunteer: Str, dates: [Date], today: Date) -> O
       and is_right_host(state, chosen, volunteer, offer.date, offer.host)
   }
 
-  // Nobody whom they could visit is passed over for someone less overdue, or for no offer at all.
+  // Nobody whom they could visit is skipped for someone less overdue, or for no offer at all.
   claim every id: Text {
     if state.members.row(id) is some(other)
         and could_visit_once(state, other, volunteer, dates, today) {
@@ -116,14 +116,14 @@ pub fn best_offer(state: State, volunteer: Str, dates: [Date], today: Date) -> O
         and dates.has(offer.date)
         and could_visit(state, chosen, volunteer, offer.date, today)
         and is_right_host(state, chosen, volunteer, offer.date, offer.host)
-        and best_urgency == chosen.exact_urgency(today)
+        and best_urgency == chosen.urgency_spec(today)
     }
 
     invariant every id: Text {
       if state.members.row(id) is some(other)
           and not _rest.rows_left().has(id)
           and could_visit_once(state, other, volunteer, dates, today) {
-        best is not none and other.exact_urgency(today) <= best_urgency
+        best is not none and other.urgency_spec(today) <= best_urgency
       }
     }
 
@@ -138,7 +138,7 @@ pub fn best_offer(state: State, volunteer: Str, dates: [Date], today: Date) -> O
 
   prove every a: Member {
     every b: Member {
-      if a.is_more_overdue(b, today) { a.exact_urgency(today) > b.exact_urgency(today) }
+      if a.is_more_overdue(b, today) { a.urgency_spec(today) > b.urgency_spec(today) }
     }
   } by {
     member.urgency_keeps_order(a, b, today)

@@ -101,7 +101,7 @@ fn save_availability(edit state: State, edit tx: Tx, id: Str, sent: Availability
 spec fn cannot_make(visit: Visit, id: Str, sent: Availability, today: Date) -> Bool {
   (visit.host == id or visit.newcomer == id)
     and visit.date >= today
-    and not sent.leaves_free(visit.date)
+    and not sent.is_free_on_spec(visit.date)
 }
 
 spec fn is_replanned(was: Member, now: Member, id: Str, sent: Availability, today: Date) -> Bool {

@@ -16,7 +16,7 @@ spec fn Friend.is_true_to(self, state: State, id: Str, today: Date, dates: [Date
   @availability == (state.availability.row(id) else Availability {})
     and @is_long_away == (@availability.days_away(today) >= 14)
     and every date in dates {
-      @can_host_on.has(date) == schedule.could_host(state, id, date)
+      @can_host_on.has(date) == schedule.can_be_invited_spec(state, id, date)
     }
 }
 
@@ -63,8 +63,10 @@ fn Roster.friend(self, id: Str) -> read Friend {
 pub spec fn is_first_host(state: State, member: Member, date: Date, host: Str) -> Bool {
   any at in 0..member.circle.size {
     member.circle[at] == host
-      and schedule.could_host(state, host, date)
-      and every earlier in 0..at { not schedule.could_host(state, member.circle[earlier], date) }
+      and schedule.can_be_invited_spec(state, host, date)
+      and every earlier in 0..at {
+        not schedule.can_be_invited_spec(state, member.circle[earlier], date)
+      }
   }
 }
 
@@ -72,10 +74,10 @@ pub fn Roster.first_host(self, member: Member, date: Date) -> Text? {
   proved require @dates.has(date)
   claim if result is some(host) {
     member.circle.has(host)
-      and schedule.could_host(@state, host, date)
+      and schedule.can_be_invited_spec(@state, host, date)
       and is_first_host(@state, member, date, host)
   } else {
-    every id in member.circle { not schedule.could_host(@state, id, date) }
+    every id in member.circle { not schedule.can_be_invited_spec(@state, id, date) }
   }
 
   member.circle.first_where(id => @friend(id).can_host_on.has(date))
@@ -87,12 +89,12 @@ spec fn is_steady(state: State, member: Member, id: Str, today: Date) -> Bool {
     and any day in theirs.days { member.profile.wishes.good_days.has(day) }
 }
 
-pub spec fn steady_friends(state: State, member: Member, today: Date) -> Int {
+pub spec fn count_steady_spec(state: State, member: Member, today: Date) -> Int {
   member.circle.count(id => is_steady(state, member, id, today))
 }
 
 pub fn Roster.count_steady(self, member: Member) -> Int {
-  claim result == steady_friends(@state, member, @today)
+  claim result == count_steady_spec(@state, member, @today)
 
   member.circle.count(id => {
     friend = @friend(id)
@@ -103,7 +105,7 @@ pub fn Roster.count_steady(self, member: Member) -> Int {
 
 // The smaller of the two counts is the one from the later of today and the due date.
 spec fn is_covered_on(state: State, member: Member, date: Date, today: Date) -> Bool {
-  0 <= min(time.days_between(today, date), member.days_late(date)) < 14
+  0 <= min(time.days_between(today, date), member.days_overdue_spec(date)) < 14
     and member.profile.wishes.good_days.has(calendar.weekday_of(date))
     and any id in member.circle { schedule.is_free(state, id, date) }
 }

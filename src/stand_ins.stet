@@ -67,7 +67,7 @@ spec fn could_stand_in(state: State, visit: VisitRecord, person_id: Str) -> Bool
   state.role_of(person_id) != :waiting
     and member.circle.has(person_id)
     and not member.profile.wishes.avoid.has(person_id)
-    and schedule.has_time_to_stand_in(state, person_id, visit.date, visit.newcomer)
+    and schedule.can_take_over_spec(state, person_id, visit.date, visit.newcomer)
 }
 
 spec fn is_handed_over(was: Member, now: Member, id: Str, host: Str) -> Bool {

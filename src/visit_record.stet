@@ -3,7 +3,8 @@ import time { Date }
 import ./calendar
 import ./member { Note, Visit }
 
-// A friend who ignores an invitation gets no other for this many dates after its own.
+// A friend who ignores an invitation is passed over: they get no other for this many dates after
+// its own.
 const days_passed_over = 14
 
 pub type Status = invited | planned | visited | no_answer | canceled | unreported

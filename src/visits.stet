@@ -199,20 +199,19 @@ fn book_best(edit state: State, edit tx: Tx, wanted: Ask, zone: Zone) -> Booking
       and state.members.row(result.member_id)?.next_visit is some(visit)
       and visit.id == result.visit_id
       and wanted.includes(visit.date, local_today)
-      and schedule.has_time(old state, asker, visit.date)
+      and schedule.can_be_booked_spec(old state, asker, visit.date)
       and offers.could_visit(old state, chosen, asker, visit.date, local_today)
       and offers.is_right_host(old state, chosen, asker, visit.date, visit.host)
       and if chosen.circle.has(asker) { visit.host == asker } else { visit.newcomer == asker }
   }
 
-  // Nobody whom they could visit is passed over for someone who is less overdue today, or for a
-  // refusal.
+  // Nobody whom they could visit is skipped for someone less overdue today, or for a refusal.
   claim every id: Text {
     every date: Date {
       if may_ask(old state, asker, wanted, local_today)
           and (old state).members.row(id) is some(other)
           and wanted.includes(date, local_today)
-          and schedule.has_time(old state, asker, date)
+          and schedule.can_be_booked_spec(old state, asker, date)
           and offers.could_visit(old state, other, asker, date, local_today) {
         succeeds
           and (old state).members.row(result.member_id) is some(chosen)
@@ -223,7 +222,7 @@ fn book_best(edit state: State, edit tx: Tx, wanted: Ask, zone: Zone) -> Booking
 
   access.require_volunteer(state, tx.user_id)
 
-  // The invitation holds their member, who would otherwise be passed over without a word.
+  // The invitation holds their member, who would otherwise be left waiting without a word.
   if state.members.count_by(it => it.invited, tx.user_id) > 0 {
     fail error.conflict("first answer your invitation, in /visits", code: "invitation_waiting")
   }
