@@ -48,7 +48,7 @@ def away_from(ahead):
     return {"away": past + [{"from": day(ahead)}]}
 
 
-def plans_of(user):
+def availability_of(user):
     return f"/people/{user['id']}/availability"
 
 
@@ -75,17 +75,17 @@ def fill_board():
 def try_availability(cora, friends):
     ann, every_date = friends[0], {"dates": [day(ahead) for ahead in range(8)]}
     for friend in friends:
-        call(friend, "PUT", plans_of(friend), away_from(0))
+        call(friend, "PUT", availability_of(friend), away_from(0))
     lines = timed("the board, with everyone away", cora, "GET", "/members")["items"]
     assert sum(line["needs_cover"] and line["steady_friends"] == 0 for line in lines) == MAX_MEMBERS
     refusal = timed("finding no host", cora, "POST", "/visits", every_date, status=409)
     assert refusal["error"] == "nobody_due"
 
-    call(ann, "PUT", plans_of(ann), away_from(9))
+    call(ann, "PUT", availability_of(ann), away_from(9))
     for _ in range(MAX_MEMBERS - 1):
         call(ann, "POST", "/visits", {}, 201)
     timed("the last booking", ann, "POST", "/visits", {}, status=201)
-    timed("calling off every visit", ann, "PUT", plans_of(ann), away_from(0))
+    timed("calling off every visit", ann, "PUT", availability_of(ann), away_from(0))
     assert call(ann, "GET", "/visits")["items"] == []
 
 

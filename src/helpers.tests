@@ -45,12 +45,14 @@ pub fn User.availability_of(self, person: User) -> Reply {
   @client.get("/people/{person.id}/availability")
 }
 
-pub fn User.plan_for(self, person: User, availability: Str) -> Reply {
+pub fn User.set_availability_of(self, person: User, availability: Str) -> Reply {
   @client.put("/people/{person.id}/availability", availability)
 }
 
 // Sets their own availability.
-pub fn User.plan(self, availability: Str) -> Reply { @plan_for(self, availability) }
+pub fn User.set_availability(self, availability: Str) -> Reply {
+  @set_availability_of(self, availability)
+}
 
 const any_day: List<Text> = ["mon", "tue", "wed", "thu", "fri", "sat", "sun"]
 

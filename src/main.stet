@@ -10,12 +10,12 @@ import server/http
 import server/members
 import server/saved_state
 import ./accounts
+import ./availability_routes
 import ./board
 import ./calendar
 import ./endings
 import ./follow_ups
-import ./plans
-import ./privacy
+import ./privacy  // Nothing calls it, but this makes its proof part of the program.
 import ./reports
 import ./stand_ins
 import ./state { database }
@@ -23,7 +23,7 @@ import ./visits
 
 fn add_routes(edit router: http.Router<Text>) {
   accounts.add_routes(edit router)
-  plans.add_routes(edit router)
+  availability_routes.add_routes(edit router)
   board.add_routes(edit router)
   visits.add_routes(edit router)
   stand_ins.add_routes(edit router)

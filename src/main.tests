@@ -19,7 +19,7 @@ fn set_up_circle(name: Str) -> Customer {
   _ = host.withdraw(handed_over)
   _ = [cora.avoid(member, newcomer), cora.stop_avoiding(member, newcomer)]
   _ = [cora.introduce(member, cora), cora.take_out(member, cora), cora.avoid(member, cora)]
-  _ = host.plan(`{"away":[{"from":"2027-03-06","to":"2027-03-07"}],"visits_per_day":3}`)
+  _ = host.set_availability(`{"away":[{"from":"2027-03-06","to":"2027-03-07"}],"visits_per_day":3}`)
   _ = host.withdraw(host.ask_for(["2027-03-03"]).text_at("id"))
   knock = `{"outcome":"no_answer","concern":false,"note":"Curtains shut"}`
   for _ in 0..2 {
@@ -153,7 +153,7 @@ test "no other volunteer can tell someone's availability" {
     _ = worlds.secretly(
       owner: ann.client,
       outsiders: [bo.client, eve.client, anonymous()],
-      () => ann.plan(`{"away":[{"from":"2028-01-01"}],"visits_per_day":20}`),
+      () => ann.set_availability(`{"away":[{"from":"2028-01-01"}],"visits_per_day":20}`),
     )
     _ = [bo.availability_of(ann), eve.availability_of(ann)]
   })

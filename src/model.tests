@@ -57,17 +57,17 @@ fn Visit.includes(self, who: Who) -> Bool { @host == who or @newcomer == who }
 data FollowUp { reason: Text, visit_id: Text, raised_by: Text? = none, note: Text = "" }
 
 data Span { from: Int, to: Int? }
-data Plans { days: List<Text> = day_names, away: List<Span> = [], per_day: Int? = none }
+data Availability { days: List<Text> = day_names, away: List<Span> = [], per_day: Int? = none }
 
-fn Plans.is_away(self, on: Int) -> Bool {
+fn Availability.is_away(self, on: Int) -> Bool {
   @away.any(span => on >= span.from and not (span.to is some(to) and on > to))
 }
 
-fn Plans.is_free(self, on: Int) -> Bool { @days.has(day_names[on % 7]) and not @is_away(on) }
+fn Availability.is_free(self, on: Int) -> Bool { @days.has(day_names[on % 7]) and not @is_away(on) }
 
 type Model {
   users: List<User>,
-  plans: List<Plans> = List.filled(Who.all.size, Plans {}),
+  availability: List<Availability> = List.filled(Who.all.size, Availability {}),
   waiting: List<Who> = [],
   coordinators: List<Who> = [:cora],
   members: List<Homebound> = [],
@@ -96,9 +96,9 @@ fn Model.lateness(self, member: Int) -> F64 {
 
 fn Model.steady(self, member: Int) -> Int {
   @members[member].circle.count(who => {
-    plans = @plans[Int(who)]
-    days_away = List.filled_by(28, i => @today + i).count(on => plans.is_away(on))
-    days_away < 14 and @members[member].wishes.good_days.any(name => plans.days.has(name))
+    availability = @availability[Int(who)]
+    days_away = List.filled_by(28, i => @today + i).count(on => availability.is_away(on))
+    days_away < 14 and @members[member].wishes.good_days.any(name => availability.days.has(name))
   })
 }
 
@@ -107,7 +107,7 @@ fn Model.needs_cover(self, member: Int) -> Bool {
   first = max(@today, @due(member))
   for on in first..first + 14 {
     is_good = wishes.good_days.has(day_names[on % 7])
-    if is_good and circle.any(who => @plans[Int(who)].is_free(on)) { return false }
+    if is_good and circle.any(who => @availability[Int(who)].is_free(on)) { return false }
   }
 
   not wishes.is_paused
@@ -223,7 +223,7 @@ fn Model.set_role(edit self, who: Who, role: Str) {
 }
 
 fn Model.set_host(edit self, sender: Who, who: Who, at: Int) {
-  (visit, plans) = (@visits[at], @plans[Int(who)])
+  (visit, availability) = (@visits[at], @availability[Int(who)])
   others = @visits.count(other => {
     other.id != visit.id
       and other.on == visit.on
@@ -234,8 +234,8 @@ fn Model.set_host(edit self, sender: Who, who: Who, at: Int) {
   can_go = not @waiting.has(who)
     and @members[visit.member].circle.has(who)
     and @members[visit.member].welcomes(who, visit.on)
-    and plans.is_free(visit.on)
-    and not (plans.per_day is some(most) and others >= most)
+    and availability.is_free(visit.on)
+    and not (availability.per_day is some(most) and others >= most)
   expected = if not @coordinators.has(sender) {
     "coordinators_only"
   } else if not visit.is_open() {
@@ -258,10 +258,13 @@ fn Model.set_host(edit self, sender: Who, who: Who, at: Int) {
 
 data SentSpan is Json { from: Text, to: Text? }
 
-fn Model.plan(edit self, sender: Who, who: Who, plans: Plans) {
-  away = plans.away.map(span => SentSpan { from: date_of(span.from), to: span.to.map(date_of) })
-  body =
-    json.object().put("days", plans.days).put("away", away).put("visits_per_day", plans.per_day)
+fn Model.set_availability(edit self, sender: Who, who: Who, availability: Availability) {
+  away =
+    availability.away.map(span => SentSpan { from: date_of(span.from), to: span.to.map(date_of) })
+  body = json.object()
+    .put("days", availability.days)
+    .put("away", away)
+    .put("visits_per_day", availability.per_day)
   expected = if sender != who and not @coordinators.has(sender) {
     "coordinators_only"
   } else if @waiting.has(sender) {
@@ -270,22 +273,22 @@ fn Model.plan(edit self, sender: Who, who: Who, plans: Plans) {
     "ok"
   }
 
-  expect outcome(@user(sender).plan_for(@user(who), body.finish())) == expected
+  expect outcome(@user(sender).set_availability_of(@user(who), body.finish())) == expected
   if expected != "ok" { return }
-  @plans[Int(who)] = plans
+  @availability[Int(who)] = availability
   for at in 0..@visits.size {
     visit = @visits[at]
-    if not visit.is_open() or visit.on < @today or plans.is_free(visit.on) { continue }
+    if not visit.is_open() or visit.on < @today or availability.is_free(visit.on) { continue }
     if visit.host == who { @end(at, :canceled, "called_off") }
     if visit.newcomer == who { @leave(who, at) }
   }
 }
 
 fn Model.has_time(self, who: Who, on: Int) -> Bool {
-  plans = @plans[Int(who)]
+  availability = @availability[Int(who)]
   taken =
     @visits.count(visit => visit.on == on and visit.includes(who) and visit.status != :canceled)
-  plans.is_free(on) and not (plans.per_day is some(most) and taken >= most)
+  availability.is_free(on) and not (availability.per_day is some(most) and taken >= most)
 }
 
 fn Model.hosts(self, member: Int, on: Int) -> List<Who> {
@@ -567,8 +570,8 @@ fn random_span(edit rng: Rng, today: Int) -> Span {
   Span { from, to: if rng.chance(0.3) { none } else { from + pick(edit rng, [0, 1, 6, 12, 13]) } }
 }
 
-fn random_plans(edit rng: Rng, today: Int) -> Plans {
-  Plans {
+fn random_availability(edit rng: Rng, today: Int) -> Availability {
+  Availability {
     days: rng.sample(day_names, pick(edit rng, [1, 5, 7, 7])),
     away: List.filled_by(rng.below(3), _ => random_span(edit rng, today)),
     per_day: pick(edit rng, [none, some(1), some(1), some(2)]),
@@ -628,7 +631,7 @@ fn Model.take_step(edit self, edit rng: Rng) {
     97..=98 => @add_member(pick(edit rng, gaps))
     99..=113 => {
       sender = pick(edit rng, [who, who, :cora, pick(edit rng, Who.all)])
-      @plan(sender, who, random_plans(edit rng, @today))
+      @set_availability(sender, who, random_availability(edit rng, @today))
     }
     114..=128 => @send_stand_in(edit rng, who, member)
     129..=133 => @stop_avoiding(member, copy @members[member].wishes.avoid.last() else who)

@@ -298,7 +298,7 @@ test "once a friend has ignored an invitation, the next friend is invited" {
   with_server(() => {
     (cora, ann, ruth) = helpers.ann_knows_ruth()
     (bo, cy) = (cora.enlist("bo"), cora.enlist("cy"))
-    _ = [cora.introduce(ruth, bo), bo.plan(`{"away":[{"from":"2027-03-15"}]}`)]
+    _ = [cora.introduce(ruth, bo), bo.set_availability(`{"away":[{"from":"2027-03-15"}]}`)]
     invitation = cy.ask()
     expect offered(invitation) == "201 invited: ann to Ruth on 2027-03-02"
     (visit, has_accepted) = (invitation.text_at("id"), each(false, true))

@@ -13,7 +13,9 @@ fn summary(visit: Reply) -> Text {
 test "a friend is invited only for a date on which they're free" {
   with_server(() => {
     (cora, ann, _) = helpers.ann_knows_ruth()
-    _ = ann.plan(`{"days":["wed","fri"],"away":[{"from":"2027-03-03","to":"2027-03-03"}]}`)
+    _ = ann.set_availability(
+      `{"days":["wed","fri"],"away":[{"from":"2027-03-03","to":"2027-03-03"}]}`
+    )
     expect summary(cora.enlist("bo").ask()) == "invited ann Ruth 2027-03-05"
   })
 }
@@ -23,7 +25,7 @@ test "a friend who is full isn't invited" {
     (cora, ann, _) = helpers.ann_knows_ruth()
     bo = cora.enlist("bo")
     _ = cora.introduce(cora.add_member("Sam"), ann)
-    _ = ann.plan(`{"visits_per_day":1}`)
+    _ = ann.set_availability(`{"visits_per_day":1}`)
     _ = ann.report(ann.ask_for(["2027-03-01"]).text_at("id"), "visited")
     expect refusal(ann.ask_for(["2027-03-01"])) == "409 not_free"
     expect refusal(bo.ask_for(["2027-03-01"])) == "409 nobody_due"
@@ -34,7 +36,7 @@ test "a friend who is full isn't invited" {
 test "a newcomer can join the visit that fills its host's day" {
   with_server(() => {
     (cora, ann, _) = helpers.ann_knows_ruth()
-    _ = ann.plan(`{"visits_per_day":1}`)
+    _ = ann.set_availability(`{"visits_per_day":1}`)
     visit = ann.ask().text_at("id")
     expect cora.ask().text_at("id") == visit
   })
@@ -76,8 +78,8 @@ test "a visit that's canceled in any other way isn't a withdrawal by its host" {
     visit = bo.ask().text_at("id")
     match each(0..4) {
       0 => expect bo.withdraw(visit).status() == 204
-      1 => for body in [`{"days":["mon"]}`, `{}`] { _ = ann.plan(body) }
-      2 => for body in [`{"days":["mon"]}`, `{}`] { _ = ann.plan_for(bo, body) }
+      1 => for body in [`{"days":["mon"]}`, `{}`] { _ = ann.set_availability(body) }
+      2 => for body in [`{"days":["mon"]}`, `{}`] { _ = ann.set_availability_of(bo, body) }
       else => for body in [`{"is_paused":true}`, `{"is_paused":false}`] {
         _ = cora.revise(ruth, body)
       }
@@ -93,7 +95,7 @@ test "of several requests at once, only one gets a friend's last visit of the da
     (cora, ann, _) = helpers.ann_knows_ruth()
     askers = [cora, cora.enlist("bo"), cora.enlist("cy")]
     for name in ["Sam", "Tess"] { _ = cora.introduce(cora.add_member(name), ann) }
-    _ = ann.plan(`{"visits_per_day":1}`)
+    _ = ann.set_availability(`{"visits_per_day":1}`)
     statuses = simulate(only: [], () => {
       tasks.map_index(3, i => askers[i].ask_for(["2027-03-02"]).status())
     })
@@ -109,7 +111,7 @@ test "a member meets a new friend before an old one leaves" {
     (cora, ann, ruth) = helpers.ann_knows_ruth()
     (bo, cy) = (cora.enlist("bo"), cora.enlist("cy"))
     _ = cora.introduce(ruth, bo)
-    _ = ann.plan(`{"away":[{"from":"2027-03-16","to":"2027-04-30"}]}`)
+    _ = ann.set_availability(`{"away":[{"from":"2027-03-16","to":"2027-04-30"}]}`)
     expect cora.top_line() == "several, 2 steady"
     expect refusal(cy.ask()) == "409 nobody_due"
 
@@ -132,7 +134,7 @@ test "a friend who is away keeps their place" {
     (bo, cy) = (cora.enlist("bo"), cora.enlist("cy"))
     _ = cora.introduce(ruth, bo)
     _ = cora.revise(ruth, `{"circle_limit":2}`)
-    _ = ann.plan(`{"away":[{"from":"2027-03-01"}]}`)
+    _ = ann.set_availability(`{"away":[{"from":"2027-03-01"}]}`)
     expect cora.top_line() == "several, 1 steady"
     expect refusal(cy.ask()) == "409 nobody_due"
 
@@ -150,9 +152,9 @@ test "a newcomer joins a planned visit, which stands when a friend becomes stead
     visit = ann.ask_for(["2027-03-01"]).text_at("id")
     expect refusal(cy.ask_for(["2027-03-01"])) == "409 nobody_due"
 
-    _ = bo.plan(`{"days":["tue"]}`)
+    _ = bo.set_availability(`{"days":["tue"]}`)
     expect cy.ask_for(["2027-03-01"]).text_at("id") == visit
-    _ = bo.plan(`{}`)
+    _ = bo.set_availability(`{}`)
     _ = cora.revise(ruth, `{"every_days":14}`)
     expect ann.report_introducing(visit, cy).status() == 200
     expect cora.circle_of(ruth) == ["ann", "bo", "cy"]
@@ -166,7 +168,7 @@ test "the earliest date comes first, and then the friend who has been in the cir
     ruth = cora.add_member("Ruth", circle_limit: 4)
     for friend in [cy, bo, ann] {
       _ = cora.introduce(ruth, friend)
-      _ = friend.plan(`{"away":[{"from":"2027-03-10"}]}`)
+      _ = friend.set_availability(`{"away":[{"from":"2027-03-10"}]}`)
     }
 
     first = cora.ask()
@@ -182,11 +184,11 @@ test "the board follows a friend's spans and days, and the member's wishes" {
   with_server(() => {
     (cora, ann, ruth) = helpers.ann_knows_ruth()
     spans = `{"away":[{"from":"2027-03-01","to":"2027-03-10"},{"from":"2027-03-05","to":"END"}]}`
-    _ = ann.plan(spans.replace("END", "2027-03-13"))
+    _ = ann.set_availability(spans.replace("END", "2027-03-13"))
     expect cora.top_line() == "one_person, 1 steady"
-    _ = ann.plan(spans.replace("END", "2027-03-14"))
+    _ = ann.set_availability(spans.replace("END", "2027-03-14"))
     expect cora.top_line() == "one_person, 0 steady, needs cover"
-    _ = ann.plan(`{"days":["mon"]}`)
+    _ = ann.set_availability(`{"days":["mon"]}`)
     expect cora.top_line() == "one_person, 1 steady"
     _ = cora.revise(ruth, `{"good_days":["sun"]}`)
     expect cora.top_line() == "one_person, 0 steady, needs cover"
@@ -199,7 +201,7 @@ test "cover is counted from the due date, or from today once that has passed" {
   with_server(() => {
     (cora, ann, _) = helpers.ann_knows_ruth()
     _ = ann.report(ann.ask_for(["2027-03-01"]).text_at("id"), "visited")
-    _ = ann.plan(`{"away":[{"from":"2027-03-08","to":"2027-03-21"}]}`)
+    _ = ann.set_availability(`{"away":[{"from":"2027-03-08","to":"2027-03-21"}]}`)
     expect cora.top_line() == "one_person, 0 steady, needs cover"
     wait(8 * day)
     expect cora.top_line() == "one_person, 1 steady"
@@ -217,7 +219,9 @@ test "a member who knows nobody needs cover" {
 test "a friend who is full or has withdrawn still counts on the board" {
   with_server(() => {
     (cora, ann, _) = helpers.ann_knows_ruth()
-    _ = ann.plan(`{"away":[{"from":"2027-03-02","to":"2027-03-14"}],"visits_per_day":1}`)
+    _ = ann.set_availability(
+      `{"away":[{"from":"2027-03-02","to":"2027-03-14"}],"visits_per_day":1}`
+    )
     _ = ann.withdraw(ann.ask_for(["2027-03-01"]).text_at("id"))
     expect ann.ask_for(["2027-03-01"]).status() == 201
     expect cora.top_line() == "one_person, 1 steady"

@@ -52,7 +52,7 @@ test "a visit moves to its stand-in, who reports it" {
 test "an invitation becomes planned, and its stand-in introduces the newcomer" {
   with_server(() => {
     Cast { cora, ann, bo, cy, ruth } = two_friends()
-    _ = ann.plan(`{"away":[{"from":"2027-03-08"}]}`)
+    _ = ann.set_availability(`{"away":[{"from":"2027-03-08"}]}`)
     invitation = cy.ask_for([tuesday])
     visit = invitation.text_at("id")
     same = cora.set_host(visit, ann)
@@ -122,12 +122,12 @@ test "the coordinator is told why someone can't stand in" {
 
     _ = cora.avoid(ruth, cy)
     expect why_not(cora, ruth, cy) == "the member would prefer not to see them"
-    for plans in [`{"days":["mon"]}`, `{"away":[{"from":"2027-03-02","to":"2027-03-02"}]}`] {
-      _ = bo.plan(plans)
+    for availability in [`{"days":["mon"]}`, `{"away":[{"from":"2027-03-02","to":"2027-03-02"}]}`] {
+      _ = bo.set_availability(availability)
       expect why_not(cora, ruth, bo) == "they aren't free on that date"
     }
 
-    _ = bo.plan(`{"visits_per_day":1}`)
+    _ = bo.set_availability(`{"visits_per_day":1}`)
     _ = cora.introduce(cora.add_member("Sam"), bo)
     other = book(bo, tuesday)
     expect why_not(cora, ruth, bo) == "they're full on that date"
@@ -135,7 +135,7 @@ test "the coordinator is told why someone can't stand in" {
     _ = bo.report(other, "no_answer")
     expect why_not(cora, ruth, bo) == "they're full on that date"
 
-    _ = bo.plan(`{"visits_per_day":2}`)
+    _ = bo.set_availability(`{"visits_per_day":2}`)
     expect cora.set_host(visit, bo).status() == 200
   })
 }
@@ -157,7 +157,7 @@ test "a newcomer who stands in is full only by their other visits" {
     JointVisit { cora, bo, ruth, visit, .. } = helpers.accepted_visit()
     for member in [ruth, cora.add_member("Sam")] { _ = cora.introduce(member, bo) }
     other = book(bo, monday)
-    _ = bo.plan(`{"visits_per_day":1}`)
+    _ = bo.set_availability(`{"visits_per_day":1}`)
     expect why_not(cora, ruth, bo) == "they're full on that date"
 
     _ = bo.withdraw(other)
@@ -170,7 +170,7 @@ test "a host who is replaced has room again, and hasn't withdrawn" {
   with_server(() => {
     Cast { cora, ann, bo, cy, ruth } = two_friends()
     _ = cora.introduce(cora.add_member("Sam"), ann)
-    _ = ann.plan(`{"visits_per_day":1}`)
+    _ = ann.set_availability(`{"visits_per_day":1}`)
     visit = book(ann, tuesday)
     expect refusal(cy.ask_for([tuesday])) == "409 nobody_due"
     expect cora.set_host(visit, bo).text_at("member.id") == ruth
@@ -188,9 +188,9 @@ test "someone who withdrew can stand in, and the visit then follows their availa
     visit = book(ann, tuesday)
     expect cora.set_host(visit, bo).status() == 200
 
-    _ = ann.plan(`{"days":["mon"]}`)
+    _ = ann.set_availability(`{"days":["mon"]}`)
     expect bo.status_of(visit) == "planned"
-    _ = bo.plan(`{"days":["mon"]}`)
+    _ = bo.set_availability(`{"days":["mon"]}`)
     expect bo.status_of(visit) == "canceled" and cora.open_follow_ups() == ["called_off Ruth"]
   })
 }
@@ -240,7 +240,7 @@ test "someone who is sent on two visits as they ask for a third gets only as man
     }
 
     booked = [book(ann, tuesday), book(ann, tuesday)]
-    _ = bo.plan(`{"visits_per_day":1}`)
+    _ = bo.set_availability(`{"visits_per_day":1}`)
     statuses = simulate(only: [], () => tasks.map_index(3, i => {
       if i < 2 { cora.set_host(booked[i], bo).status() } else { bo.ask_for([tuesday]).status() }
     }))

@@ -105,7 +105,7 @@ test "a concern that names the wrong newcomer gets through, and the host can rep
   with_server(() => {
     JointVisit { cora, ann, bo, ruth, visit } = helpers.accepted_visit()
     has_bo_left = each(true, false)
-    if has_bo_left { expect bo.plan(away_from_today).status() == 200 }
+    if has_bo_left { expect bo.set_availability(away_from_today).status() == 200 }
     named = if has_bo_left { bo } else { cora }
     expect answer(ann.report_introducing(visit, named)) == "409 not_expected"
     expect cora.warnings().is_empty()
@@ -239,7 +239,7 @@ test "each newcomer who has left a visit can warn, even after a restart" {
     cy = cora.enlist("cy")
     expect bo.withdraw(visit).status() == 204
     expect cy.ask_for(["2027-03-01"]).text_at("id") == visit
-    expect cy.plan(away_from_today).status() == 200
+    expect cy.set_availability(away_from_today).status() == 200
 
     kill()
     start([])

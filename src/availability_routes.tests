@@ -12,9 +12,11 @@ test "a volunteer replaces their availability, and a coordinator reads the same"
   with_server(() => {
     (cora, ann, _) = helpers.ann_knows_ruth()
     expect ann.availability_of(ann).body == at_first
-    expect ann.plan(`{"visits_per_day":2}`).int_at("visits_per_day") == 2
+    expect ann.set_availability(`{"visits_per_day":2}`).int_at("visits_per_day") == 2
 
-    reply = ann.plan(`{"days":["wed","fri"],"away":[{"from":"2027-03-03","to":"2027-03-03"}]}`)
+    reply = ann.set_availability(
+      `{"days":["wed","fri"],"away":[{"from":"2027-03-03","to":"2027-03-03"}]}`
+    )
     expect reply.status() == 200 and reply.json_at("days") == `["wed","fri"]`
     expect reply.json_at("away") == `[{"from":"2027-03-03","to":"2027-03-03"}]`
     expect reply.json_at("visits_per_day") == "null"
@@ -23,7 +25,7 @@ test "a volunteer replaces their availability, and a coordinator reads the same"
     start([])
     expect cora.availability_of(ann).body == reply.body
     expect cora.availability_of(cora).body == at_first
-    expect ann.plan(`{}`).body == at_first
+    expect ann.set_availability(`{}`).body == at_first
   })
 }
 
@@ -31,7 +33,7 @@ test "a span with no end is shown with a null" {
   with_server(() => {
     (_, ann, _) = helpers.ann_knows_ruth()
     for body in [`{"away":[{"from":"2027-03-01"}]}`, `{"away":[{"from":"2027-03-01","to":null}]}`] {
-      expect ann.plan(body).json_at("away") == `[{"from":"2027-03-01","to":null}]`
+      expect ann.set_availability(body).json_at("away") == `[{"from":"2027-03-01","to":null}]`
     }
   })
 }
@@ -44,9 +46,9 @@ fn many_spans(count: Size) -> Text {
 test "availability that's out of range is refused, and changes nothing" {
   with_server(() => {
     (_, ann, _) = helpers.ann_knows_ruth()
-    expect ann.plan(many_spans(20)).int_at("away.size") == 20
-    kept = ann.plan(`{"visits_per_day":20}`)
-    expect kept.status() == 200 and ann.plan(many_spans(21)).status() == 400
+    expect ann.set_availability(many_spans(20)).int_at("away.size") == 20
+    kept = ann.set_availability(`{"visits_per_day":20}`)
+    expect kept.status() == 200 and ann.set_availability(many_spans(21)).status() == 400
     for body in [
       `{"away":[{"from":"2027-03-04","to":"2027-03-03"}]}`,
       `{"away":[{"to":"2027-03-03"}]}`,
@@ -58,7 +60,7 @@ test "availability that's out of range is refused, and changes nothing" {
       `{"visits_per_day":0}`,
       `{"visits_per_day":21}`,
     ] {
-      expect ann.plan(body).status() == 400
+      expect ann.set_availability(body).status() == 400
     }
 
     expect ann.availability_of(ann).body == kept.body
@@ -68,7 +70,7 @@ test "availability that's out of range is refused, and changes nothing" {
 // Reading and setting have to be refused alike.
 fn refusal_for(caller: User, of: User) -> Text {
   refused = refusal(caller.availability_of(of))
-  expect refusal(caller.plan_for(of, `{}`)) == refused
+  expect refusal(caller.set_availability_of(of, `{}`)) == refused
   refused
 }
 
@@ -76,7 +78,7 @@ test "availability is for that volunteer and coordinators, and survives changes 
   with_server(() => {
     (cora, ann, _) = helpers.ann_knows_ruth()
     (bo, nobody) = (cora.enlist("bo"), User { ..ann, id: "nobody" })
-    expect cora.plan_for(ann, `{"days":["wed"]}`).status() == 200
+    expect cora.set_availability_of(ann, `{"days":["wed"]}`).status() == 200
     for other in [ann, nobody] { expect refusal_for(bo, other) == "403 coordinators_only" }
     expect refusal_for(cora, nobody) == "404 not_found"
 
@@ -84,7 +86,7 @@ test "availability is for that volunteer and coordinators, and survives changes 
     expect refusal_for(ann, ann) == "403 volunteers_only"
     expect refusal_for(ann, bo) == "403 coordinators_only"
     expect cora.availability_of(ann).json_at("days") == `["wed"]`
-    expect cora.plan_for(ann, `{"days":["thu"]}`).status() == 200
+    expect cora.set_availability_of(ann, `{"days":["thu"]}`).status() == 200
 
     _ = cora.set_role(ann, "volunteer")
     expect ann.availability_of(ann).json_at("days") == `["thu"]`
@@ -96,9 +98,9 @@ test "a retry doesn't show someone's availability to a former coordinator" {
     (cora, ann, _) = helpers.ann_knows_ruth()
     bo = cora.enlist("bo").with_key()
     _ = cora.set_role(bo, "coordinator")
-    expect bo.plan_for(ann, `{}`).status() == 200
+    expect bo.set_availability_of(ann, `{}`).status() == 200
     _ = cora.set_role(bo, "volunteer")
-    expect refusal(bo.plan_for(ann, `{}`)) == "409 already_done"
+    expect refusal(bo.set_availability_of(ann, `{}`)) == "409 already_done"
   })
 }
 
@@ -107,7 +109,9 @@ test "a retry doesn't show someone's availability to a former coordinator" {
 test "dates on which the asker isn't free are skipped" {
   with_server(() => {
     (_, ann, _) = helpers.ann_knows_ruth()
-    _ = ann.plan(`{"days":["wed","fri"],"away":[{"from":"2027-03-03","to":"2027-03-03"}]}`)
+    _ = ann.set_availability(
+      `{"days":["wed","fri"],"away":[{"from":"2027-03-03","to":"2027-03-03"}]}`
+    )
     expect refusal(ann.ask_for(["2027-03-03"])) == "409 not_free"
     expect refusal(ann.ask_for(["2027-03-02", "2027-03-04"])) == "409 not_free"
     expect refusal(ann.ask_for(["2027-03-09"])) == "400 bad_dates"
@@ -120,7 +124,7 @@ test "every visit that wasn't canceled counts toward a full day, for its host an
     JointVisit { cora, ann, bo, visit, .. } = helpers.accepted_visit()
     for user in [ann, bo] {
       _ = cora.introduce(cora.add_member("Sam", circle_limit: 1), user)
-      _ = user.plan(`{"visits_per_day":1}`)
+      _ = user.set_availability(`{"visits_per_day":1}`)
     }
 
     status = each("planned", "visited", "no_answer", "canceled")
@@ -137,20 +141,20 @@ test "every visit that wasn't canceled counts toward a full day, for its host an
 test "someone whose invitation fills their day is first told to answer it" {
   with_server(() => {
     (cora, ann, _) = helpers.ann_knows_ruth()
-    _ = ann.plan(`{"visits_per_day":1}`)
+    _ = ann.set_availability(`{"visits_per_day":1}`)
     expect cora.ask_for(["2027-03-01"]).status() == 201
     expect refusal(ann.ask_for(["2027-03-01"])) == "409 invitation_waiting"
   })
 }
 
-// ## When plans change
+// ## When availability changes
 
 test "a host who goes away has their visit called off, and can still report it on its day" {
   with_server(() => {
     (cora, ann, ruth) = helpers.ann_knows_ruth()
     visit = ann.ask_for(["2027-03-01"]).text_at("id")
     sender = if each(true, false) { ann } else { cora }
-    expect sender.plan_for(ann, `{"away":[{"from":"2027-03-01"}]}`).status() == 200
+    expect sender.set_availability_of(ann, `{"away":[{"from":"2027-03-01"}]}`).status() == 200
     expect ann.status_of(visit) == "canceled" and cora.open_follow_ups() == ["called_off Ruth"]
     expect cora.client.get("/members").text_at("items.0.due_on") == "2027-03-01"
     expect cora.top_line() == "one_person, 0 steady, needs cover"
@@ -166,7 +170,7 @@ test "an invitation is called off too, and only on the dates that its host can't
     _ = cora.introduce(cora.add_member("Sam"), ann)
     kept = ann.ask_for(["2027-03-03"]).text_at("id")
     invitation = cora.ask_for(["2027-03-02"]).text_at("id")
-    _ = ann.plan(`{"days":["wed"]}`)
+    _ = ann.set_availability(`{"days":["wed"]}`)
     expect ann.status_of(kept) == "planned" and cora.open_follow_ups() == ["called_off Sam"]
 
     wait(day)
@@ -179,12 +183,12 @@ test "a newcomer who is no longer free is taken to have withdrawn" {
     (cora, ann, _) = helpers.ann_knows_ruth()
     (bo, cy) = (cora.enlist("bo"), cora.enlist("cy"))
     invitation = bo.ask_for(["2027-03-04"]).text_at("id")
-    _ = cora.plan_for(bo, `{"days":["mon"]}`)
+    _ = cora.set_availability_of(bo, `{"days":["mon"]}`)
     expect ann.status_of(invitation) == "canceled"
 
     visit = cy.ask_for(["2027-03-04"]).text_at("id")
     _ = ann.accept(visit)
-    _ = cy.plan(`{"days":["mon"]}`)
+    _ = cy.set_availability(`{"days":["mon"]}`)
     expect ann.status_of(visit) == "planned" and ann.see(visit).json_at("newcomer") == "null"
     expect cora.open_follow_ups().is_empty()
   })
@@ -195,7 +199,7 @@ test "lowering the visits per day cancels nothing" {
     (cora, ann, _) = helpers.ann_knows_ruth()
     _ = cora.introduce(cora.add_member("Sam"), ann)
     visits = [ann, cora].map(user => user.ask_for(["2027-03-02"]).text_at("id"))
-    _ = ann.plan(`{"visits_per_day":1}`)
+    _ = ann.set_availability(`{"visits_per_day":1}`)
     for visit in visits { expect ann.accept(visit).text_at("status") == "planned" }
   })
 }
@@ -206,7 +210,7 @@ test "a visit is left alone once its day is over where the congregation is" {
     visit = ann.ask_for(["2027-03-01"]).text_at("id")
     is_over = each(true, false)
     wait(if is_over { 22h } else { 20h })  // It's Tuesday in UTC either way.
-    _ = ann.plan(`{"away":[{"from":"2027-03-01"}]}`)
+    _ = ann.set_availability(`{"away":[{"from":"2027-03-01"}]}`)
     expect ann.status_of(visit) == if is_over { "planned" } else { "canceled" }
   })
 }
@@ -218,7 +222,7 @@ test "someone who goes away just as they're booked or invited is left on no visi
     _ = simulate(only: [], () => tasks.map_index(3, i => match i {
       0 => ann.ask().status()
       1 => bo.ask().status()
-      else => cora.plan_for(ann, `{"away":[{"from":"2027-03-01"}]}`).status()
+      else => cora.set_availability_of(ann, `{"away":[{"from":"2027-03-01"}]}`).status()
     }))
 
     expect ann.client.get("/visits").int_at("items.size") == 0

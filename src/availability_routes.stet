@@ -77,7 +77,7 @@ fn save_availability(edit state: State, edit tx: Tx, id: Str, sent: Availability
   // No circle or due date changes, and nor does any other open visit.
   claim every member_id: Text {
     if succeeds and (old state).members.row(member_id) is some(was) {
-      state.members.row(member_id) is some(now) and is_replanned(was, now, id, sent, local_today)
+      state.members.row(member_id) is some(now) and is_excused(was, now, id, sent, local_today)
     }
   }
 
@@ -88,13 +88,13 @@ fn save_availability(edit state: State, edit tx: Tx, id: Str, sent: Availability
   for done, member_id in member_ids {
     invariant every other: Text {
       if (old state).members.row(other) is some(was) and not member_ids[done..].has(other) {
-        state.members.row(other) is some(now) and is_replanned(was, now, id, sent, today)
+        state.members.row(other) is some(now) and is_excused(was, now, id, sent, today)
       } else {
         state.members.row(other) == (old state).members.row(other)
       }
     }
 
-    replan(edit state, edit tx, member_id, id, sent, today)
+    excuse(edit state, edit tx, member_id, id, sent, today)
   }
 }
 
@@ -104,7 +104,8 @@ spec fn cannot_make(visit: Visit, id: Str, sent: Availability, today: Date) -> B
     and not sent.is_free_on_spec(visit.date)
 }
 
-spec fn is_replanned(was: Member, now: Member, id: Str, sent: Availability, today: Date) -> Bool {
+// Whether this person is off the member's visit just if they can't make it.
+spec fn is_excused(was: Member, now: Member, id: Str, sent: Availability, today: Date) -> Bool {
   (now.profile, now.circle) == (was.profile, was.circle)
     and (now.added_on, now.last_visited) == (was.added_on, was.last_visited)
     and if was.next_visit is some(visit) and cannot_make(visit, id, sent, today) {
@@ -120,7 +121,7 @@ spec fn is_replanned(was: Member, now: Member, id: Str, sent: Availability, toda
 }
 
 // Takes this person off the member's open visit, if they can no longer make it.
-fn replan(
+fn excuse(
   edit state: State,
   edit tx: Tx,
   member_id: Str,
@@ -131,7 +132,7 @@ fn replan(
   claim state.members.differs_only_at(old state.members, member_id)
     and (old state).members.row(member_id) is some(was)
     and state.members.row(member_id) is some(now)
-    and is_replanned(was, now, id, sent, today)
+    and is_excused(was, now, id, sent, today)
 
   visit = state.member(member_id).next_visit else return
   if visit.date < today or sent.is_free_on(visit.date) { return }
