@@ -119,6 +119,7 @@ fn save_role(edit state: State, edit tx: Tx, id: Str, role: Role) -> Person {
 // Takes someone who no longer volunteers out of every circle, so that each of their members has
 // room for a new friend.
 fn retire(edit state: State, edit tx: Tx, volunteer: Str) {
+  claim endings.only_cancels(old state, state)
   claim every id: Text {
     if state.members.row(id) is some(member) {
       not member.involves(volunteer)
@@ -129,6 +130,7 @@ fn retire(edit state: State, edit tx: Tx, volunteer: Str) {
 
   ids = state.members.all_with_key(it => it.friend, volunteer).keys()
   for done, id in ids {
+    invariant endings.only_cancels(old state, state)
     invariant every other: Text {
       if state.members.row(other) is some(member) {
         (ids[done..].has(other) or not member.involves(volunteer))

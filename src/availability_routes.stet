@@ -81,11 +81,14 @@ fn save_availability(edit state: State, edit tx: Tx, id: Str, sent: Availability
     }
   }
 
+  claim endings.only_cancels(old state, state)
+
   access.require_self_or_coordinator(state, tx.user_id, id)
   state.availability.put(id, sent)
   today = zone.to_local(tx.now).date
   member_ids = state.members.all_with_key(it => it.friend, id).keys()
   for done, member_id in member_ids {
+    invariant endings.only_cancels(old state, state)
     invariant every other: Text {
       if (old state).members.row(other) is some(was) and not member_ids[done..].has(other) {
         state.members.row(other) is some(now) and is_excused(was, now, id, sent, today)

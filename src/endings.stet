@@ -48,6 +48,15 @@ fn record_ending(edit state: State, edit tx: Tx, member_id: Str, visit: Visit, e
   }
 }
 
+// Whether all that's new in the history is canceled visits. A loop that ends visits claims this, so
+// that the proof of the store's rules can tell that it reports none.
+pub spec fn only_cancels(before: State, after: State) -> Bool {
+  every id: Text {
+    after.past_visits.row(id) == before.past_visits.row(id)
+      or after.past_visits.row(id)?.status == :canceled
+  }
+}
+
 // A member is usually saved with `members.put`. But their methods `revise`, `part_with` and
 // `take_out` drop a visit that no longer suits them, so save them with this after one of those.
 pub fn save_and_call_off_dropped(edit state: State, edit tx: Tx, id: Str, take member: Member) {

@@ -156,13 +156,14 @@ pub spec fn Member.involves(self, person_id: Str) -> Bool {
   @circle.has(person_id) or @next_visit?.newcomer == person_id
 }
 
-// Whether everyone but this volunteer is in the circle as before, there's no new newcomer, and the
-// same people are taken out.
+// Whether everyone but this volunteer is in the circle as before, there's no new newcomer, the
+// same people are taken out, and their last visit is the same.
 pub spec fn Member.has_only_lost(self, volunteer: Str, was: Member) -> Bool {
   (every friend in @circle { was.circle.has(friend) })
     and (every friend in was.circle { friend == volunteer or @circle.has(friend) })
     and (@next_visit is none or @next_visit == was.next_visit)
     and @taken_out == was.taken_out
+    and @last_visited == was.last_visited
 }
 
 // A volunteer leaves the circle, and any visit of theirs is dropped.
@@ -289,6 +290,7 @@ pub fn Member.book(edit self, new_id: Str, volunteer: Str, date: Date, host: Str
     and booked.date == date
     and if @circle.has(volunteer) { booked.host == volunteer } else { booked.newcomer == volunteer }
   claim if (old @next_visit) is none and not @circle.has(volunteer) { @next_visit?.host == host }
+  claim if (old @next_visit) is some(joined) { @next_visit?.host == joined.host }
 
   visit = match @next_visit {
     some(planned) => Visit { ..planned, newcomer: volunteer }

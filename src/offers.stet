@@ -100,11 +100,14 @@ pub fn best_offer(state: State, volunteer: Str, dates: [Date], today: Date) -> O
 
   // Nobody whom they could visit is skipped for someone less overdue, or for no offer at all.
   claim every id: Text {
-    if state.members.row(id) is some(other)
-        and could_visit_once(state, other, volunteer, dates, today) {
-      result is some(offer)
-        and state.members.row(offer.member_id) is some(chosen)
-        and not other.is_more_overdue(chosen, today)
+    every date: Date {
+      if state.members.row(id) is some(other)
+          and dates.has(date)
+          and could_visit(state, other, volunteer, date, today) {
+        result is some(offer)
+          and state.members.row(offer.member_id) is some(chosen)
+          and not other.is_more_overdue(chosen, today)
+      }
     }
   }
 

@@ -233,6 +233,11 @@ fn book_best(edit state: State, edit tx: Tx, wanted: Ask, zone: Zone) -> Booking
     fail error.conflict("you're full or aren't free on each of those dates", code: "not_free")
   }
 
+  prove every date: Date {
+    dates.has(date)
+      == (wanted.includes(date, today) and schedule.can_be_booked_spec(state, asker, date))
+  }
+
   offer = offers.best_offer(state, tx.user_id, dates, today)
     else fail error.conflict("nobody is due a visit from you on those dates", code: "nobody_due")
 
