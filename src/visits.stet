@@ -223,7 +223,7 @@ fn book_best(edit state: State, edit tx: Tx, wanted: Ask, zone: Zone) -> Booking
   access.require_volunteer(state, tx.user_id)
 
   // The invitation holds their member, who would otherwise be left waiting without a word.
-  if state.members.count_by(it => it.invited, tx.user_id) > 0 {
+  if has_invitation(state, tx.user_id) {
     fail error.conflict("first answer your invitation, in /visits", code: "invitation_waiting")
   }
 
@@ -245,6 +245,16 @@ fn book_best(edit state: State, edit tx: Tx, wanted: Ask, zone: Zone) -> Booking
   visit_id = member.book(tx.new_id(), tx.user_id, offer.date, offer.host)
   state.members.put(offer.member_id, member)
   Booking { member_id: offer.member_id, visit_id }
+}
+
+fn has_invitation(state: State, volunteer: Str) -> Bool {
+  claim result == any id: Text {
+    state.members.row(id)?.next_visit is some(visit)
+      and visit.is_invitation
+      and visit.host == volunteer
+  }
+
+  state.members.count_by(it => it.invited, volunteer) > 0
 }
 
 fn accept(caller: SignedIn<Text>, request: Request, id: Str) -> Response {
