@@ -73,7 +73,7 @@ test "someone who is set back to waiting can't read or change any visit of their
 
     for visit in [lapsed, called_off] {
       replies = [
-        ann.client.get("/visits/{visit}"),
+        ann.see(visit),
         ann.report(visit, "visited"),
         ann.report(visit, "no_answer"),
         ann.accept(visit),

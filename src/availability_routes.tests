@@ -121,7 +121,7 @@ test "dates on which the asker isn't free are skipped" {
 
 test "every visit that wasn't canceled counts toward a full day, for its host and its newcomer" {
   with_server(() => {
-    JointVisit { cora, ann, bo, visit, .. } = helpers.accepted_visit()
+    JointVisit { cora, ann, bo, visit, .. } = helpers.joint_visit()
     for user in [ann, bo] {
       _ = cora.introduce(cora.add_member("Sam", circle_limit: 1), user)
       _ = user.set_availability(`{"visits_per_day":1}`)

@@ -65,8 +65,8 @@ test "a circle stops at the member's number" {
     expect refusal(cora.revise(ruth, `{"circle_limit":1}`)) == "409 circle_too_large"
     expect cora.circle_of(ruth) == ["ann", "bo"]
 
-    expect cora.client.delete("/members/{ruth}/circle/{ann.id}").status() == 200
-    expect cora.client.delete("/members/{ruth}/circle/{ann.id}").status() == 404
+    expect cora.take_out(ruth, ann).status() == 200
+    expect cora.take_out(ruth, ann).status() == 404
     expect refusal(cy.introduce(ruth, cy)) == "403 coordinators_only"
     expect cora.introduce(ruth, cy).status() == 200
     expect cora.circle_of(ruth) == ["bo", "cy"]

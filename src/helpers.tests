@@ -4,6 +4,9 @@ import json
 import server/scenarios { Reply, TestClient, anonymous, as_user }
 import ./main
 
+pub const monday = "2027-03-01"
+pub const tuesday = "2027-03-02"
+
 pub fn with_server(scene: fn()) { with_server_in("UTC", scene) }
 
 pub fn with_server_in(zone: Str, scene: fn()) {
@@ -115,13 +118,19 @@ pub fn User.report_noting(self, visit_id: Str, outcome: Str, note: Str) -> Reply
   @client.post("/visits/{visit_id}/report", body)
 }
 
-pub fn User.report_concern(self, visit_id: Str, note: Str) -> Reply {
-  body = json.object().put("outcome", "visited").put("concern", true).put("note", note).finish()
-  @client.post("/visits/{visit_id}/report", body)
+pub fn User.report_concern(self, visit_id: Str, note: Str, introducing: User? = none) -> Reply {
+  var body = json.object().put("outcome", "visited").put("concern", true).put("note", note)
+  if introducing is some(newcomer) { body = body.put("introduced", newcomer.id) }
+  @client.post("/visits/{visit_id}/report", body.finish())
 }
 
-pub fn User.report_introducing(self, visit_id: Str, newcomer: User) -> Reply {
-  body = json.object().put("outcome", "visited").put("introduced", newcomer.id).finish()
+pub fn User.report_introducing(
+  self,
+  visit_id: Str,
+  newcomer: User,
+  outcome: Str = "visited",
+) -> Reply {
+  body = json.object().put("outcome", outcome).put("introduced", newcomer.id).finish()
   @client.post("/visits/{visit_id}/report", body)
 }
 
@@ -174,14 +183,28 @@ pub fn ann_knows_ruth() -> (User, User, Text) {
 // Ann is to visit Ruth, with Bo as the newcomer.
 pub data JointVisit { cora: User, ann: User, bo: User, ruth: Text, visit: Text }
 
-// Bo asks for this date, and Ann accepts.
-pub fn accepted_visit(date: Text = "2027-03-01") -> JointVisit {
+pub type Visitor = host | newcomer
+
+// If Ann asks first, Bo joins her visit. If Bo does, she accepts his invitation.
+pub fn joint_visit(date: Text = monday, first_to_ask: Visitor = :newcomer) -> JointVisit {
   (cora, ann, ruth) = ann_knows_ruth()
   bo = cora.enlist("bo")
-  visit = bo.ask_for([date]).text_at("id")
-  expect ann.accept(visit).status() == 200
+  asker = if first_to_ask is :host { ann } else { bo }
+  visit = asker.ask_for([date]).text_at("id")
+  match first_to_ask {
+    :host => expect bo.ask_for([date]).text_at("id") == visit
+    :newcomer => expect ann.accept(visit).status() == 200
+  }
+
   JointVisit { cora, ann, bo, ruth, visit }
 }
 
 // A refusal's status and code, as in "409 circle_full".
 pub fn refusal(reply: Reply) -> Text { "{reply.status()} {reply.text_at("error")}" }
+
+// A reply's visit, as in "201 invited: ann to Ruth on 2027-03-02", or else its refusal.
+pub fn summary(reply: Reply) -> Text {
+  if reply.status() >= 400 { return refusal(reply) }
+  who = "{reply.text_at("host.name")} to {reply.text_at("member.name")}"
+  "{reply.status()} {reply.text_at("status")}: {who} on {reply.text_at("date")}"
+}

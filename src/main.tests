@@ -118,7 +118,7 @@ test "only coordinators and its writer can tell what a report's note says" {
   set_time_limit(5m)
   is_by_host = each(true, false)
   two_worlds.run(with_server, worlds => {
-    JointVisit { cora, ann, bo, visit, .. } = helpers.accepted_visit()
+    JointVisit { cora, ann, bo, visit, .. } = helpers.joint_visit()
     cy = cora.enlist("cy")
     (writer, other) = if is_by_host { (ann, bo) } else { (bo, ann) }
     outcome = if is_by_host { "visited" } else { "no_answer" }
@@ -135,7 +135,7 @@ test "only coordinators and its writer can tell what a report's note says" {
 test "a host can't tell that the newcomer has sent a warning that was passed on" {
   set_time_limit(5m)
   two_worlds.run(with_server, worlds => {
-    JointVisit { cora, ann, bo, visit, .. } = helpers.accepted_visit()
+    JointVisit { cora, ann, bo, visit, .. } = helpers.joint_visit()
     _ = worlds.secretly(
       owner: cora.client,
       outsiders: [ann.client],
@@ -148,7 +148,7 @@ test "a host can't tell that the newcomer has sent a warning that was passed on"
 test "no other volunteer can tell someone's availability" {
   set_time_limit(5m)
   two_worlds.run(with_server, worlds => {
-    JointVisit { ann, bo, .. } = helpers.accepted_visit()
+    JointVisit { ann, bo, .. } = helpers.joint_visit()
     eve = helpers.join("eve")
     _ = worlds.secretly(
       owner: ann.client,

@@ -1,22 +1,13 @@
 // Scenes of joint visits.
 import tasks
 import server/scenarios { Reply, anonymous, day, kill, start, wait }
-import ./helpers { JointVisit, User, refusal, with_server }
+import ./helpers { JointVisit, User, joint_visit, refusal, summary, tuesday, with_server }
 
 with scenarios
 
-// Ann is visiting Ruth today, and Bo has joined her.
-fn joint_visit() -> JointVisit {
-  (cora, ann, ruth) = helpers.ann_knows_ruth()
-  bo = cora.enlist("bo")
-  visit = ann.ask_for(["2027-03-01"]).text_at("id")
-  expect bo.ask_for(["2027-03-01"]).text_at("id") == visit
-  JointVisit { cora, ann, bo, ruth, visit }
-}
-
 test "a newcomer joins the one friend's visit, and goes alone once they've been introduced" {
   with_server(() => {
-    JointVisit { cora, ann, bo, ruth, visit } = joint_visit()
+    JointVisit { cora, ann, bo, ruth, visit } = joint_visit(first_to_ask: :host)
     expect ann.client.get("/visits").text_at("items.0.newcomer.name") == "bo"
     shown = bo.client.get("/visits")
     expect shown.text_at("items.0.host.name") == "ann" and not shown.contains("Ruth Street")
@@ -39,15 +30,12 @@ test "a newcomer joins the one friend's visit, and goes alone once they've been 
 
 test "a newcomer who didn't meet the member isn't introduced" {
   with_server(() => {
-    JointVisit { cora, ann, bo, ruth, visit } = joint_visit()
+    JointVisit { cora, ann, bo, ruth, visit } = joint_visit(first_to_ask: :host)
     match each(0..5) {
       0 => expect ann.report(visit, "visited").status() == 200
       1 => expect bo.report(visit, "no_answer").status() == 200
       2 => expect ann.withdraw(visit).status() == 204
-      3 => {
-        body = `{"outcome":"no_answer","introduced":"ID"}`.replace("ID", bo.id)
-        expect ann.client.post("/visits/{visit}/report", body).status() == 200
-      }
+      3 => expect ann.report_introducing(visit, bo, "no_answer").status() == 200
       else => {
         wait(3 * day)
         expect refusal(ann.report_introducing(visit, bo)) == "409 not_expected"
@@ -55,24 +43,24 @@ test "a newcomer who didn't meet the member isn't introduced" {
     }
 
     expect cora.circle_of(ruth) == ["ann"]
-    expect ann.client.get("/visits/{visit}").json_at("was_introduced") == "false"
+    expect ann.see(visit).json_at("was_introduced") == "false"
   })
 }
 
 test "a place is kept for a newcomer until they withdraw" {
   with_server(() => {
-    JointVisit { cora, ann, bo, ruth, visit } = joint_visit()
+    JointVisit { cora, ann, bo, ruth, visit } = joint_visit(first_to_ask: :host)
     _ = cora.revise(ruth, `{"circle_limit":2}`)
     expect refusal(cora.introduce(ruth, cora)) == "409 circle_full"
     expect bo.withdraw(visit).status() == 204
-    expect ann.status_of(visit) == "planned" and bo.client.get("/visits/{visit}").status() == 404
+    expect ann.status_of(visit) == "planned" and bo.see(visit).status() == 404
     expect cora.introduce(ruth, cora).status() == 200
   })
 }
 
 test "a coordinator may introduce the newcomer first" {
   with_server(() => {
-    JointVisit { cora, ann, bo, ruth, visit } = joint_visit()
+    JointVisit { cora, ann, bo, ruth, visit } = joint_visit(first_to_ask: :host)
     _ = cora.revise(ruth, `{"circle_limit":2}`)
     expect cora.introduce(ruth, bo).status() == 200
     expect ann.report_introducing(visit, bo).status() == 200
@@ -82,7 +70,7 @@ test "a coordinator may introduce the newcomer first" {
 
 test "no place is kept for a newcomer who is in the circle already" {
   with_server(() => {
-    JointVisit { cora, bo, ruth, .. } = joint_visit()
+    JointVisit { cora, bo, ruth, .. } = joint_visit(first_to_ask: :host)
     for friend in [bo, cora] { expect cora.introduce(ruth, friend).status() == 200 }
     expect cora.circle_of(ruth) == ["ann", "bo", "cora"]
   })
@@ -90,7 +78,7 @@ test "no place is kept for a newcomer who is in the circle already" {
 
 test "a joint visit is called off if its newcomer can't join the circle" {
   with_server(() => {
-    JointVisit { cora, ann, bo, ruth, visit } = joint_visit()
+    JointVisit { cora, ann, bo, ruth, visit } = joint_visit(first_to_ask: :host)
     _ = match each(0..3) {
       0 => cora.avoid(ruth, bo)
       1 => cora.revise(ruth, `{"circle_limit":1}`)
@@ -185,9 +173,8 @@ test "no newcomer is offered a member who doesn't want them" {
 
 test "a report that introduces the newcomer can raise a concern too" {
   with_server(() => {
-    JointVisit { cora, ann, bo, ruth, visit } = joint_visit()
-    body = `{"outcome":"visited","introduced":"ID","concern":true,"note":"She seemed confused."}`
-    expect ann.client.post("/visits/{visit}/report", body.replace("ID", bo.id)).status() == 200
+    JointVisit { cora, ann, bo, ruth, visit } = joint_visit(first_to_ask: :host)
+    expect ann.report_concern(visit, "She seemed confused.", introducing: bo).status() == 200
     expect cora.circle_of(ruth) == ["ann", "bo"] and cora.open_follow_ups() == ["concern Ruth"]
     expect cora.client.get("/follow-ups").text_at("items.0.visit.note") == "She seemed confused."
   })
@@ -195,10 +182,9 @@ test "a report that introduces the newcomer can raise a concern too" {
 
 test "the coordinator gets the note of whichever volunteer found the door unanswered" {
   with_server(() => {
-    JointVisit { cora, ann, bo, visit, .. } = joint_visit()
+    JointVisit { cora, ann, bo, visit, .. } = joint_visit(first_to_ask: :host)
     reporter = if each(true, false) { ann } else { bo }
-    body = `{"outcome":"no_answer","note":"The mail is piling up."}`
-    expect reporter.client.post("/visits/{visit}/report", body).status() == 200
+    expect reporter.report_noting(visit, "no_answer", "The mail is piling up.").status() == 200
     expect cora.open_follow_ups() == ["no_answer Ruth"]
     expect cora.client.get("/follow-ups").text_at("items.0.visit.note") == "The mail is piling up."
   })
@@ -219,15 +205,6 @@ test "the host is told how to get in, and the newcomer how to reach the host" {
   })
 }
 
-const tuesday = "2027-03-02"
-
-// What a request got, as in "201 invited: ann to Ruth on 2027-03-02", or else its refusal.
-fn offered(reply: Reply) -> Text {
-  if reply.status() >= 400 { return refusal(reply) }
-  who = "{reply.text_at("host.name")} to {reply.text_at("member.name")}"
-  "{reply.status()} {reply.text_at("status")}: {who} on {reply.text_at("date")}"
-}
-
 fn retire_and_let_in(cora: User, volunteer: User) {
   for role in ["waiting", "volunteer"] { expect cora.set_role(volunteer, role).status() == 200 }
 }
@@ -244,7 +221,7 @@ test "someone who was taken out of a circle isn't offered that member" {
     expect refusal(bo.ask_for([tuesday])) == "409 nobody_due"
 
     _ = cora.introduce(cora.add_member("Sam"), ann)
-    expect offered(bo.ask_for([tuesday])) == "201 invited: ann to Sam on 2027-03-02"
+    expect summary(bo.ask_for([tuesday])) == "201 invited: ann to Sam on 2027-03-02"
     joined = cy.ask_for([tuesday])
     expect joined.status() == 201 and joined.text_at("id") == visit
     expect joined.text_at("newcomer.id") == cy.id
@@ -267,7 +244,7 @@ test "being taken out lasts through a change of avoid, a refused introduction an
 
 test "a newcomer who is let into the circle and taken out again isn't brought back by their host" {
   with_server(() => {
-    JointVisit { cora, ann, bo, ruth, visit } = joint_visit()
+    JointVisit { cora, ann, bo, ruth, visit } = joint_visit(first_to_ask: :host)
     _ = [cora.introduce(ruth, bo), cora.take_out(ruth, bo)]
     expect refusal(ann.report_introducing(visit, bo)) == "409 not_expected"
     expect cora.circle_of(ruth) == ["ann"] and refusal(bo.ask()) == "409 nobody_due"
@@ -280,7 +257,7 @@ test "a new introduction ends it, and leaving a circle in another way doesn't st
     bo = cora.enlist("bo")
     _ = [cora.introduce(ruth, bo), cora.take_out(ruth, bo), cora.introduce(ruth, bo)]
     alone = bo.ask_for([tuesday])
-    expect offered(alone) == "201 planned: bo to Ruth on 2027-03-02"
+    expect summary(alone) == "201 planned: bo to Ruth on 2027-03-02"
     expect bo.withdraw(alone.text_at("id")).status() == 204
 
     if each(true, false) {
@@ -290,7 +267,7 @@ test "a new introduction ends it, and leaving a circle in another way doesn't st
     }
 
     expect refusal(cora.take_out(ruth, bo)) == "404 not_found"
-    expect offered(bo.ask_for([tuesday])) == "201 invited: ann to Ruth on 2027-03-02"
+    expect summary(bo.ask_for([tuesday])) == "201 invited: ann to Ruth on 2027-03-02"
   })
 }
 
@@ -300,14 +277,14 @@ test "once a friend has ignored an invitation, the next friend is invited" {
     (bo, cy) = (cora.enlist("bo"), cora.enlist("cy"))
     _ = [cora.introduce(ruth, bo), bo.set_availability(`{"away":[{"from":"2027-03-15"}]}`)]
     invitation = cy.ask()
-    expect offered(invitation) == "201 invited: ann to Ruth on 2027-03-02"
+    expect summary(invitation) == "201 invited: ann to Ruth on 2027-03-02"
     (visit, has_accepted) = (invitation.text_at("id"), each(false, true))
     if has_accepted { expect ann.accept(visit).status() == 200 }
 
     wait(4 * day)
     expect cy.status_of(visit) == "unreported" and cora.top_line() == "several, 1 steady"
     host = if has_accepted { "ann" } else { "bo" }
-    expect offered(cy.ask()) == "201 invited: {host} to Ruth on 2027-03-06"
+    expect summary(cy.ask()) == "201 invited: {host} to Ruth on 2027-03-06"
   })
 }
 
@@ -316,18 +293,18 @@ test "a friend who ignored an invitation isn't invited for 14 dates, but can boo
     (cora, ann, _) = helpers.ann_knows_ruth()
     (bo, cy) = (cora.enlist("bo"), cora.enlist("cy"))
     _ = cora.introduce(cora.add_member("Sam"), ann)
-    expect offered(cy.ask_for([tuesday])) == "201 invited: ann to Ruth on 2027-03-02"
+    expect summary(cy.ask_for([tuesday])) == "201 invited: ann to Ruth on 2027-03-02"
 
     wait(9 * day)
     expect refusal(cy.ask_for(["2027-03-16"])) == "409 nobody_due"
     expect cora.top_line() == "one_person, 1 steady"
     invitation = cy.ask_for(["2027-03-16", "2027-03-17"])
-    expect offered(invitation) == "201 invited: ann to Ruth on 2027-03-17"
+    expect summary(invitation) == "201 invited: ann to Ruth on 2027-03-17"
     expect ann.accept(invitation.text_at("id")).status() == 200
 
-    expect offered(ann.ask_for(["2027-03-16"])) == "201 planned: ann to Sam on 2027-03-16"
+    expect summary(ann.ask_for(["2027-03-16"])) == "201 planned: ann to Sam on 2027-03-16"
     joined = bo.ask_for(["2027-03-16"])
-    expect offered(joined) == "201 planned: ann to Sam on 2027-03-16"
+    expect summary(joined) == "201 planned: ann to Sam on 2027-03-16"
     expect joined.text_at("newcomer.id") == bo.id
   })
 }

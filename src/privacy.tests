@@ -6,7 +6,7 @@ with scenarios
 
 test "a newcomer can't read what the host wrote" {
   with_server(() => {
-    JointVisit { cora, ann, bo, ruth, visit } = helpers.accepted_visit()
+    JointVisit { cora, ann, bo, ruth, visit } = helpers.joint_visit()
     note = "Ruth doesn't want Bo back"
     reply = ann.report_concern(visit, note)
     expect reply.status() == 200 and reply.text_at("note") == note
@@ -22,7 +22,7 @@ test "a newcomer can't read what the host wrote" {
 
 test "a host can't read what the newcomer wrote, unless they're a coordinator" {
   with_server(() => {
-    JointVisit { cora, ann, bo, visit, .. } = helpers.accepted_visit()
+    JointVisit { cora, ann, bo, visit, .. } = helpers.joint_visit()
     expect bo.report_noting(visit, "no_answer", "Curtains shut").status() == 200
     expect bo.see(visit).text_at("note") == "Curtains shut"
     expect ann.see(visit).text_at("note") == ""

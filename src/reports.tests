@@ -10,7 +10,7 @@ test "a reported visit counts, and the member isn't offered again until they're 
     expect refusal(ann.report(visit, "visited")) == "409 too_early"
 
     wait(2 * day)
-    done = ann.client.post("/visits/{visit}/report", `{"outcome":"visited","note":"We had tea."}`)
+    done = ann.report_noting(visit, "visited", "We had tea.")
     expect done.text_at("status") == "visited" and not done.contains("Ruth Street")
     expect refusal(ann.report(visit, "visited")) == "409 already_reported"
     expect cora.look_up(ruth).text_at("last_visited") == "2027-03-02"
@@ -29,7 +29,7 @@ test "nobody sees or reports another's visit" {
     bo = cora.enlist("bo")
     _ = cora.introduce(ruth, bo)
     visit = ann.ask_for(["2027-03-01"]).text_at("id")
-    expect bo.client.get("/visits/{visit}").status() == 404
+    expect bo.see(visit).status() == 404
     expect bo.report(visit, "visited").status() == 404
     expect refusal(bo.client.get("/members/{ruth}/visits")) == "403 coordinators_only"
     expect ann.status_of(visit) == "planned"
@@ -61,8 +61,7 @@ test "a visit that worried the volunteer counts, and opens a follow-up" {
   with_server(() => {
     (cora, ann, ruth) = helpers.ann_knows_ruth()
     visit = ann.ask_for(["2027-03-01"]).text_at("id")
-    worried = `{"outcome":"visited","concern":true,"note":"The fridge is empty."}`
-    expect ann.client.post("/visits/{visit}/report", worried).status() == 200
+    expect ann.report_concern(visit, "The fridge is empty.").status() == 200
     expect cora.look_up(ruth).text_at("last_visited") == "2027-03-01"
     expect cora.open_follow_ups() == ["concern Ruth"]
     expect cora.client.get("/follow-ups").text_at("items.0.visit.note") == "The fridge is empty."
@@ -110,14 +109,14 @@ test "a visit that a change rules out is called off, and the coordinator has to 
       0 => cora.revise(ruth, `{"good_days":["wed"]}`)
       1 => cora.revise(ruth, `{"is_paused":true}`)
       2 => cora.avoid(ruth, ann)
-      3 => cora.client.delete("/members/{ruth}/circle/{ann.id}")
+      3 => cora.take_out(ruth, ann)
       else => cora.set_role(ann, "waiting")
     }
 
     expect cora.look_up(ruth).json_at("next_visit") == "null"
     expect cora.client.get("/members/{ruth}/visits").text_at("items.0.status") == "canceled"
     expect cora.open_follow_ups() == ["called_off Ruth"]
-    expect not ann.client.get("/visits/{visit}").contains("Ruth Street")
+    expect not ann.see(visit).contains("Ruth Street")
   })
 }
 
@@ -130,8 +129,7 @@ test "a visit that was made can still be reported after the member's wishes chan
     wait(each(0, 1) * day)
     expect cora.revise(ruth, each(`{"is_paused":true}`, `{"good_days":["thu"]}`)).status() == 200
 
-    worried = `{"outcome":"visited","concern":true,"note":"She had fallen."}`
-    expect ann.client.post("/visits/{visit}/report", worried).status() == 200
+    expect ann.report_concern(visit, "She had fallen.").status() == 200
     expect cora.look_up(ruth).text_at("last_visited") == "2027-03-01"
     expect cora.open_follow_ups() == ["called_off Ruth", "concern Ruth"]
     expect cora.client.get("/follow-ups").text_at("items.1.visit.note") == "She had fallen."

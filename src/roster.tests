@@ -1,14 +1,9 @@
 // Scenes of which friends a member can count on.
 import tasks
-import server/scenarios { Reply, day, wait }
-import ./helpers { refusal, with_server }
+import server/scenarios { day, wait }
+import ./helpers { refusal, summary, with_server }
 
 with scenarios
-
-// A visit, as in "invited ann Ruth 2027-03-02".
-fn summary(visit: Reply) -> Text {
-  ["status", "host.name", "member.name", "date"].map(field => visit.text_at(field)).join(" ")
-}
 
 test "a friend is invited only for a date on which they're free" {
   with_server(() => {
@@ -16,7 +11,7 @@ test "a friend is invited only for a date on which they're free" {
     _ = ann.set_availability(
       `{"days":["wed","fri"],"away":[{"from":"2027-03-03","to":"2027-03-03"}]}`
     )
-    expect summary(cora.enlist("bo").ask()) == "invited ann Ruth 2027-03-05"
+    expect summary(cora.enlist("bo").ask()) == "201 invited: ann to Ruth on 2027-03-05"
   })
 }
 
@@ -29,7 +24,8 @@ test "a friend who is full isn't invited" {
     _ = ann.report(ann.ask_for(["2027-03-01"]).text_at("id"), "visited")
     expect refusal(ann.ask_for(["2027-03-01"])) == "409 not_free"
     expect refusal(bo.ask_for(["2027-03-01"])) == "409 nobody_due"
-    expect summary(bo.ask_for(["2027-03-01", "2027-03-02"])) == "invited ann Sam 2027-03-02"
+    expect summary(bo.ask_for(["2027-03-01", "2027-03-02"]))
+      == "201 invited: ann to Sam on 2027-03-02"
   })
 }
 
@@ -52,7 +48,7 @@ test "a host who withdrew isn't invited for that date again, but may book it" {
     }
 
     own = ann.ask_for(["2027-03-02"])
-    expect summary(own) == "planned ann Ruth 2027-03-02"
+    expect summary(own) == "201 planned: ann to Ruth on 2027-03-02"
     joined = bo.ask_for(["2027-03-02"])
     expect joined.text_at("id") == own.text_at("id") and joined.text_at("newcomer.name") == "bo"
   })
@@ -66,7 +62,7 @@ test "a withdrawal covers every member on that date, even once a knock has been 
     _ = ann.withdraw(visit)
     if each(false, true) { expect ann.report(visit, "no_answer").status() == 200 }
     expect refusal(cora.ask_for(["2027-03-02"])) == "409 nobody_due"
-    expect summary(cora.ask()) == "invited ann Ruth 2027-03-03"
+    expect summary(cora.ask()) == "201 invited: ann to Ruth on 2027-03-03"
   })
 }
 
@@ -86,7 +82,7 @@ test "a visit that's canceled in any other way isn't a withdrawal by its host" {
     }
 
     expect ann.status_of(visit) == "canceled"
-    expect summary(bo.ask()) == "invited ann Ruth 2027-03-02"
+    expect summary(bo.ask()) == "201 invited: ann to Ruth on 2027-03-02"
   })
 }
 
@@ -118,7 +114,7 @@ test "a member meets a new friend before an old one leaves" {
     wait(day)
     expect cora.top_line() == "several, 1 steady"
     offer = cy.ask()
-    expect summary(offer) == "invited ann Ruth 2027-03-03"
+    expect summary(offer) == "201 invited: ann to Ruth on 2027-03-03"
     _ = ann.accept(offer.text_at("id"))
 
     wait(day)
@@ -139,7 +135,7 @@ test "a friend who is away keeps their place" {
     expect refusal(cy.ask()) == "409 nobody_due"
 
     _ = cora.revise(ruth, `{"circle_limit":3}`)
-    expect summary(cy.ask()) == "invited bo Ruth 2027-03-02"
+    expect summary(cy.ask()) == "201 invited: bo to Ruth on 2027-03-02"
   })
 }
 
@@ -172,9 +168,10 @@ test "the earliest date comes first, and then the friend who has been in the cir
     }
 
     first = cora.ask()
-    expect summary(first) == "invited cy Ruth 2027-03-02"
+    expect summary(first) == "201 invited: cy to Ruth on 2027-03-02"
     _ = cy.withdraw(first.text_at("id"))
-    expect summary(cora.ask_for(["2027-03-03", "2027-03-02"])) == "invited bo Ruth 2027-03-02"
+    expect summary(cora.ask_for(["2027-03-03", "2027-03-02"]))
+      == "201 invited: bo to Ruth on 2027-03-02"
   })
 }
 

@@ -1,12 +1,9 @@
 // Scenes of a coordinator sending a stand-in.
 import tasks
 import server/scenarios { day, kill, start, wait }
-import ./helpers { JointVisit, User, refusal, with_server }
+import ./helpers { JointVisit, User, monday, refusal, tuesday, with_server }
 
 with scenarios
-
-const monday = "2027-03-01"
-const tuesday = "2027-03-02"
 
 data Cast { cora: User, ann: User, bo: User, cy: User, ruth: Text }
 
@@ -142,7 +139,7 @@ test "the coordinator is told why someone can't stand in" {
 
 test "a newcomer stands in only once they've been introduced, and then goes alone" {
   with_server(() => {
-    JointVisit { cora, bo, ruth, visit, .. } = helpers.accepted_visit()
+    JointVisit { cora, bo, ruth, visit, .. } = helpers.joint_visit()
     expect why_not(cora, ruth, bo) == "they haven't been introduced to the member"
 
     _ = cora.introduce(ruth, bo)
@@ -154,7 +151,7 @@ test "a newcomer stands in only once they've been introduced, and then goes alon
 
 test "a newcomer who stands in is full only by their other visits" {
   with_server(() => {
-    JointVisit { cora, bo, ruth, visit, .. } = helpers.accepted_visit()
+    JointVisit { cora, bo, ruth, visit, .. } = helpers.joint_visit()
     for member in [ruth, cora.add_member("Sam")] { _ = cora.introduce(member, bo) }
     other = book(bo, monday)
     _ = bo.set_availability(`{"visits_per_day":1}`)

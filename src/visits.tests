@@ -1,6 +1,6 @@
 import tasks
 import server/scenarios { day, wait }
-import ./helpers { log_in, refusal, with_server }
+import ./helpers { log_in, refusal, summary, with_server }
 
 with scenarios
 
@@ -137,7 +137,7 @@ test "a retry doesn't show a newcomer the visit that they've left, or put them b
     _ = bo.with_key().ask()
     expect bo.withdraw(visit).status() == 204
     expect bo.with_key().ask().status() == 404
-    expect ann.client.get("/visits/{visit}").json_at("newcomer") == "null"
+    expect ann.see(visit).json_at("newcomer") == "null"
   })
 }
 
@@ -187,20 +187,16 @@ test "a visit is booked and reported by the congregation's own date" {
 
 test "a retry is done afresh once its key is over a day old" {
   with_server(() => {
-    (cora, ann, ruth) = helpers.ann_knows_ruth()
-    sam = cora.add_member("Sam")
-    _ = cora.introduce(sam, ann)
+    (cora, ann, _) = helpers.ann_knows_ruth()
+    _ = cora.introduce(cora.add_member("Sam"), ann)
     first = ann.with_key().ask()
-    expect first.status() == 201 and first.text_at("member.id") == ruth
-    expect first.text_at("date") == "2027-03-02"
+    expect summary(first) == "201 planned: ann to Ruth on 2027-03-02"
 
     wait(23h)
     again = ann.with_key().ask()
     expect again.status() == 201 and again.body == first.body
 
     wait(2h)
-    afresh = ann.with_key().ask()
-    expect afresh.status() == 201 and afresh.text_at("member.id") == sam
-    expect afresh.text_at("date") == "2027-03-03"
+    expect summary(ann.with_key().ask()) == "201 planned: ann to Sam on 2027-03-03"
   })
 }

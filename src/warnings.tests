@@ -2,23 +2,20 @@
 import json
 import tasks
 import server/scenarios { Reply, day, kill, start, wait }
-import ./helpers { JointVisit, User, refusal, with_server }
+import ./helpers { JointVisit, User, refusal, summary, with_server }
 
 with scenarios
 
-// A reply's code and the visit's status, as in "202 planned".
-fn answer(reply: Reply) -> Text {
-  if reply.status() >= 400 { refusal(reply) } else { "{reply.status()} {reply.text_at("status")}" }
-}
-
 test "a concern gets through after the other volunteer has reported" {
   with_server(() => {
-    JointVisit { cora, ann, bo, ruth, visit } = helpers.accepted_visit()
-    expect answer(bo.report_noting(visit, "no_answer", "Curtains shut")) == "200 no_answer"
+    JointVisit { cora, ann, bo, ruth, visit } = helpers.joint_visit()
+    expect summary(bo.report_noting(visit, "no_answer", "Curtains shut"))
+      == "200 no_answer: ann to Ruth on 2027-03-01"
     expect refusal(ann.report(visit, "visited")) == "409 already_reported"
 
     reply = ann.report_concern(visit, "I got in later, and she had fallen")
-    expect answer(reply) == "202 no_answer" and reply.text_at("note") == ""
+    expect summary(reply) == "202 no_answer: ann to Ruth on 2027-03-01"
+      and reply.text_at("note") == ""
     expect bo.see(visit).text_at("note") == "Curtains shut"
     expect cora.look_up(ruth).json_at("last_visited") == "null"
     expect cora.warnings()
@@ -35,7 +32,8 @@ test "a concern gets through on a visit that was called off before its day" {
     expect refusal(ann.report(visit, "visited")) == "409 canceled"
 
     reply = ann.report_concern(visit, "She had fallen")
-    expect answer(reply) == "202 canceled" and not reply.contains("Ruth Street")
+    expect summary(reply) == "202 canceled: ann to Ruth on 2027-03-02"
+      and not reply.contains("Ruth Street")
     expect cora.look_up(ruth).json_at("last_visited") == "null"
     expect cora.warnings() == ["called_off by nobody: ", "concern by ann: She had fallen"]
   })
@@ -43,18 +41,14 @@ test "a concern gets through on a visit that was called off before its day" {
 
 test "a newcomer's concern gets through, and introduces nobody" {
   with_server(() => {
-    JointVisit { cora, ann, bo, ruth, visit } = helpers.accepted_visit()
+    JointVisit { cora, ann, bo, ruth, visit } = helpers.joint_visit()
     seen_by_ann = ann.see(visit).body
-    worried = json.object()
-      .put("outcome", "visited")
-      .put("concern", true)
-      .put("note", "Ann was sharp with her")
-      .put("introduced", bo.id)
-    reply = bo.client.post("/visits/{visit}/report", worried.finish())
-    expect answer(reply) == "202 planned" and not reply.contains("Ruth Street")
+    reply = bo.report_concern(visit, "Ann was sharp with her", introducing: bo)
+    expect summary(reply) == "202 planned: ann to Ruth on 2027-03-01"
+      and not reply.contains("Ruth Street")
     expect ann.see(visit).body == seen_by_ann and cora.circle_of(ruth) == ["ann"]
 
-    expect answer(ann.report_introducing(visit, bo)) == "200 visited"
+    expect summary(ann.report_introducing(visit, bo)) == "200 visited: ann to Ruth on 2027-03-01"
     expect cora.circle_of(ruth) == ["ann", "bo"]
     expect cora.warnings() == ["concern by bo: Ann was sharp with her"]
   })
@@ -62,15 +56,17 @@ test "a newcomer's concern gets through, and introduces nobody" {
 
 test "each warning opens its own follow-up, but a retry doesn't" {
   with_server(() => {
-    JointVisit { cora, ann, bo, ruth, visit } = helpers.accepted_visit()
-    expect answer(ann.report(visit, "visited")) == "200 visited"
+    JointVisit { cora, ann, bo, ruth, visit } = helpers.joint_visit()
+    expect summary(ann.report(visit, "visited")) == "200 visited: ann to Ruth on 2027-03-01"
     for _ in 0..2 {
-      expect answer(bo.with_key("one").report(visit, "no_answer")) == "202 visited"
+      expect summary(bo.with_key("one").report(visit, "no_answer"))
+        == "202 visited: ann to Ruth on 2027-03-01"
     }
 
     expect cora.open_follow_ups() == ["no_answer Ruth"]
 
-    expect answer(bo.with_key("two").report(visit, "no_answer")) == "202 visited"
+    expect summary(bo.with_key("two").report(visit, "no_answer"))
+      == "202 visited: ann to Ruth on 2027-03-01"
     expect cora.look_up(ruth).text_at("last_visited") == "2027-03-01"
     _ = cora.set_role(bo, "waiting")
     expect refusal(bo.with_key("three").report(visit, "no_answer")) == "403 volunteers_only"
@@ -83,7 +79,8 @@ test "a concern gets through before the visit's day, but only from someone who i
     (cora, ann, _) = helpers.ann_knows_ruth()
     visit = ann.ask_for(["2027-03-04"]).text_at("id")
     reply = ann.report_concern(visit, "She sounded confused on the phone")
-    expect answer(reply) == "202 planned" and reply.body == ann.see(visit).body
+    expect summary(reply) == "202 planned: ann to Ruth on 2027-03-04"
+      and reply.body == ann.see(visit).body
     expect refusal(ann.report(visit, "visited")) == "409 too_early"
     expect cora.enlist("bo").report(visit, "no_answer").status() == 404
     expect cora.warnings() == ["concern by ann: She sounded confused on the phone"]
@@ -92,27 +89,19 @@ test "a concern gets through before the visit's day, but only from someone who i
 
 const away_from_today = `{"away":[{"from":"2027-03-01"}]}`
 
-fn introduce_with_concern(host: User, visit_id: Str, newcomer: User) -> Reply {
-  worried = json.object()
-    .put("outcome", "visited")
-    .put("concern", true)
-    .put("note", "She had fallen")
-    .put("introduced", newcomer.id)
-  host.client.post("/visits/{visit_id}/report", worried.finish())
-}
-
 test "a concern that names the wrong newcomer gets through, and the host can report again" {
   with_server(() => {
-    JointVisit { cora, ann, bo, ruth, visit } = helpers.accepted_visit()
+    JointVisit { cora, ann, bo, ruth, visit } = helpers.joint_visit()
     has_bo_left = each(true, false)
     if has_bo_left { expect bo.set_availability(away_from_today).status() == 200 }
     named = if has_bo_left { bo } else { cora }
-    expect answer(ann.report_introducing(visit, named)) == "409 not_expected"
+    expect summary(ann.report_introducing(visit, named)) == "409 not_expected"
     expect cora.warnings().is_empty()
 
-    expect answer(introduce_with_concern(ann, visit, named)) == "202 planned"
+    reply = ann.report_concern(visit, "She had fallen", introducing: named)
+    expect summary(reply) == "202 planned: ann to Ruth on 2027-03-01"
     expect cora.look_up(ruth).json_at("last_visited") == "null"
-    expect answer(ann.report(visit, "visited")) == "200 visited"
+    expect summary(ann.report(visit, "visited")) == "200 visited: ann to Ruth on 2027-03-01"
     expect cora.look_up(ruth).text_at("last_visited") == "2027-03-01"
     expect cora.circle_of(ruth) == ["ann"]
     expect cora.warnings() == ["concern by ann: She had fallen"]
@@ -121,11 +110,12 @@ test "a concern that names the wrong newcomer gets through, and the host can rep
 
 test "a concern that comes with too late an introduction gets through" {
   with_server(() => {
-    JointVisit { cora, ann, bo, ruth, visit } = helpers.accepted_visit()
+    JointVisit { cora, ann, bo, ruth, visit } = helpers.joint_visit()
     status = each("unreported", "canceled")
     if status == "unreported" { wait(3 * day) } else { _ = cora.avoid(ruth, bo) }
     earlier = cora.warnings()
-    expect answer(introduce_with_concern(ann, visit, bo)) == "202 {status}"
+    reply = ann.report_concern(visit, "She had fallen", introducing: bo)
+    expect summary(reply) == "202 {status}: ann to Ruth on 2027-03-01"
     expect cora.warnings() == earlier + ["concern by ann: She had fallen"]
     expect cora.circle_of(ruth) == ["ann"]
   })
@@ -138,29 +128,32 @@ test "a retry of a warning doesn't send the address to a host whom the member no
     expect ann.with_key().report_concern(visit, "She sounded cross").contains("Ruth Street")
     _ = cora.avoid(ruth, ann)
     again = ann.with_key().report_concern(visit, "She sounded cross")
-    expect answer(again) == "202 canceled" and not again.contains("Ruth Street")
+    expect summary(again) == "202 canceled: ann to Ruth on 2027-03-04"
+      and not again.contains("Ruth Street")
 
     _ = cora.set_role(ann, "waiting")
-    expect answer(ann.with_key().report_concern(visit, "She sounded cross")) == "409 already_done"
+    expect summary(ann.with_key().report_concern(visit, "She sounded cross")) == "409 already_done"
     expect cora.warnings() == ["concern by ann: She sounded cross", "called_off by nobody: "]
   })
 }
 
 test "when both volunteers send a warning at once, one is the report and both get through" {
   with_server(() => {
-    JointVisit { cora, ann, bo, ruth, visit } = helpers.accepted_visit()
+    JointVisit { cora, ann, bo, ruth, visit } = helpers.joint_visit()
     answers = simulate(only: [], () => tasks.map_index(2, i => {
       if i == 0 {
-        answer(ann.report_concern(visit, "She had fallen"))
+        summary(ann.report_concern(visit, "She had fallen"))
       } else {
-        answer(bo.report_noting(visit, "no_answer", "Curtains shut"))
+        summary(bo.report_noting(visit, "no_answer", "Curtains shut"))
       }
     }))
 
     if cora.look_up(ruth).json_at("last_visited") == "null" {
-      expect answers == ["202 no_answer", "200 no_answer"]
+      expect answers
+        == ["202 no_answer: ann to Ruth on 2027-03-01", "200 no_answer: ann to Ruth on 2027-03-01"]
     } else {
-      expect answers == ["200 visited", "202 visited"]
+      expect answers
+        == ["200 visited: ann to Ruth on 2027-03-01", "202 visited: ann to Ruth on 2027-03-01"]
     }
 
     expect cora.warnings().sorted()
@@ -171,22 +164,23 @@ test "when both volunteers send a warning at once, one is the report and both ge
 // This runs once for each crash, power loss or disk fault that could come during the request.
 test "whatever fails, a warning that's passed on and retried opens one follow-up" {
   with_server(() => {
-    JointVisit { cora, bo, visit, .. } = helpers.accepted_visit()
+    JointVisit { cora, bo, visit, .. } = helpers.joint_visit()
     reply = simulate(() => bo.with_key().report_concern(visit, "Ann was sharp"))
     if reply.end is :status(202) { expect cora.warnings() == ["concern by bo: Ann was sharp"] }
-    expect answer(bo.with_key().report_concern(visit, "Ann was sharp")) == "202 planned"
+    expect summary(bo.with_key().report_concern(visit, "Ann was sharp"))
+      == "202 planned: ann to Ruth on 2027-03-01"
     expect cora.warnings() == ["concern by bo: Ann was sharp"]
   })
 }
 
 test "a newcomer's knock before the visit's day leaves the visit open" {
   with_server(() => {
-    JointVisit { cora, ann, bo, ruth, visit } = helpers.accepted_visit("2027-03-04")
-    expect answer(bo.report(visit, "no_answer")) == "202 planned"
+    JointVisit { cora, ann, bo, ruth, visit } = helpers.joint_visit("2027-03-04")
+    expect summary(bo.report(visit, "no_answer")) == "202 planned: ann to Ruth on 2027-03-04"
     expect ann.client.get("/visits").text_at("items.0.id") == visit
 
     wait(3 * day)
-    expect answer(ann.report_introducing(visit, bo)) == "200 visited"
+    expect summary(ann.report_introducing(visit, bo)) == "200 visited: ann to Ruth on 2027-03-04"
     expect cora.look_up(ruth).text_at("last_visited") == "2027-03-04"
     expect cora.warnings() == ["no_answer by bo: "]
   })
@@ -195,10 +189,12 @@ test "a newcomer's knock before the visit's day leaves the visit open" {
 test "a newcomer's knock ends the visit from its day, in the congregation's own time" {
   // It's 23:00 on Sunday there, and already Monday in UTC.
   helpers.with_server_in("Pacific/Honolulu", () => {
-    JointVisit { cora, bo, visit, .. } = helpers.accepted_visit("2027-03-01")
-    expect answer(bo.report_noting(visit, "no_answer", "Sunday")) == "202 planned"
+    JointVisit { cora, bo, visit, .. } = helpers.joint_visit("2027-03-01")
+    expect summary(bo.report_noting(visit, "no_answer", "Sunday"))
+      == "202 planned: ann to Ruth on 2027-03-01"
     wait(1h)
-    expect answer(bo.report_noting(visit, "no_answer", "Monday")) == "200 no_answer"
+    expect summary(bo.report_noting(visit, "no_answer", "Monday"))
+      == "200 no_answer: ann to Ruth on 2027-03-01"
     expect cora.warnings() == ["no_answer by bo: Sunday", "no_answer by bo: Monday"]
   })
 }
@@ -235,7 +231,7 @@ test "a host who has been replaced can warn, and do nothing else" {
 
 test "each newcomer who has left a visit can warn, even after a restart" {
   with_server(() => {
-    JointVisit { cora, ann, bo, visit, .. } = helpers.accepted_visit()
+    JointVisit { cora, ann, bo, visit, .. } = helpers.joint_visit()
     cy = cora.enlist("cy")
     expect bo.withdraw(visit).status() == 204
     expect cy.ask_for(["2027-03-01"]).text_at("id") == visit
@@ -252,7 +248,7 @@ test "each newcomer who has left a visit can warn, even after a restart" {
 
 test "someone who has left a visit can warn however it ended" {
   with_server(() => {
-    JointVisit { cora, ann, bo, ruth, visit } = helpers.accepted_visit()
+    JointVisit { cora, ann, bo, ruth, visit } = helpers.joint_visit()
     _ = bo.withdraw(visit)
     match each(0..4) {
       0 => expect ann.report(visit, "no_answer").status() == 200
@@ -274,13 +270,15 @@ test "a retry of a warning shows the visit only while its sender is on it" {
     bo = cora.enlist("bo")
     _ = cora.introduce(ruth, bo)
     visit = ann.ask_for(["2027-03-02"]).text_at("id")
-    expect answer(ann.with_key().report_concern(visit, "She sounded cross")) == "202 planned"
+    expect summary(ann.with_key().report_concern(visit, "She sounded cross"))
+      == "202 planned: ann to Ruth on 2027-03-02"
     _ = cora.set_host(visit, bo)
     expect has_only_id(ann.with_key().report_concern(visit, "She sounded cross"), visit)
 
     _ = cora.set_host(visit, ann)
-    expect answer(ann.with_key().report_concern(visit, "She sounded cross")) == "202 planned"
-    expect answer(ann.report(visit, "no_answer")) == "200 no_answer"
+    expect summary(ann.with_key().report_concern(visit, "She sounded cross"))
+      == "202 planned: ann to Ruth on 2027-03-02"
+    expect summary(ann.report(visit, "no_answer")) == "200 no_answer: ann to Ruth on 2027-03-02"
     expect cora.warnings() == ["concern by ann: She sounded cross", "no_answer by ann: "]
   })
 }
@@ -315,14 +313,14 @@ test "a newcomer who took back their invitation is still on it, and is shown it 
 
     // Ann's withdrawal rules out Tuesday, but Bo's doesn't rule out Wednesday.
     for offer in [taken_back, bo.ask()] {
-      expect answer(offer) == "201 invited" and offer.text_at("host.id") == ann.id
-      expect offer.text_at("date") == "2027-03-03"
+      expect summary(offer) == "201 invited: ann to Ruth on 2027-03-03"
     }
 
     expect cora.open_follow_ups().is_empty()
 
     reply = bo.report(visit, "no_answer")
-    expect answer(reply) == "202 canceled" and reply.body == bo.see(visit).body
+    expect summary(reply) == "202 canceled: ann to Ruth on 2027-03-03"
+      and reply.body == bo.see(visit).body
     expect reply.text_at("newcomer.id") == bo.id and cora.warnings() == ["no_answer by bo: "]
   })
 }
