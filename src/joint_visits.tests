@@ -1,7 +1,7 @@
-// Scenes of joint visits.
+// Scenes of a host introducing a newcomer.
 import tasks
-import server/scenarios { Reply, anonymous, day, kill, start, wait }
-import ./helpers { JointVisit, User, joint_visit, refusal, summary, tuesday, with_server }
+import server/scenarios { anonymous, day, wait }
+import ./helpers { JointVisit, joint_visit, refusal, with_server }
 
 with scenarios
 
@@ -202,139 +202,5 @@ test "the host is told how to get in, and the newcomer how to reach the host" {
     offer = bo.ask()
     expect offer.text_at("host.phone") == "555-0100" and not offer.contains("Key in pot")
     expect ann.accept(offer.text_at("id")).text_at("member.notes") == "Key in pot"
-  })
-}
-
-fn retire_and_let_in(cora: User, volunteer: User) {
-  for role in ["waiting", "volunteer"] { expect cora.set_role(volunteer, role).status() == 200 }
-}
-
-test "someone who was taken out of a circle isn't offered that member" {
-  with_server(() => {
-    (cora, ann, ruth) = helpers.ann_knows_ruth()
-    (bo, cy) = (cora.enlist("bo"), cora.enlist("cy"))
-    _ = [cora.introduce(ruth, bo), cora.take_out(ruth, bo)]
-    expect refusal(bo.ask_for([tuesday])) == "409 nobody_due"
-
-    visit = ann.ask_for([tuesday]).text_at("id")
-    retire_and_let_in(cora, bo)
-    expect refusal(bo.ask_for([tuesday])) == "409 nobody_due"
-
-    _ = cora.introduce(cora.add_member("Sam"), ann)
-    expect summary(bo.ask_for([tuesday])) == "201 invited: ann to Sam on 2027-03-02"
-    joined = cy.ask_for([tuesday])
-    expect joined.status() == 201 and joined.text_at("id") == visit
-    expect joined.text_at("newcomer.id") == cy.id
-  })
-}
-
-test "being taken out lasts through a change of avoid, a refused introduction and a restart" {
-  with_server(() => {
-    (cora, _, ruth) = helpers.ann_knows_ruth()
-    bo = cora.enlist("bo")
-    _ = [cora.introduce(ruth, bo), cora.take_out(ruth, bo), cora.avoid(ruth, bo)]
-    expect refusal(cora.introduce(ruth, bo)) == "409 avoided"
-    expect cora.stop_avoiding(ruth, bo).status() == 200
-
-    kill()
-    start([])
-    expect refusal(bo.ask()) == "409 nobody_due"
-  })
-}
-
-test "a newcomer who is let into the circle and taken out again isn't brought back by their host" {
-  with_server(() => {
-    JointVisit { cora, ann, bo, ruth, visit } = joint_visit(first_to_ask: :host)
-    _ = [cora.introduce(ruth, bo), cora.take_out(ruth, bo)]
-    expect refusal(ann.report_introducing(visit, bo)) == "409 not_expected"
-    expect cora.circle_of(ruth) == ["ann"] and refusal(bo.ask()) == "409 nobody_due"
-  })
-}
-
-test "a new introduction ends it, and leaving a circle in another way doesn't start it" {
-  with_server(() => {
-    (cora, _, ruth) = helpers.ann_knows_ruth()
-    bo = cora.enlist("bo")
-    _ = [cora.introduce(ruth, bo), cora.take_out(ruth, bo), cora.introduce(ruth, bo)]
-    alone = bo.ask_for([tuesday])
-    expect summary(alone) == "201 planned: bo to Ruth on 2027-03-02"
-    expect bo.withdraw(alone.text_at("id")).status() == 204
-
-    if each(true, false) {
-      retire_and_let_in(cora, bo)
-    } else {
-      _ = [cora.avoid(ruth, bo), cora.stop_avoiding(ruth, bo)]
-    }
-
-    expect refusal(cora.take_out(ruth, bo)) == "404 not_found"
-    expect summary(bo.ask_for([tuesday])) == "201 invited: ann to Ruth on 2027-03-02"
-  })
-}
-
-test "once a friend has ignored an invitation, the next friend is invited" {
-  with_server(() => {
-    (cora, ann, ruth) = helpers.ann_knows_ruth()
-    (bo, cy) = (cora.enlist("bo"), cora.enlist("cy"))
-    _ = [cora.introduce(ruth, bo), bo.set_availability(`{"away":[{"from":"2027-03-15"}]}`)]
-    invitation = cy.ask()
-    expect summary(invitation) == "201 invited: ann to Ruth on 2027-03-02"
-    (visit, has_accepted) = (invitation.text_at("id"), each(false, true))
-    if has_accepted { expect ann.accept(visit).status() == 200 }
-
-    wait(4 * day)
-    expect cy.status_of(visit) == "unreported" and cora.top_line() == "several, 1 steady"
-    host = if has_accepted { "ann" } else { "bo" }
-    expect summary(cy.ask()) == "201 invited: {host} to Ruth on 2027-03-06"
-  })
-}
-
-test "a friend who ignored an invitation isn't invited for 14 dates, but can book and be joined" {
-  with_server(() => {
-    (cora, ann, _) = helpers.ann_knows_ruth()
-    (bo, cy) = (cora.enlist("bo"), cora.enlist("cy"))
-    _ = cora.introduce(cora.add_member("Sam"), ann)
-    expect summary(cy.ask_for([tuesday])) == "201 invited: ann to Ruth on 2027-03-02"
-
-    wait(9 * day)
-    expect refusal(cy.ask_for(["2027-03-16"])) == "409 nobody_due"
-    expect cora.top_line() == "one_person, 1 steady"
-    invitation = cy.ask_for(["2027-03-16", "2027-03-17"])
-    expect summary(invitation) == "201 invited: ann to Ruth on 2027-03-17"
-    expect ann.accept(invitation.text_at("id")).status() == 200
-
-    expect summary(ann.ask_for(["2027-03-16"])) == "201 planned: ann to Sam on 2027-03-16"
-    joined = bo.ask_for(["2027-03-16"])
-    expect summary(joined) == "201 planned: ann to Sam on 2027-03-16"
-    expect joined.text_at("newcomer.id") == bo.id
-  })
-}
-
-test "an ignored invitation still counts after a late report and a restart" {
-  with_server(() => {
-    (cora, ann, _) = helpers.ann_knows_ruth()
-    cy = cora.enlist("cy")
-    _ = cora.introduce(cora.add_member("Sam"), ann)
-    visit = cy.ask_for([tuesday]).text_at("id")
-    wait(4 * day)
-    expect ann.report(visit, each("visited", "no_answer")).status() == 200
-
-    kill()
-    start([])
-    expect refusal(cy.ask()) == "409 nobody_due"
-  })
-}
-
-test "a friend who ignored an invitation keeps their others, and can stand in" {
-  with_server(() => {
-    (cora, ann, ruth) = helpers.ann_knows_ruth()
-    (bo, cy) = (cora.enlist("bo"), cora.enlist("cy"))
-    _ = cora.introduce(cora.add_member("Sam"), ann)
-    _ = cy.ask_for([tuesday])
-    later = cy.ask_for(["2027-03-08"]).text_at("id")
-    wait(4 * day)
-    expect ann.status_of(later) == "invited" and ann.accept(later).status() == 200
-
-    _ = cora.introduce(ruth, bo)
-    expect cora.set_host(bo.ask().text_at("id"), ann).text_at("host.id") == ann.id
   })
 }
