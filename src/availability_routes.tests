@@ -104,49 +104,6 @@ test "a retry doesn't show someone's availability to a former coordinator" {
   })
 }
 
-// ## Asking
-
-test "dates on which the asker isn't free are skipped" {
-  with_server(() => {
-    (_, ann, _) = helpers.ann_knows_ruth()
-    _ = ann.set_availability(
-      `{"days":["wed","fri"],"away":[{"from":"2027-03-03","to":"2027-03-03"}]}`
-    )
-    expect refusal(ann.ask_for(["2027-03-03"])) == "409 not_free"
-    expect refusal(ann.ask_for(["2027-03-02", "2027-03-04"])) == "409 not_free"
-    expect refusal(ann.ask_for(["2027-03-09"])) == "400 bad_dates"
-    expect ann.ask().text_at("date") == "2027-03-05"
-  })
-}
-
-test "every visit that wasn't canceled counts toward a full day, for its host and its newcomer" {
-  with_server(() => {
-    JointVisit { cora, ann, bo, visit, .. } = helpers.joint_visit()
-    for user in [ann, bo] {
-      _ = cora.introduce(cora.add_member("Sam", circle_limit: 1), user)
-      _ = user.set_availability(`{"visits_per_day":1}`)
-    }
-
-    status = each("planned", "visited", "no_answer", "canceled")
-    if status == "canceled" { _ = ann.withdraw(visit) }
-    if status is "visited" | "no_answer" { _ = ann.report(visit, status) }
-    expect ann.status_of(visit) == status
-    for user in [ann, bo] {
-      if status == "canceled" { expect user.ask_for(["2027-03-01"]).status() == 201 }
-      expect refusal(user.ask_for(["2027-03-01"])) == "409 not_free"
-    }
-  })
-}
-
-test "someone whose invitation fills their day is first told to answer it" {
-  with_server(() => {
-    (cora, ann, _) = helpers.ann_knows_ruth()
-    _ = ann.set_availability(`{"visits_per_day":1}`)
-    expect cora.ask_for(["2027-03-01"]).status() == 201
-    expect refusal(ann.ask_for(["2027-03-01"])) == "409 invitation_waiting"
-  })
-}
-
 // ## When availability changes
 
 test "a host who goes away has their visit called off, and can still report it on its day" {

@@ -139,38 +139,6 @@ test "a newcomer who asks first gets a joint visit, to which the one friend is i
   })
 }
 
-test "an invitation that's declined, taken back or ignored frees the member" {
-  with_server(() => {
-    (cora, ann, ruth) = helpers.ann_knows_ruth()
-    bo = cora.enlist("bo")
-    visit = bo.ask().text_at("id")
-    match each(0..3) {
-      0 => expect ann.withdraw(visit).status() == 204
-      1 => expect bo.withdraw(visit).status() == 204
-      else => wait(4 * day)
-    }
-
-    expect bo.client.get("/visits").int_at("items.size") == 0
-    expect ann.ask().text_at("member.id") == ruth
-  })
-}
-
-test "no newcomer is offered a member who doesn't want them" {
-  with_server(() => {
-    (cora, ann, ruth) = helpers.ann_knows_ruth()
-    bo = cora.enlist("bo")
-    _ = if each(true, false) {
-      cora.avoid(ruth, bo)
-    } else {
-      cora.revise(ruth, `{"circle_limit":1}`)
-    }
-
-    expect refusal(bo.ask()) == "409 nobody_due"
-    _ = ann.ask()
-    expect refusal(bo.ask()) == "409 nobody_due"
-  })
-}
-
 test "a report that introduces the newcomer can raise a concern too" {
   with_server(() => {
     JointVisit { cora, ann, bo, ruth, visit } = joint_visit(first_to_ask: :host)

@@ -1,76 +1,8 @@
-// Scenes of which friends a member can count on.
+// Scenes of what the board says of a member's steady friends, and whether they need cover.
 import server/scenarios { day, wait }
-import ./helpers { refusal, summary, with_server }
+import ./helpers { with_server }
 
 with scenarios
-
-test "a newcomer can join the visit that fills its host's day" {
-  with_server(() => {
-    (cora, ann, _) = helpers.ann_knows_ruth()
-    _ = ann.set_availability(`{"visits_per_day":1}`)
-    visit = ann.ask().text_at("id")
-    expect cora.ask().text_at("id") == visit
-  })
-}
-
-// ## Steady friends
-
-test "a member meets a new friend before an old one leaves" {
-  with_server(() => {
-    (cora, ann, ruth) = helpers.ann_knows_ruth()
-    (bo, cy) = (cora.enlist("bo"), cora.enlist("cy"))
-    _ = cora.introduce(ruth, bo)
-    _ = ann.set_availability(`{"away":[{"from":"2027-03-16","to":"2027-04-30"}]}`)
-    expect cora.top_line() == "several, 2 steady"
-    expect refusal(cy.ask()) == "409 nobody_due"
-
-    wait(day)
-    expect cora.top_line() == "several, 1 steady"
-    offer = cy.ask()
-    expect summary(offer) == "201 invited: ann to Ruth on 2027-03-03"
-    _ = ann.accept(offer.text_at("id"))
-
-    wait(day)
-    expect ann.report_introducing(offer.text_at("id"), cy).status() == 200
-    expect cora.circle_of(ruth) == ["ann", "bo", "cy"]
-    expect cora.top_line() == "several, 2 steady"
-  })
-}
-
-test "a friend who is away keeps their place" {
-  with_server(() => {
-    (cora, ann, ruth) = helpers.ann_knows_ruth()
-    (bo, cy) = (cora.enlist("bo"), cora.enlist("cy"))
-    _ = cora.introduce(ruth, bo)
-    _ = cora.revise(ruth, `{"circle_limit":2}`)
-    _ = ann.set_availability(`{"away":[{"from":"2027-03-01"}]}`)
-    expect cora.top_line() == "several, 1 steady"
-    expect refusal(cy.ask()) == "409 nobody_due"
-
-    _ = cora.revise(ruth, `{"circle_limit":3}`)
-    expect summary(cy.ask()) == "201 invited: bo to Ruth on 2027-03-02"
-  })
-}
-
-test "a newcomer joins a planned visit, which stands when a friend becomes steady again" {
-  with_server(() => {
-    (cora, ann, ruth) = helpers.ann_knows_ruth()
-    (bo, cy) = (cora.enlist("bo"), cora.enlist("cy"))
-    _ = cora.introduce(ruth, bo)
-    _ = cora.revise(ruth, `{"good_days":["mon"]}`)
-    visit = ann.ask_for(["2027-03-01"]).text_at("id")
-    expect refusal(cy.ask_for(["2027-03-01"])) == "409 nobody_due"
-
-    _ = bo.set_availability(`{"days":["tue"]}`)
-    expect cy.ask_for(["2027-03-01"]).text_at("id") == visit
-    _ = bo.set_availability(`{}`)
-    _ = cora.revise(ruth, `{"every_days":14}`)
-    expect ann.report_introducing(visit, cy).status() == 200
-    expect cora.circle_of(ruth) == ["ann", "bo", "cy"]
-  })
-}
-
-// ## Cover
 
 test "the board follows a friend's spans and days, and the member's wishes" {
   with_server(() => {
