@@ -3,49 +3,88 @@ import server/access_test { Customer }
 import server/request_search
 import server/scenarios { anonymous }
 import server/two_worlds
-import ./helpers { JointVisit, log_in, with_server }
+import ./helpers { JointVisit, User, log_in, monday, tuesday, with_server }
 
 with scenarios
 
-// Takes two volunteers and their members through each kind of request, and leaves a joint visit and
-// a follow-up open.
+data Cast { cora: User, host: User, newcomer: User, member: Text }
+
+// The tests that use this learn from its requests how to call each route. So it takes two
+// volunteers through each kind, and leaves a joint visit and some follow-ups open for the tests to
+// act on. `name` is in each person's and member's name, since that's how a leak is recognized.
 fn set_up_circle(name: Str) -> Customer {
   cora = log_in("cora")
   (host, newcomer) = (cora.enlist(name), cora.enlist("{name}-new"))
   member = cora.add_member("{name}-member", every_days: 1, circle_limit: 2)
-  for friend in [host, newcomer] { _ = cora.introduce(member, friend) }
-  handed_over = newcomer.ask_for(["2027-03-04"]).text_at("id")
-  _ = cora.set_host(handed_over, host)
-  _ = host.withdraw(handed_over)
-  _ = [cora.avoid(member, newcomer), cora.stop_avoiding(member, newcomer)]
-  _ = [cora.introduce(member, cora), cora.take_out(member, cora), cora.avoid(member, cora)]
-  _ = host.set_availability(`{"away":[{"from":"2027-03-06","to":"2027-03-07"}],"visits_per_day":3}`)
-  _ = host.withdraw(host.ask_for(["2027-03-03"]).text_at("id"))
-  knock = `{"outcome":"no_answer","concern":false,"note":"Curtains shut"}`
-  for _ in 0..2 {
-    _ = host.client.post("/visits/{host.ask().text_at("id")}/report", knock)
-  }
+  _ = cora.introduce(member, host)
 
-  follow_up = cora.client.get("/follow-ups").text_at("items.0.id")
-  _ = cora.client.post("/follow-ups/{follow_up}/close", `{}`)
-  visit = newcomer.ask_for(["2027-03-02"]).text_at("id")
-  _ = host.accept(visit)
-  _ = newcomer.report_concern(visit, "She sounded confused")
-
-  profile = `{"name":"NAME-other","address":"2 Elm","wishes":WISHES}`.replace(
-    "WISHES",
-    `{"every_days":1,"good_days":["mon"],"circle_limit":2,"avoid":["ID"]}`,
-  )
-  other =
-    cora.client.post("/members", profile.replace("NAME", name).replace("ID", cora.id)).text_at("id")
-  _ = cora.introduce(other, host)
-  _ = host.report_introducing(newcomer.ask_for(["2027-03-01"]).text_at("id"), newcomer)
+  // A member has one open visit at a time, so each step ends its own, until the joint visit.
+  cast = Cast { cora, host, newcomer, member }
+  cast.send_stand_in()
+  cast.shrink_circle()
+  cast.go_away_and_withdraw()
+  cast.knock_twice()
+  cast.arrange_joint_visit()
+  cast.introduce_to_second_member("{name}-other")
 
   Customer {
     people: [host.client, newcomer.client],
     staff: [cora.client],
     staff_only: ["/people", "/people/:id/role", "/members/*", "/visits/:id/host", "/follow-ups/*"],
   }
+}
+
+// A stand-in takes two friends, so this leaves the newcomer in the circle.
+fn Cast.send_stand_in(self) {
+  _ = @cora.introduce(@member, @newcomer)
+  visit = @newcomer.ask_for(["2027-03-04"]).text_at("id")
+  _ = @cora.set_host(visit, @host)
+  _ = @host.withdraw(visit)
+}
+
+// Leaves the host as the only friend, with someone taken out and someone on `avoid`.
+fn Cast.shrink_circle(self) {
+  // The newcomer leaves by being avoided, since they couldn't come back if they were taken out.
+  _ = [@cora.avoid(@member, @newcomer), @cora.stop_avoiding(@member, @newcomer)]
+  _ = [@cora.introduce(@member, @cora), @cora.take_out(@member, @cora), @cora.avoid(@member, @cora)]
+}
+
+// This rules out dates that no later step needs.
+fn Cast.go_away_and_withdraw(self) {
+  _ = @host.set_availability(
+    `{"away":[{"from":"2027-03-06","to":"2027-03-07"}],"visits_per_day":3}`
+  )
+  _ = @host.withdraw(@host.ask_for(["2027-03-03"]).text_at("id"))
+}
+
+// Leaves one follow-up closed and one open. A knock isn't a visit, so the member is still due.
+fn Cast.knock_twice(self) {
+  knock = `{"outcome":"no_answer","concern":false,"note":"Curtains shut"}`
+  for _ in 0..2 {
+    _ = @host.client.post("/visits/{@host.ask().text_at("id")}/report", knock)
+  }
+
+  follow_up = @cora.client.get("/follow-ups").text_at("items.0.id")
+  _ = @cora.client.post("/follow-ups/{follow_up}/close", `{}`)
+}
+
+// This needs the newcomer to be outside the circle, as `shrink_circle` leaves them. Their concern
+// is only passed on, so the visit stays open.
+fn Cast.arrange_joint_visit(self) {
+  visit = @newcomer.ask_for([tuesday]).text_at("id")
+  _ = @host.accept(visit)
+  _ = @newcomer.report_concern(visit, "She sounded confused")
+}
+
+// The first member's joint visit has to stay open, so reporting one takes a second member.
+fn Cast.introduce_to_second_member(self, name: Str) {
+  wishes = `{"every_days":1,"good_days":["mon"],"circle_limit":2,"avoid":["ID"]}`
+  profile = `{"name":"NAME","address":"2 Elm","wishes":WISHES}`
+    .replace("NAME", name)
+    .replace("WISHES", wishes.replace("ID", @cora.id))
+  second = @cora.client.post("/members", profile).text_at("id")
+  _ = @cora.introduce(second, @host)
+  _ = @host.report_introducing(@newcomer.ask_for([monday]).text_at("id"), @newcomer)
 }
 
 test "volunteers can't use a coordinator's routes, or reach each other's visits" {

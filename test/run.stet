@@ -64,6 +64,12 @@ fn User.send_status(self, method: Str, path: Url, body: Str) -> Int? {
   @api.send(path, web.Request { method, body: :json(body) }).status()
 }
 
+// It's none unless this list has exactly one item.
+fn User.only_id_in(self, path: Url) -> Text? {
+  [item] = @api.get_json<Rows>(path).items else return none
+  item.id
+}
+
 fn largest_profile(avoid: List<Text>) -> Text {
   days: List<Text> = ["mon", "tue", "wed", "thu", "fri", "sat", "sun"]
   wishes = json.object()
@@ -83,6 +89,48 @@ fn timed<E>(step: Str, run: fn() fails E) {
   began = Clock.monotonic()
   run()
   Console.print("{step}: {Clock.monotonic() - began}")
+}
+
+// Returns the id of the first member, whose circle is full. All the others know only its first
+// friend.
+fn fill_board(cora: User, friends: [User], avoided: [User]) -> Text {
+  profile = largest_profile(avoided.map(person => copy person.id))
+  first = cora.api.post_json<Row>("/members", profile).id
+  for friend in friends { cora.introduce(first, friend) }
+  timed("filling the board", () => {
+    _ = tasks.map_index(max_members - 1, max_tasks: 8, _ => {
+      cora.introduce(cora.api.post_json<Row>("/members", profile).id, friends[0])
+    })
+  })
+
+  if cora.send_status("POST", "/members", profile) != some(409) { panic("the board has no limit") }
+  first
+}
+
+// Bo books the one member whom he knows, and then invites Ann to bring him to another.
+fn ask_twice(bo: User, member_id: Str) {
+  timed("two offers", () => {
+    if bo.api.post_json<Visit>("/visits", `{}`).member.id != member_id {
+      panic("someone was skipped")
+    }
+
+    if bo.api.post_json<Visit>("/visits", `{}`).status != "invited" { panic("Bo went alone") }
+  })
+}
+
+fn read_board(cora: User) {
+  timed("the board", () => {
+    if cora.api.get_json<Rows>("/members").items.size != max_members { panic("a member is lost") }
+  })
+}
+
+// The visit goes to each of them in turn, and then back to its host. So they've all left it.
+fn send_stand_ins(cora: User, visit_id: Str, host: User, stand_ins: [User]) {
+  timed("sending each of a full circle as a stand-in", () => {
+    for friend in stand_ins { cora.set_host(visit_id, friend) }
+    if not host.api.get_json<Rows>("/visits").items.is_empty() { panic("the host wasn't replaced") }
+    cora.set_host(visit_id, host)
+  })
 }
 
 // The host's first knock is taken as the visit's report, and the rest are passed on.
@@ -148,48 +196,29 @@ fn main() {
   for i in 0..2 * max_listed { people.push(sign_in("/join", "person {i}")) }
   (friends, avoided) = (people[..max_listed], people[max_listed..])
   for friend in friends { cora.set_role(friend, "volunteer") }
-  (ann, bo) = (friends[0], friends[1])
+  (ann, bo, others) = (friends[0], friends[1], friends[2..])
 
-  // Everyone depends on Ann, apart from the first member, whose circle is full.
-  profile = largest_profile(avoided.map(person => copy person.id))
-  first = cora.api.post_json<Row>("/members", profile).id
-  for friend in friends { cora.introduce(first, friend) }
-  timed("filling the board", () => {
-    _ = tasks.map_index(max_members - 1, max_tasks: 8, _ => {
-      cora.introduce(cora.api.post_json<Row>("/members", profile).id, ann)
-    })
-  })
+  first_member = fill_board(cora, friends, avoided)
+  ask_twice(bo, first_member)
+  read_board(cora)
 
-  one_more = cora.api.send("/members", web.Request { method: "POST", body: :json(profile) })
-  if one_more.status() != some(409) { panic("the board has no limit") }
-
-  timed("two offers", () => {
-    if bo.api.post_json<Visit>("/visits", `{}`).member.id != first { panic("someone was skipped") }
-    if bo.api.post_json<Visit>("/visits", `{}`).status != "invited" { panic("Bo went alone") }
-  })
-
-  timed("the board", () => {
-    if cora.api.get_json<Rows>("/members").items.size != max_members { panic("a member is lost") }
-  })
-
+  // This rewrites every member in one change, and calls off Bo's invitation with a follow-up.
   timed("retiring Ann from every circle", () => cora.set_role(ann, "waiting"))
 
+  // That follow-up, and Bo's own visit, have to survive a crash.
   _ = exec.stop(server, :kill, 0s)
   server = start()
-  follow_ups = cora.api.get_json<Rows>("/follow-ups").items
-  if follow_ups.size != 1 { panic("the follow-up is lost") }
-  visits = bo.api.get_json<Rows>("/visits").items
-  if visits.size != 1 { panic("Bo's own visit is lost") }
+  follow_up = cora.only_id_in("/follow-ups") else panic("the follow-up is lost")
+  visit = bo.only_id_in("/visits") else panic("Bo's own visit is lost")
 
-  timed("sending each of a full circle as a stand-in", () => {
-    for friend in friends[2..] { cora.set_host(visits[0].id, friend) }
-    if not bo.api.get_json<Rows>("/visits").items.is_empty() { panic("Bo wasn't replaced") }
-    cora.set_host(visits[0].id, bo)
-  })
+  send_stand_ins(cora, visit, bo, others)
 
-  _ = cora.api.post_json<Row>("/follow-ups/{follow_ups[0].id}/close", `{}`)
-  send_longest_warnings(cora, bo, visits[0].id)
-  warn_after_leaving(friends[2..], visits[0].id)
-  empty_lists(cora, first, friends[2..], avoided)
+  // `send_longest_warnings` counts the open follow-ups, so it has to start with none.
+  _ = cora.api.post_json<Row>("/follow-ups/{follow_up}/close", `{}`)
+  send_longest_warnings(cora, bo, visit)
+
+  // The others left that visit in `send_stand_ins`, and are still in its member's circle.
+  warn_after_leaving(others, visit)
+  empty_lists(cora, first_member, others, avoided)
   if exec.stop(server, :term, 10s) is not :exited(0) { panic("the server didn't stop cleanly") }
 }
