@@ -1,6 +1,7 @@
-// Runs the server beside a plain model of NOTES.md, on random weeks in a small congregation. The
-// model shares no code with the server. It keeps one list of visits, and works the rest out from
-// it.
+// Runs the server beside a plain model of its rules, on random weeks in a small congregation. The
+// model shares no code with the server. It keeps plain lists, which `Model` names, and searches
+// them where the server has an index. Due dates and full days are worked out from its list of
+// visits.
 import json { Json }
 import random { Rng }
 import time
@@ -611,6 +612,26 @@ fn Model.send_stand_in(edit self, edit rng: Rng, anyone: Who, member: Int) {
   @set_host(pick(edit rng, [:cora, :cora, :cora, anyone]), who, at)
 }
 
+// Each kind of step is drawn in proportion to its weight.
+table Step         | weight: F64 {
+  ask              | 35
+  act_on_visit     | 32
+  pass_days        | 10
+  revise           | 7
+  introduce        | 7
+  remove_friend    | 3
+  set_role         | 3
+  add_member       | 2
+  set_availability | 15
+  send_stand_in    | 15
+  stop_avoiding    | 5
+  crash            | 1
+}
+
+fn random_step(edit rng: Rng) -> Step {
+  Step.all[rng.weighted(Step.all.map(step => step.weight)) else panic("some step has a weight")]
+}
+
 fn Model.take_step(edit self, edit rng: Rng) {
   for edit visit in @visits {
     if visit.is_open() and visit.on <= @today { visit.could_be_made = true }
@@ -618,24 +639,24 @@ fn Model.take_step(edit self, edit rng: Rng) {
   }
 
   (who, member) = (pick(edit rng, Who.all), rng.below(@members.size))
-  match rng.below(135) {
-    0..=34 =>
+  match random_step(edit rng) {
+    :ask =>
       @ask(who, List.filled_by(rng.below(4), _ => @today + pick(edit rng, [0, 0, 0, 1, 2, 7])))
-    35..=66 => @act_on_visit(edit rng, who)
-    67..=76 => @pass_days(pick(edit rng, [1, 1, 2, 3]))
-    77..=83 => @revise(member, random_wishes(edit rng, @members[member].wishes.avoid))
-    84..=90 => @introduce(member, who)
-    91..=93 =>
+    :act_on_visit => @act_on_visit(edit rng, who)
+    :pass_days => @pass_days(pick(edit rng, [1, 1, 2, 3]))
+    :revise => @revise(member, random_wishes(edit rng, @members[member].wishes.avoid))
+    :introduce => @introduce(member, who)
+    :remove_friend =>
       @remove_friend(member, pick(edit rng, [who, @members[member].circle.last() else who]))
-    94..=96 => @set_role(who, pick(edit rng, ["waiting", "volunteer", "coordinator"]))
-    97..=98 => @add_member(pick(edit rng, gaps))
-    99..=113 => {
+    :set_role => @set_role(who, pick(edit rng, ["waiting", "volunteer", "coordinator"]))
+    :add_member => @add_member(pick(edit rng, gaps))
+    :set_availability => {
       sender = pick(edit rng, [who, who, :cora, pick(edit rng, Who.all)])
       @set_availability(sender, who, random_availability(edit rng, @today))
     }
-    114..=128 => @send_stand_in(edit rng, who, member)
-    129..=133 => @stop_avoiding(member, copy @members[member].wishes.avoid.last() else who)
-    else => {
+    :send_stand_in => @send_stand_in(edit rng, who, member)
+    :stop_avoiding => @stop_avoiding(member, copy @members[member].wishes.avoid.last() else who)
+    :crash => {
       kill()
       start([])
     }
