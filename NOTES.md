@@ -66,7 +66,7 @@ None.
 ### Members and accounts
 - A member's number can't be lowered until their circle fits it, which is `circle_too_large`.
 - A patch's `avoid` is saved as it was sent, with any repeats. `still_avoided` is checked after `unknown_person` and before `circle_too_large`.
-- Someone who is `waiting` can't report even their old visits, and has to phone the coordinator with any warning. If they're let in again, they get that history back.
+- Someone who is `waiting` can't see or report even their old visits, and has to phone the coordinator with any warning. If they're let in again, they get that history back.
 - Coordinators can't change their own role, so one is always left. Naming an existing account in `COORDINATOR_NAME` doesn't change its role.
 - Members are never deleted, so pause one who has moved or died.
 - There's no password reset. Someone who is locked out joins again, and needs their circles and any `avoid` entries recorded again.

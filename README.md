@@ -201,7 +201,7 @@ These are proved of the function that does a route's work, which is named in bra
 - An offer is for the earliest date that suits, a tie goes to the member who was added first, and lists come in the right order.
 - Accepting and withdrawing work. A visit stays `invited` until its host answers, and only a host's own withdrawal counts against inviting them.
 - A visit lapses on time, and only a lapsed invitation is saved as ignored. A coordinator's change cancels no visit needlessly.
-- A reply shows the availability that was saved. A visit that a change of availability ends gets the right status, and a follow-up if it was its host's change.
+- A reply shows the availability that was saved. A visit that a change of availability ends gets the right status, and a follow-up if it's the host who can't go.
 - A visit moves from its old host's list to its stand-in's.
 - Nobody is noted as taken out of a circle, or as having been on a visit, unless they were.
 - Only the route for it takes someone off `avoid`, and a patch that keeps everyone on it is accepted.
